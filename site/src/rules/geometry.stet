@@ -1,0 +1,66 @@
+// Points and boxes. Coordinates are whole numbers, so that moving something and moving it back is
+// exact. x runs right from the middle of the stage, and y runs up from the ground.
+
+pub data Point { x: Int, y: Int }
+
+pub fn Point.new(x: Int, y: Int) -> Point { Point { x, y } }
+
+pub fn Point.nearest(x: F64, y: F64) -> Point {
+  Point(x.round().to_int_clamped(), y.round().to_int_clamped())
+}
+
+pub fn Point.squared_distance(self, other: Point) -> Int {
+  (@x - other.x) * (@x - other.x) + (@y - other.y) * (@y - other.y)
+}
+
+pub fn Point.distance(self, other: Point) -> Int { @squared_distance(other).isqrt() }
+
+// The point that's `step` of `steps` along the way to `other`.
+pub fn Point.toward(self, other: Point, step: Int, steps: Int) -> Point {
+  Point(@x + (other.x - @x) * step / steps, @y + (other.y - @y) * step / steps)
+}
+
+pub data Bounds { left: Int, right: Int, bottom: Int, top: Int }
+
+pub fn Bounds.around(points: [Point]) -> Bounds {
+  var bounds = Bounds.at(points.first() else Point(0, 0))
+  for point in points { bounds = bounds.joined(Bounds.at(point)) }
+  bounds
+}
+
+fn Bounds.at(point: Point) -> Bounds {
+  Bounds { left: point.x, right: point.x, bottom: point.y, top: point.y }
+}
+
+pub fn Bounds.width(self) -> Int { @right - @left }
+pub fn Bounds.height(self) -> Int { @top - @bottom }
+pub fn Bounds.center(self) -> Point { Point(@left + @width() / 2, @bottom + @height() / 2) }
+
+pub fn Bounds.has(self, point: Point) -> Bool {
+  @left <= point.x <= @right and @bottom <= point.y <= @top
+}
+
+pub fn Bounds.padded(self, margin: Int) -> Bounds {
+  Bounds {
+    left: @left - margin,
+    right: @right + margin,
+    bottom: @bottom - margin,
+    top: @top + margin,
+  }
+}
+
+pub fn Bounds.joined(self, other: Bounds) -> Bounds {
+  Bounds {
+    left: min(@left, other.left),
+    right: max(@right, other.right),
+    bottom: min(@bottom, other.bottom),
+    top: max(@top, other.top),
+  }
+}
+
+test "bounds reach the farthest point on each side" {
+  bounds = Bounds.around([Point(5, 20), Point(-15, 40), Point(0, 10)])
+  expect bounds == Bounds { left: -15, right: 5, bottom: 10, top: 40 }
+  expect bounds.center() == Point(-5, 25)
+  expect not bounds.has(Point(7, 20)) and bounds.padded(2).has(Point(7, 20))
+}
