@@ -1,0 +1,55 @@
+import ./shapes { arc, circle, line }
+import ./stroke { Ink }
+
+fn rung(y: Int, x: Int = 0, ink: Ink = :black) -> Stroke { line(ink, [(x - 40, y), (x + 40, y)]) }
+
+// The heights of each pattern's marks.
+fn found(strokes: [Stroke]) -> List<List<Int>> {
+  find_patterns(strokes).map(pattern => pattern.marks.map(mark => mark.middle()))
+}
+
+test "three rungs make a pattern in whatever order they're drawn, but two don't" {
+  expect found([rung(100), rung(0), rung(50)]) == [[0, 50, 100]]
+  expect found([rung(0), rung(50)]).is_empty()
+}
+
+test "the spacing has to be roughly even" {
+  expect found([rung(0), rung(44), rung(102), rung(150)]) == [[0, 44, 102, 150]]
+  expect found([rung(0), rung(40), rung(160)]).is_empty()
+  expect found([rung(0), rung(100), rung(150), rung(200), rung(300)]) == [[100, 150, 200]]
+}
+
+test "the stripes on two legs are two patterns" {
+  strokes = [0, 50, 100].flat_map(y => [rung(y), rung(y + 10, x: 120)])
+  expect found(strokes) == [[0, 50, 100], [10, 60, 110]]
+}
+
+test "a leaning ladder is a pattern" {
+  expect found([rung(0), rung(60, x: 25), rung(120, x: 50)]) == [[0, 60, 120]]
+}
+
+test "a button and its holes are one mark" {
+  strokes = [0, 80, 160].flat_map(y => [
+    circle(:black, (-8, y), 2),
+    circle(:red, (0, y), 22),
+    circle(:black, (8, y), 2),
+  ])
+  marks = find_patterns(strokes).flat_map(pattern => pattern.marks)
+  expect marks.map(mark => mark.strokes) == [[0, 1, 2], [3, 4, 5], [6, 7, 8]]
+}
+
+test "an eye, a nose and a mouth aren't a pattern" {
+  mouth = arc(:red, (0, 10), (40, 20), 0.5, 1.0)
+  expect found([mouth, circle(:black, (0, 40), 5), circle(:black, (-20, 80), 5)]).is_empty()
+}
+
+test "colors that take turns are noticed" {
+  (inks, cycle) = each(
+    ([Ink.red, :red, :red, :red], 1),
+    ([Ink.red, :blue, :red, :blue], 2),
+    ([Ink.red, :blue, :green, :red], 3),
+    ([Ink.red, :blue, :green, :pink], 1),
+  )
+  strokes = List.filled_by(4, i => rung(i * 50, ink: inks[i]))
+  expect find_patterns(strokes).map(pattern => pattern.color_cycle()) == [cycle]
+}
