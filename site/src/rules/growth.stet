@@ -32,10 +32,14 @@ pub fn Growth.new(slices: Slices, ceiling: Int, pull: Pull) -> Growth {
     result.gives[i] == (slices.kinds[i] == plainest(slices.kinds) and slices.bottom + i < ceiling)
   }
 
+  claim if slices.kinds.has(:plain) { result.spares_detail(slices) }
+
   kind = plainest(slices.kinds)
   gives =
     List.filled_by(slices.kinds.size, i => slices.kinds[i] == kind and slices.bottom + i < ceiling)
-  Growth { pull, bottom: slices.bottom, lifts: share_out(pull, gives), gives }
+  growth = Growth { pull, bottom: slices.bottom, lifts: share_out(pull, gives), gives }
+  proof firm_edges_rise_together(growth, growth.gives.size)
+  growth
 }
 
 pub fn plainest(kinds: [Kind]) -> Kind {
@@ -62,7 +66,7 @@ fn share_out(pull: Pull, gives: [Bool]) -> List<Int> {
 }
 
 // The edge between slices that's at height y, or the nearest one.
-fn Growth.edge_at(self, y: Int) -> Int { (y - @bottom).clamp(0, @gives.size) }
+fn Growth.edge_at(self, y: Int) -> Int { y.saturating_sub(@bottom).clamp(0, @gives.size) }
 
 // How far something that was drawn at height y rises.
 pub fn Growth.lift(self, y: Int) -> Int {
@@ -78,4 +82,37 @@ pub fn Growth.highest_firm(self, bottom: Int, top: Int) -> Int? {
   }
 
   none
+}
+
+// Whether any two heights with no plain slice between them rise by the same amount, so that
+// whatever is drawn there keeps its shape.
+pub spec fn Growth.spares_detail(self, slices: Slices) -> Bool {
+  every low: Int {
+    every high: Int {
+      if low <= high and not has_plain_between(slices, low, high) { @lift(low) == @lift(high) }
+    }
+  }
+}
+
+spec fn has_plain_between(slices: Slices, low: Int, high: Int) -> Bool {
+  any i in 0..slices.kinds.size {
+    low <= slices.bottom + i < high and slices.kinds[i] == :plain
+  }
+}
+
+spec fn Growth.is_firm_between(self, low: Int, high: Int) -> Bool {
+  every i in 0..@gives.size {
+    if low <= i < high { not @gives[i] }
+  }
+}
+
+proof fn firm_edges_rise_together(growth: Growth, top: Int) {
+  require 0 <= top <= growth.gives.size
+  claim every high in 0..=top {
+    every low in 0..=high {
+      if growth.is_firm_between(low, high) { growth.lifts[low] == growth.lifts[high] }
+    }
+  }
+
+  if top > 0 { firm_edges_rise_together(growth, top - 1) }
 }

@@ -1,0 +1,80 @@
+import ./shapes { arc, circle, line }
+
+// A face with its eyes and smile, on a ladder of a body.
+fn clown() -> List<Stroke> {
+  [
+    circle(:black, (0, 360), 60),
+    circle(:black, (-20, 380), 4),
+    circle(:black, (20, 380), 4),
+    arc(:red, (0, 345), (30, 20), 0.5, 1.0),
+    line(:blue, [(-40, 0), (-40, 300), (40, 300), (40, 0)]),
+    line(:red, [(-40, 60), (40, 70)]),
+    line(:red, [(-40, 140), (40, 150)]),
+    line(:red, [(-40, 220), (40, 230)]),
+  ]
+}
+
+fn pulled(strokes: [Stroke], pull: Pull) -> Pose {
+  doodle = Doodle(strokes)
+  doodle.pose(doodle.bounds.top, pull)
+}
+
+test "the face rides up whole, and the feet stay down" (pull: Pull) {
+  pose = pulled(clown(), pull)
+  for i in 0..4 { expect pose.strokes[i] == clown()[i].moved(0, pull) }
+  expect pose.strokes[4].bounds() == Bounds { left: -40, right: 40, bottom: 0, top: 300 + pull }
+}
+
+test "a body that's twice as long has twice the gaps between its stripes" {
+  pose = pulled(clown(), 280)
+  stripes =
+    pose.all_strokes().filter(stroke => stroke.ink == :red and stroke.bounds().width() == 80)
+  expect stripes.map(stripe => stripe.bounds().bottom).sorted() == [115, 195, 275, 355, 435]
+  expect stripes.all(stripe => stripe.bounds().height() == 10)
+}
+
+test "buttons beside an arm stay level with it" (pull: Pull) {
+  body = [line(:black, [(0, 0), (0, 400)]), line(:black, [(0, 200), (150, 210)])]
+  buttons = [100, 150, 200, 250].map(y => circle(:red, (30, y), 12))
+  pose = pulled(body.list() + buttons, pull)
+  expect pose.strokes[4].bounds().center().y == pose.strokes[1].points[0].y
+}
+
+test "a face with no body has to stretch" {
+  expect pulled(clown()[..4], 100).strokes[0].bounds().height() == 220
+}
+
+test "a dot or a level line is lifted whole" {
+  stroke = each(line(:red, [(5, 5)]), line(:red, [(0, 5), (90, 5)]))
+  expect pulled([stroke], 100).all_strokes() == [stroke.moved(0, 100)]
+}
+
+type Scribble =
+  | scrawl(List<(u8, u8)>)
+  | ring(u8, u8, u8)
+  | column(x: u8, y: u8, pitch: u8, tilt: i8)
+
+fn Scribble.strokes(self) -> List<Stroke> {
+  match self {
+    :scrawl(corners) => [line(:black, corners.map(((x, y)) => (Int(x), Int(y) * 3)))]
+    :ring(x, y, radius) => [circle(:blue, (Int(x), Int(y) * 3), Int(radius))]
+    :column(x, y, pitch, tilt) => List.filled_by(4, i => {
+      height = Int(y) + i * pitch
+      line(:red, [(Int(x), height), (Int(x) + 60, height + tilt)])
+    })
+  }
+}
+
+test "any scribble grows by just what it's pulled, and its marks keep their shape" (
+  scribbles: List<Scribble>,
+  pull: Pull,
+) {
+  doodle = Doodle(scribbles.first_items(8).flat_map(scribble => scribble.strokes()))
+  pose = doodle.pose(doodle.bounds.top, pull)
+  points = pose.strokes.flat_map(stroke => stroke.points)
+  if not points.is_empty() { expect Bounds.around(points).top == doodle.bounds.top + pull }
+  for i, drawn in doodle.strokes {
+    if not is_repeated(doodle.patterns, i) { continue }
+    expect pose.strokes[i] == drawn.moved(0, pose.strokes[i].bounds().top - drawn.bounds().top)
+  }
+}
