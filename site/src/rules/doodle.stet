@@ -64,7 +64,10 @@ pub spec fn follows_slices(stroke: Stroke, original: Stroke, growth: Growth) -> 
 
 // The doodle made taller by `pull`, all of which is added below the height `ceiling`.
 pub fn Doodle.pose(self, ceiling: Int, pull: Pull) -> Pose {
-  claim result.growth == Growth(@slices, ceiling, pull)
+  claim every y: Int {
+    if y >= ceiling { result.growth.lift(y) == pull }
+  }
+
   claim if @slices.kinds.has(:plain) { result.growth.spares_detail(@slices) }
   claim result.strokes.size == @strokes.size
   claim every i in 0..@strokes.size {

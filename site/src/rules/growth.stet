@@ -33,6 +33,9 @@ pub fn Growth.new(slices: Slices, ceiling: Int, pull: Pull) -> Growth {
   }
 
   claim if slices.kinds.has(:plain) { result.spares_detail(slices) }
+  claim every y: Int {
+    if y >= ceiling { result.lift(y) == pull }
+  }
 
   kind = plainest(slices.kinds)
   gives =

@@ -1,0 +1,38 @@
+// Chooses where two figures hold each other.
+import ./doodle { Doodle }
+import ./geometry { Point }
+
+// Places that are this much farther apart than the nearest ones count as touching too.
+const touch_margin = 10
+
+// Every pair of points is tried, so a huge scribble is sampled.
+const most_samples = 1200
+
+// The point of each doodle by which it holds the other. If they touch in several places, it's the
+// lowest, since all that's above a grip rises with it.
+pub fn find_grips(first: Doodle, second: Doodle) -> (Point, Point) {
+  others = sample(second)
+  pairs = sample(first).filter_map(point => {
+    (point, try others.min_by(other => point.squared_distance(other)))
+  })
+
+  // Two people often stand foot to foot, but it's their hands that should be joined.
+  raised = pairs.filter(((a, b)) => not (is_foot(first, a) and is_foot(second, b)))
+  lowest_touch(raised) else lowest_touch(pairs) else (first.bounds.center(), second.bounds.center())
+}
+
+fn lowest_touch(pairs: [(Point, Point)]) -> (Point, Point)? {
+  nearest = try pairs.map(((a, b)) => a.distance(b)).min()
+  touching = pairs.filter(((a, b)) => a.distance(b) <= nearest + touch_margin)
+  touching.min_by(((a, b)) => (a.y + b.y, a.distance(b)))
+}
+
+fn is_foot(doodle: Doodle, point: Point) -> Bool {
+  (point.y - doodle.bounds.bottom) * 4 < doodle.bounds.height()
+}
+
+fn sample(doodle: Doodle) -> List<Point> {
+  points = doodle.strokes.flat_map(stroke => stroke.points)
+  count = min(points.size, most_samples)
+  List.filled_by(count, i => points[i * points.size / count])
+}

@@ -1,0 +1,144 @@
+// The figures on the stage, how far each has been pulled, and the links between them.
+import ./doodle { Doodle, Pose }
+import ./geometry { Bounds, Point }
+import ./grips { find_grips }
+import ./growth { Pull }
+import ./stroke { Stroke }
+
+// A figure `is_apart` if it was begun as a figure of its own, and so mustn't become part of
+// another.
+pub data Figure { doodle: Frozen<Doodle>, pull: Pull = 0, is_apart: Bool = false }
+
+// The space from where it was drawn up to the top that it's been pulled to.
+pub fn Figure.bounds(self) -> Bounds {
+  Bounds { ..@doodle.bounds, top: @doodle.bounds.top + @pull }
+}
+
+// A point of a figure as it was drawn.
+pub data Grip { figure: Int, at: Point }
+pub data Link { first: Grip, second: Grip }
+
+pub fn Link.holds(self, id: Int) -> Bool { @first.figure == id or @second.figure == id }
+
+pub type Scene {
+  pub readonly figures: Map<Int, Figure> = Map(),
+  pub readonly links: List<Link> = [],
+  next_id: Int = 1,
+}
+  // Linked figures are always pulled by the same amount.
+  claim every link in @links {
+    @figures.get(link.first.figure) is some(first)
+      and @figures.get(link.second.figure) is some(second)
+      and first.pull == second.pull
+  }
+  claim every id, _ in @figures { id < @next_id }
+
+pub fn Scene.new() -> Scene { Scene {} }
+
+// Returns the new figure's id.
+pub fn Scene.add(edit self, take strokes: List<Stroke>, is_apart: Bool = false) -> ignorable Int {
+  figure = Figure { doodle: Frozen.of(Doodle(strokes)), is_apart }
+  @figures[@next_id] = figure
+  @next_id += 1
+  @next_id - 1
+}
+
+// Pulls a figure, and with it all that it's linked to. No stroke is touched.
+pub fn Scene.set_pull(edit self, id: Int, pull: Pull) {
+  claim if @figures.get(id) is some(figure) { figure.pull == pull }
+  claim every other, before in old @figures {
+    @figures.get(other) is some(figure) and identical(figure.doodle, before.doodle)
+  }
+
+  troupe = @troupe(id)
+  for member, edit figure in @figures {
+    if troupe.has(member) { figure.pull = pull }
+  }
+}
+
+// A figure and all those that a chain of links leads to.
+pub fn Scene.troupe(self, id: Int) -> List<Int> {
+  claim result.has(id)
+  claim every link in @links {
+    result.has(link.first.figure) == result.has(link.second.figure)
+  }
+
+  var members: List<Int> = [id]
+  loop {
+    link = @links.first_where(it => members.has(it.first.figure) != members.has(it.second.figure))
+      else return members
+    members.push(
+      if members.has(link.first.figure) { link.second.figure } else { link.first.figure }
+    )
+  }
+}
+
+pub fn Scene.are_linked(self, first: Int, second: Int) -> Bool {
+  @links.any(link => link.holds(first) and link.holds(second))
+}
+
+// Whichever has been pulled less grows to match the other.
+pub fn Scene.link(edit self, first: Int, second: Int) {
+  if first == second or @are_linked(first, second) { return }
+  one = @figures.get(first) else return
+  other = @figures.get(second) else return
+  (a, b) = find_grips(one.doodle.value, other.doodle.value)
+  pull = max(one.pull, other.pull)
+  @set_pull(first, pull)
+  @set_pull(second, pull)
+  @links.push(Link { first: Grip { figure: first, at: a }, second: Grip { figure: second, at: b } })
+}
+
+pub fn Scene.unlink(edit self, first: Int, second: Int) {
+  @links.retain(link => not (link.holds(first) and link.holds(second)))
+}
+
+// A figure as it's shown. Each of its grips rises by its whole pull, and linked figures have the
+// same pull, so the two ends of a link never move apart.
+pub fn Scene.pose(self, id: Int) -> Pose {
+  require @figures.has(id)
+  spec pull = @figures[id].pull
+  claim every link in @links {
+    (link.first.figure != id or result.growth.lift(link.first.at.y) == pull)
+      and (link.second.figure != id or result.growth.lift(link.second.at.y) == pull)
+  }
+
+  claim if pull == 0 {
+    result.strokes == @figures[id].doodle.strokes and result.copies.is_empty()
+  }
+
+  figure = @figures[id]
+  figure.doodle.pose(@ceiling(id), figure.pull)
+}
+
+// A figure grows only below its lowest grip. One that starts nearer to that grip than to the
+// troupe's feet, as an umbrella does, is being carried, and doesn't grow at all.
+fn Scene.ceiling(self, id: Int) -> Int {
+  claim @has_no_grip_below(id, result)
+
+  bounds = @figures[id].doodle.bounds
+  grip = @lowest_grip(id)
+  feet = @troupe(id).map(member => @figures[member].doodle.bounds.bottom).min() else bounds.bottom
+  is_carried = bounds.bottom - feet > grip - bounds.bottom
+  if is_carried { min(grip, bounds.bottom) } else { grip }
+}
+
+// This is the figure's top if it holds nothing.
+fn Scene.lowest_grip(self, id: Int) -> Int {
+  claim @has_no_grip_below(id, result)
+
+  var lowest = @figures[id].doodle.bounds.top
+  for link in @links {
+    if link.first.figure == id { lowest = min(lowest, link.first.at.y) }
+    if link.second.figure == id { lowest = min(lowest, link.second.at.y) }
+  }
+
+  lowest
+}
+
+spec fn Scene.has_no_grip_below(self, id: Int, height: Int) -> Bool {
+  every link in @links {
+    (link.first.figure != id or link.first.at.y >= height)
+      and (link.second.figure != id or link.second.at.y >= height)
+  }
+}
