@@ -43,6 +43,22 @@ pub fn Scene.add(edit self, take strokes: List<Stroke>, is_apart: Bool = false) 
   @next_id - 1
 }
 
+pub fn Scene.remove(edit self, id: Int) {
+  @links.retain(link => not link.holds(id))
+  @figures.retain((other, _) => other != id)
+}
+
+// Gives a figure other strokes. Its links are tied afresh, since a hand may have come or gone.
+pub fn Scene.redraw(edit self, id: Int, take strokes: List<Stroke>) {
+  if strokes.is_empty() { return @remove(id) }
+  doodle = Frozen.of(Doodle(strokes))
+  @figures[id].doodle = doodle
+  for link in @links.filter(it => it.holds(id)) {
+    @unlink(link.first.figure, link.second.figure)
+    @link(link.first.figure, link.second.figure)
+  }
+}
+
 // Pulls a figure, and with it all that it's linked to. No stroke is touched.
 pub fn Scene.set_pull(edit self, id: Int, pull: Pull) {
   claim if @figures.get(id) is some(figure) { figure.pull == pull }

@@ -1,0 +1,62 @@
+import ./shapes { arc, circle, line }
+
+fn person(x: Int) -> List<Stroke> {
+  [
+    circle(:black, (x, 400), 100),
+    circle(:black, (x, 400), 5),
+    line(:black, [(x, 300), (x, 0)]),
+    line(:black, [(x - 120, 200), (x + 120, 200)]),
+  ]
+}
+
+fn drawn(strokes: [Stroke]) -> Scene {
+  var scene = Scene(), current: Int? = none
+  for stroke in strokes { current = draw(edit scene, stroke, current) }
+  scene
+}
+
+fn stroke_counts(scene: Scene) -> List<Int> {
+  scene.figures.values().map(figure => figure.doodle.strokes.size)
+}
+
+test "people who are drawn one after another stay apart, even if their hands meet" {
+  expect stroke_counts(drawn(person(0) + person(260) + person(900))) == [4, 4, 4]
+}
+
+test "a foot that's drawn before its leg ends up on it" {
+  foot = line(:black, [(0, 0), (60, 0)])
+  expect stroke_counts(drawn([foot].list() + person(0))) == [5]
+}
+
+test "a hat that's added later goes to the person under it" {
+  hat = line(:red, [(-60, 500), (0, 600), (60, 500)])
+  expect stroke_counts(drawn(person(0) + person(400) + [hat])) == [5, 4]
+}
+
+test "an umbrella over two people is a figure of its own, though it touches them" {
+  umbrella = [
+    arc(:red, (150, 510), (260, 150), 0.0, 0.5),
+    line(:red, [(-110, 510), (410, 510)]),
+    line(:red, [(150, 510), (150, 180)]),
+  ]
+  expect stroke_counts(drawn(person(0) + person(300) + umbrella)) == [4, 4, 3]
+}
+
+test "erasing a hand moves its grip, and erasing a figure unties it" {
+  var scene = drawn(person(0) + person(300))
+  ids = scene.figures.keys()
+  scene.link(ids[0], ids[1])
+  expect scene.links[0].first.at == Point(120, 200)
+  erase(edit scene, [Point(-100, 200)])
+  expect stroke_counts(scene) == [3, 4] and scene.links[0].first.at.y > 300
+  erase(edit scene, [Point(0, 300), Point(0, 400)])
+  expect stroke_counts(scene) == [4] and scene.links.is_empty()
+}
+
+test "a figure is grabbed where it has been pulled to" {
+  var scene = drawn(person(0) + person(400))
+  second = scene.figures.keys()[1]
+  expect figure_at(scene, Point(400, 900)) is none
+  scene.set_pull(second, 500)
+  expect figure_at(scene, Point(400, 900)) == second
+}
