@@ -25,7 +25,7 @@ pub fn Doodle.new(take strokes: List<Stroke>) -> Doodle {
     if not is_repeated(patterns, i) { lines.push(stroke) }
   }
 
-  slices = Slices.examine(lines, bounds, patterns.map(pattern => pattern.bounds()))
+  slices = Slices.examine(lines, bounds, patterns)
   Doodle { strokes, bounds, patterns, slices }
 }
 

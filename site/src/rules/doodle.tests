@@ -25,11 +25,11 @@ test "the face rides up whole, and the feet stay down" (pull: Pull) {
   expect pose.strokes[4].bounds() == Bounds { left: -40, right: 40, bottom: 0, top: 300 + pull }
 }
 
-test "a body that's twice as long has twice the gaps between its stripes" {
-  pose = pulled(clown(), 280)
+test "stripes fill the body from end to end" {
+  pose = pulled(clown(), 240)
   stripes =
     pose.all_strokes().filter(stroke => stroke.ink == :red and stroke.bounds().width() == 80)
-  expect stripes.map(stripe => stripe.bounds().bottom).sorted() == [115, 195, 275, 355, 435]
+  expect stripes.map(stripe => stripe.bounds().bottom).sorted() == [60, 140, 220, 300, 380, 460]
   expect stripes.all(stripe => stripe.bounds().height() == 10)
 }
 

@@ -49,11 +49,12 @@ fn Pattern.keeps_step(self, last: Mark, next: Mark) -> Bool {
 fn drift(lower: Mark, upper: Mark) -> Int { upper.bounds.center().x - lower.bounds.center().x }
 
 // The average height from one mark to the next.
-pub fn Pattern.pitch(self) -> Int {
-  (@marks[@marks.size - 1].middle() - @marks[0].middle()) / (@marks.size - 1)
-}
+pub fn Pattern.pitch(self) -> Int { @bounds().height() / (@marks.size - 1) }
 
-pub fn Pattern.bounds(self) -> Bounds { @marks[0].bounds.joined(@marks[@marks.size - 1].bounds) }
+// The box from the center of the lowest mark to that of the highest.
+pub fn Pattern.bounds(self) -> Bounds {
+  Bounds.around([@marks[0].bounds.center(), @marks[@marks.size - 1].bounds.center()])
+}
 
 // How many marks it takes for the colors to come round again, or 1 if they never do.
 pub fn Pattern.color_cycle(self) -> Int {

@@ -35,6 +35,12 @@ pub type Scene {
 
 pub fn Scene.new() -> Scene { Scene {} }
 
+pub fn Scene.bounds(self) -> Bounds {
+  var bounds = Bounds.around([])
+  for _, figure in @figures { bounds = bounds.joined(figure.bounds()) }
+  bounds
+}
+
 // Returns the new figure's id.
 pub fn Scene.add(edit self, take strokes: List<Stroke>, is_apart: Bool = false) -> ignorable Int {
   figure = Figure { doodle: Frozen.of(Doodle(strokes)), is_apart }

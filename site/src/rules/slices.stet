@@ -1,5 +1,6 @@
 // Cuts a drawing into horizontal slices, each one unit thick, and says how plain each one is.
 import ./geometry { Bounds, Point }
+import ./patterns { Pattern }
 import ./stroke { Stroke }
 
 // The ends and corners of a line are detail for this far, so that joints don't come apart.
@@ -19,9 +20,8 @@ pub fn Band.height(self) -> Int { @top - @bottom }
 // kinds[i] is the slice between the heights bottom + i and bottom + i + 1.
 pub data Slices { bottom: Int, kinds: List<Kind> }
 
-// `lines` are the strokes of a figure that fills `bounds`, apart from its repeated marks, which are
-// in the areas `patterned`.
-pub fn Slices.examine(lines: [Stroke], bounds: Bounds, patterned: [Bounds]) -> Slices {
+// `lines` are the strokes of a figure that fills `bounds`, apart from those in its `patterns`.
+pub fn Slices.examine(lines: [Stroke], bounds: Bounds, patterns: [Pattern]) -> Slices {
   var slices = Slices { bottom: bounds.bottom, kinds: List.filled(bounds.height(), Kind.plain) }
   var line_counts = List.filled(bounds.height(), 0)
   for line in lines {
@@ -33,9 +33,10 @@ pub fn Slices.examine(lines: [Stroke], bounds: Bounds, patterned: [Bounds]) -> S
     }
   }
 
-  slices.mark_by_count(line_counts, patterned)
-  slices.drop_slivers(:plain, :light_detail, patterned)
-  slices.drop_slivers(:light_detail, :detail, patterned)
+  slices.mark_by_count(line_counts, patterns)
+  for pattern in patterns { slices.mark_margins(pattern, patterns) }
+  slices.drop_slivers(:plain, :light_detail, patterns)
+  slices.drop_slivers(:light_detail, :detail, patterns)
   slices
 }
 
@@ -74,27 +75,43 @@ fn Slices.mark_piece(edit self, points: [Point], piece: Piece) {
 }
 
 // Empty space isn't stretched, or a hat would fly off its head. Between repeated marks it is.
-fn Slices.mark_by_count(edit self, line_counts: [Int], patterned: [Bounds]) {
+fn Slices.mark_by_count(edit self, line_counts: [Int], patterns: [Pattern]) {
   for i, count in line_counts {
-    if count == 0 and not is_patterned(@bottom + i, patterned) { @kinds[i] = :detail }
+    if count == 0 and not is_patterned(@bottom + i, patterns) { @kinds[i] = :detail }
     if count > most_plain_lines and @kinds[i] == :plain { @kinds[i] = :light_detail }
   }
 }
 
+// The short ends of a ladder, beyond its last rungs, would grow long and bare. So they leave the
+// stretching to the part that has rungs.
+fn Slices.mark_margins(edit self, pattern: Pattern, patterns: [Pattern]) {
+  area = pattern.bounds()
+  for band in @bands() {
+    overlap = min(band.top, area.top) - max(band.bottom, area.bottom)
+    if band.kind != :plain or overlap < pattern.pitch() { continue }
+    for (bottom, top) in [(band.bottom, area.bottom), (area.top, band.top)] {
+      if top - bottom > pattern.pitch() * 2 { continue }
+      for y in bottom..top {
+        if not is_patterned(y, patterns) { @kinds[y - @bottom] = :light_detail }
+      }
+    }
+  }
+}
+
 // A sliver between two details, such as a short neck, belongs with them.
-fn Slices.drop_slivers(edit self, kind: Kind, busier: Kind, patterned: [Bounds]) {
+fn Slices.drop_slivers(edit self, kind: Kind, busier: Kind, patterns: [Pattern]) {
   bands = @bands().filter(band => band.kind == kind)
   tallest = bands.map(band => band.height()).max() else return
   for band in bands {
-    is_minor = band.height() * 5 < tallest and not is_patterned(band.bottom, patterned)
+    is_minor = band.height() * 5 < tallest and not is_patterned(band.bottom, patterns)
     if is_minor or band.height() < shortest_band {
       @kinds[band.bottom - @bottom..band.top - @bottom].fill(busier)
     }
   }
 }
 
-fn is_patterned(y: Int, patterned: [Bounds]) -> Bool {
-  patterned.any(area => area.bottom <= y < area.top)
+fn is_patterned(y: Int, patterns: [Pattern]) -> Bool {
+  patterns.any(pattern => pattern.bounds().bottom <= y < pattern.bounds().top)
 }
 
 // A squat closed shape, high up and with features in it, is a head even if its sides are straight.

@@ -1,0 +1,36 @@
+// Which part of the world is on the stage. The ground stays at the bottom and x = 0 in the middle,
+// so only the scale changes.
+import ./geometry { Bounds, Point }
+
+// These three are in pixels. The headroom leaves space for a handle above the tallest figure.
+const ground_depth = 52.0
+const headroom = 92.0
+const side_margin = 20.0
+
+// The camera never comes closer than it takes to show this much.
+const smallest_view = Bounds { left: -400, right: 400, bottom: 0, top: 900 }
+
+// The stage's size is in pixels, and `scale` is how many of the world's units there are to each.
+pub data Camera { width: F64 = 1280.0, height: F64 = 660.0, scale: F64 = 2.0 }
+
+pub fn Camera.scale_to_show(self, bounds: Bounds) -> F64 {
+  shown = bounds.joined(smallest_view)
+  across = F64(max(-shown.left, shown.right)) / max(@width / 2.0 - side_margin, 60.0)
+  max(across, F64(shown.top) / max(@height - ground_depth - headroom, 60.0))
+}
+
+// The point that's x and y pixels from the stage's top left corner.
+pub fn Camera.point_at(self, x: F64, y: F64) -> Point {
+  Point.nearest((x - @width / 2.0) * @scale, (@height - ground_depth - y) * @scale)
+}
+
+pub fn Camera.visible(self) -> Bounds {
+  Bounds.around([@point_at(0.0, 0.0), @point_at(@width, @height)])
+}
+
+test "the camera shows all that it's asked to" (left: u16, right: u16, top: u16) {
+  bounds = Bounds { left: -Int(left), right, bottom: 0, top }
+  stage = each(Camera {}, Camera { width: 390.0, height: 560.0 })
+  visible = Camera { ..stage, scale: stage.scale_to_show(bounds) }.visible()
+  expect visible.joined(bounds) == visible
+}
