@@ -18,13 +18,12 @@
 }
 
 .app > main {
-  position: relative;
+  display: grid;
+  grid-template: 3rem minmax(0, 1fr) / minmax(0, 1fr);
   background: linear-gradient(#cfe9fb, #eef8fd 55%, var(--paper) 90%);
 }
 
 #stage {
-  position: absolute;
-  inset: 0;
   width: 100%;
   height: 100%;
   touch-action: none;
@@ -37,3 +36,26 @@
   stroke-linecap: round;
   stroke-linejoin: round;
 }
+
+#hint {
+  place-self: center;
+  margin: 0;
+  padding-inline: 0.75rem;
+  color: #27466b;
+  font-size: 1.1rem;
+  font-weight: 600;
+  line-height: 1.25;
+  text-align: center;
+}
+
+.figure,
+.knob { cursor: grab }
+#stage.pulling, #stage.pulling * { cursor: grabbing }
+
+.knob { outline: none; color: var(--primary) }
+.knob circle { fill: currentColor; stroke: white; stroke-width: 3; transition: r 0.15s }
+.knob:hover circle { r: 23px }
+.knob:focus-visible circle { r: 23px; stroke: var(--ink) }
+.knob path { fill: none; stroke-linecap: round; stroke-linejoin: round }
+.knob .string { stroke: currentColor; stroke-width: 2; stroke-dasharray: 1 5 }
+.knob .symbol { stroke: white; stroke-width: 3 }

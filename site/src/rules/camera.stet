@@ -19,9 +19,11 @@ pub fn Camera.scale_to_show(self, bounds: Bounds) -> F64 {
   max(across, F64(shown.top) / max(@height - ground_depth - headroom, 60.0))
 }
 
-// The point that's x and y pixels from the stage's top left corner.
+// The point that's x and y pixels from the stage's top left corner, or the nearest one on the
+// stage.
 pub fn Camera.point_at(self, x: F64, y: F64) -> Point {
-  Point.nearest((x - @width / 2.0) * @scale, (@height - ground_depth - y) * @scale)
+  (across, down) = (x.clamp(0.0, @width), y.clamp(0.0, @height))
+  Point.nearest((across - @width / 2.0) * @scale, (@height - ground_depth - down) * @scale)
 }
 
 pub fn Camera.visible(self) -> Bounds {

@@ -1,0 +1,62 @@
+// Steps and questions for the page tests. They take the world's coordinates, where y runs up.
+import test_tabs { BrowserTab, css, wait }
+import ./rules/geometry { Bounds, Point }
+
+// The ids of the example's figures.
+pub const child = 1
+pub const girl = 2
+pub const ringmaster = 3
+pub const umbrella = 4
+pub const giraffe = 5
+pub const cat = 6
+
+pub fn point_at(tab: BrowserTab, x: Int, y: Int) { tab.point_at(css("#stage"), F64(x), F64(-y)) }
+
+pub fn start_drag(tab: BrowserTab, path: [(Int, Int)]) {
+  for i, (x, y) in path {
+    point_at(tab, x, y)
+    if i == 0 { tab.pointer_down() }
+  }
+}
+
+pub fn drag(tab: BrowserTab, path: [(Int, Int)]) {
+  start_drag(tab, path)
+  tab.pointer_up()
+}
+
+// Presses a button, and waits for the camera to come to rest.
+pub fn choose(tab: BrowserTab, button: Str) {
+  tab.click(button)
+  wait(1s)
+}
+
+pub fn hint(tab: BrowserTab) -> Text { tab.texts(css("#hint")).join("") }
+
+pub fn pull_of(tab: BrowserTab, knob: Str) -> Int {
+  tab.attribute(knob, "aria-valuenow")?.to_int() else panic("{knob} has no value")
+}
+
+// The points of one of a figure's lines, read back from the SVG.
+pub fn line_of(tab: BrowserTab, figure: Int, line: Int) -> List<Point> {
+  written = tab.attribute(
+    css("[data-figure='{figure}'] > polyline:nth-of-type({line + 1})"),
+    "points",
+  ) else ""
+  written.split(' ').list().filter_map(pair => {
+    (x, y) = pair.cut(',')
+    Point(try x.to_int(), -(try y?.to_int()))
+  })
+}
+
+pub fn lines_of(tab: BrowserTab, figure: Int) -> List<List<Point>> {
+  List.filled_by(
+    tab.count(css("[data-figure='{figure}'] > polyline")),
+    i => line_of(tab, figure, i),
+  )
+}
+
+pub fn bounds_of(tab: BrowserTab, figure: Int, line: Int) -> Bounds {
+  Bounds.around(line_of(tab, figure, line))
+}
+
+pub fn raised(points: [Point], by: Int) -> List<Point> { points.map(it => Point(it.x, it.y + by)) }

@@ -1,0 +1,29 @@
+// The knobs that float above the figures.
+import ./geometry { Point }
+import ./growth { Pull }
+import ./scene { Scene }
+
+// `at` is the top of the figure, and `number` counts the figures from the left.
+pub data Handle { key figure: Int, number: Int, at: Point, pull: Pull, troupe_size: Int }
+
+pub fn figure_handles(scene: Scene) -> List<Handle> {
+  ids = scene.figures.keys().sorted_by(id => scene.figures[id].bounds().center().x)
+  List.filled_by(ids.size, i => {
+    figure = scene.figures[ids[i]]
+    at = Point(figure.bounds().center().x, figure.bounds().top)
+    Handle {
+      figure: ids[i],
+      number: i + 1,
+      at,
+      pull: figure.pull,
+      troupe_size: scene.troupe(ids[i]).size,
+    }
+  })
+}
+
+// Linked figures share one handle, which is on the tallest.
+pub fn troupe_handles(scene: Scene) -> List<Handle> {
+  figure_handles(scene).filter(handle => {
+    scene.troupe(handle.figure).max_by(id => (scene.figures[id].bounds().top, id)) == handle.figure
+  })
+}

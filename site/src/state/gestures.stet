@@ -1,0 +1,94 @@
+// Turns presses and drags on the stage into changes. One pointer has the stage at a time.
+import ../rules/geometry { Point }
+import ../rules/handles { Handle, troupe_handles }
+import ../rules/sketching { figure_at }
+import ./controls
+import ./sketchbook
+import ./viewport
+
+// These two are in pixels.
+pub const knob_height = 42.0
+const knob_reach = 28.0
+
+// In a pull, the figure's pull is the pointer's height plus `offset`.
+type Gesture = idle | pulling(figure: Int, offset: Int)
+
+// x and y are in pixels, since the world may move under a pointer that's held still.
+type Pointer { id: Int, x: F64, y: F64 }
+
+var gesture = Gesture.idle
+var pointer = Pointer { id: 0, x: 0.0, y: 0.0 }
+
+pub live handles = troupe_handles(sketchbook.scene)
+pub live is_pulling = @gesture is :pulling(_, _)
+
+pub fn press(event: PointerEvent) {
+  if event.button != 0 or @gesture != :idle { return }
+  @pointer = Pointer { id: event.id, x: event.x, y: event.y }
+  point = pointed_at()
+  id = pressed_figure(point) else return
+  controls.choose_figure(id)
+  @gesture = :pulling(id, sketchbook.scene.figures[id].pull - point.y)
+}
+
+pub fn move(event: PointerEvent) {
+  if event.id != @pointer.id or @gesture == :idle { return }
+  @pointer = Pointer { id: event.id, x: event.x, y: event.y }
+  advance()
+}
+
+pub fn release(event: PointerEvent) {
+  if event.id != @pointer.id or @gesture == :idle { return }
+  @gesture = :idle
+  sketchbook.keep_draft()
+  controls.reframe()
+}
+
+pub fn lose_pointer(event: PointerEvent) {
+  if event.id == @pointer.id { cancel() }
+}
+
+pub fn cancel() {
+  if @gesture == :idle { return }
+  @gesture = :idle
+  sketchbook.drop_draft()
+  controls.reframe()
+}
+
+// A whole pull in one step, for the keyboard.
+pub fn pull_to(id: Int, pull: Int) {
+  if @gesture != :idle { return }
+  controls.draft_pull(id, pull)
+  sketchbook.keep_draft()
+  controls.reframe()
+}
+
+// A figure that's held at the top of the stage goes on growing as the camera backs away.
+task pull_while_held {
+  run while @is_pulling and viewport.is_moving
+
+  loop {
+    _ = await Window.next_frame()
+    advance()
+  }
+}
+
+fn advance() {
+  match @gesture {
+    :idle => {}
+    :pulling(id, offset) => controls.draft_pull(id, pointed_at().y + offset)
+  }
+}
+
+fn pointed_at() -> Point { viewport.camera.point_at(@pointer.x, @pointer.y) }
+
+fn pressed_figure(point: Point) -> Int? {
+  nearest = try @handles.min_by(handle => pixels_to_knob(handle, point).to_int_clamped())
+  if pixels_to_knob(nearest, point) <= knob_reach { return nearest.figure }
+  figure_at(sketchbook.scene, point)
+}
+
+fn pixels_to_knob(handle: Handle, point: Point) -> F64 {
+  scale = viewport.camera.scale
+  (F64(point.x - handle.at.x) / scale).hypot(F64(point.y - handle.at.y) / scale - knob_height)
+}

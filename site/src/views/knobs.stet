@@ -1,0 +1,51 @@
+import ../rules/caption { meters }
+import ../rules/growth { max_pull }
+import ../rules/handles { Handle }
+import ../state/gestures { knob_height }
+import ../state/viewport
+
+table pull_for_key(key: Str) -> Int? {
+  "ArrowUp" or "ArrowRight"  => 60
+  "ArrowDown" or "ArrowLeft" => -60
+  "PageUp"                   => 300
+  "PageDown"                 => -300
+  "End"                      => max_pull
+  "Home"                     => -max_pull
+  else                       => none
+}
+
+pub view PullKnob(handle: Handle) {
+  live name = if handle.troupe_size > 1 {
+    "figure {handle.number} and its friends"
+  } else {
+    "figure {handle.number}"
+  }
+
+  <g
+    class="knob"
+    role="slider"
+    tabindex="0"
+    aria-label="Pull {@name}"
+    aria-orientation="vertical"
+    aria-valuemin="0"
+    aria-valuemax={max_pull}
+    aria-valuenow={handle.pull}
+    aria-valuetext={meters(handle.at.y)}
+    on.keydown={
+      step = pull_for_key(event.key) else return
+      event.prevent_default()
+      gestures.pull_to(handle.figure, handle.pull + step)
+    }
+  >
+    <Knob handle={handle} symbol="M-7 -4l7-7 7 7M-7 4l7 7 7-7"/>
+  </g>
+}
+
+// A knob is the same size on the screen however far away the camera is.
+view Knob(handle: Handle, symbol: Str) {
+  <g transform="translate({handle.at.x} {-handle.at.y}) scale({viewport.camera.scale})">
+    <path class="string" d="M0 -6V{-knob_height}"/>
+    <circle cy={-knob_height} r="20"/>
+    <path class="symbol" transform="translate(0 {-knob_height})" d={symbol}/>
+  </g>
+}
