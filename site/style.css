@@ -48,8 +48,19 @@
   text-align: center;
 }
 
-.figure,
-.knob { cursor: grab }
+.outline {
+  fill: none;
+  stroke: #27466b40;
+  stroke-width: 1.5;
+  stroke-dasharray: 5 6;
+  vector-effect: non-scaling-stroke;
+}
+
+.outline.current { stroke: #27466bb0 }
+
+.tool-draw { cursor: crosshair }
+.tool-erase { cursor: cell }
+.tool-pull .figure, .knob { cursor: grab }
 #stage.pulling, #stage.pulling * { cursor: grabbing }
 
 .knob { outline: none; color: var(--primary) }

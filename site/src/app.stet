@@ -1,10 +1,12 @@
 import ./state/gestures
 import ./views/hint { Hint }
 import ./views/stage { Stage }
+import ./views/toolbars { ToolBar, TopBar }
 
 view Page() {
   <div class="app light" on.keydown.escape={gestures.cancel()}>
-    <header><h1>"Put It on Stilts"</h1></header>
+    <TopBar/>
     <main><Hint/><Stage/></main>
+    <ToolBar/>
   </div>
 }

@@ -60,3 +60,13 @@ pub fn bounds_of(tab: BrowserTab, figure: Int, line: Int) -> Bounds {
 }
 
 pub fn raised(points: [Point], by: Int) -> List<Point> { points.map(it => Point(it.x, it.y + by)) }
+
+// The robot's id on a blank page. Its first stroke was figure 1, until the second took that in.
+pub const robot = 2
+
+// Draws a square head on a ladder of a body, whose three rungs are 80 apart.
+pub fn draw_robot(tab: BrowserTab, x: Int) {
+  drag(tab, [(x - 60, 0), (x - 60, 320), (x + 60, 320), (x + 60, 0)])
+  drag(tab, [(x, 320), (x - 50, 330), (x - 50, 360), (x + 50, 360), (x + 50, 330), (x, 320)])
+  for y in [80, 160, 240] { drag(tab, [(x - 60, y), (x + 60, y)]) }
+}

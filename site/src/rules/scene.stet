@@ -78,6 +78,15 @@ pub fn Scene.set_pull(edit self, id: Int, pull: Pull) {
   }
 }
 
+// The same scene, with everyone pulled only `percent` as far.
+pub fn Scene.lowered(self, percent: Int) -> Scene {
+  require 0 <= percent <= 100
+
+  var lowered = self
+  for id, figure in @figures { lowered.set_pull(id, figure.pull * percent / 100) }
+  lowered
+}
+
 // A figure and all those that a chain of links leads to.
 pub fn Scene.troupe(self, id: Int) -> List<Int> {
   claim result.has(id)

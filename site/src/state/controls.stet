@@ -1,8 +1,21 @@
-// The changes that are made in one step, and the figure that they were last made to.
+// The tool and the crayon that are in hand, and what using them does to the scene.
 import ../rules/growth { max_pull }
+import ../rules/sketching
+import ../rules/stroke { Ink, Stroke }
 import ./sketchbook
 import ./viewport
 
+// Everyone steps off their stilts for a tool that `changes_strokes`. That way a stroke is always
+// kept just as it was drawn.
+pub table Tool | label: Str | changes_strokes: Bool {
+  draw         | "Draw"     | true
+  erase        | "Erase"    | true
+  pull         | "Pull"     | false
+}
+
+pub var tool = Tool.pull
+pub var ink = Ink.black
+pub var is_starting_figure = false
 var chosen: Int? = none
 
 // The figure that was last worked on, if it's still there.
@@ -14,10 +27,45 @@ pub live current: Int? = if @chosen is some(id) and sketchbook.scene.figures.has
 
 pub fn choose_figure(id: Int?) { @chosen = id }
 
-pub fn reframe() { viewport.frame(sketchbook.scene.bounds()) }
+pub fn choose_tool(picked: Tool) {
+  if not (picked.changes_strokes and @tool.changes_strokes) { @chosen = none }
+  @tool = picked
+  @is_starting_figure = false
+  viewport.stand(not picked.changes_strokes)
+  reframe()
+}
+
+pub fn choose_ink(picked: Ink) {
+  @ink = picked
+  if @tool != :draw { choose_tool(:draw) }
+}
+
+pub fn toggle_new_figure() {
+  if @tool != :draw { choose_tool(:draw) }
+  @is_starting_figure = not @is_starting_figure
+}
+
+pub fn reframe() {
+  viewport.frame(sketchbook.scene.lowered(if @tool.changes_strokes { 0 } else { 100 }).bounds())
+}
 
 pub fn draft_pull(id: Int, pull: Int) {
   @chosen = id
   sketchbook.draft(scene => scene.set_pull(id, pull.clamp(0, max_pull)))
   viewport.make_room_for(sketchbook.scene.bounds())
+}
+
+pub fn draft_stroke(stroke: Stroke) {
+  var id = @current
+  is_apart = @is_starting_figure
+  sketchbook.draft(scene => {
+    id = if is_apart {
+      scene.add([stroke], is_apart: true)
+    } else {
+      sketching.draw(edit scene, stroke, id)
+    }
+  })
+
+  @chosen = id
+  @is_starting_figure = false
 }

@@ -1,7 +1,8 @@
 // Turns presses and drags on the stage into changes. One pointer has the stage at a time.
 import ../rules/geometry { Point }
 import ../rules/handles { Handle, troupe_handles }
-import ../rules/sketching { figure_at }
+import ../rules/sketching { erase, figure_at }
+import ../rules/stroke { Stroke, extend_line, follow_pointer }
 import ./controls
 import ./sketchbook
 import ./viewport
@@ -11,7 +12,7 @@ pub const knob_height = 42.0
 const knob_reach = 28.0
 
 // In a pull, the figure's pull is the pointer's height plus `offset`.
-type Gesture = idle | pulling(figure: Int, offset: Int)
+type Gesture = idle | pulling(figure: Int, offset: Int) | drawing | erasing(last: Point)
 
 // x and y are in pixels, since the world may move under a pointer that's held still.
 type Pointer { id: Int, x: F64, y: F64 }
@@ -19,12 +20,29 @@ type Pointer { id: Int, x: F64, y: F64 }
 var gesture = Gesture.idle
 var pointer = Pointer { id: 0, x: 0.0, y: 0.0 }
 
-pub live handles = troupe_handles(sketchbook.scene)
+// The points of the stroke that's being drawn.
+pub var trail = List<Point>()
+
+pub live handles = troupe_handles(viewport.shown)
 pub live is_pulling = @gesture is :pulling(_, _)
 
 pub fn press(event: PointerEvent) {
   if event.button != 0 or @gesture != :idle { return }
   @pointer = Pointer { id: event.id, x: event.x, y: event.y }
+  match controls.tool {
+    :draw | :erase => start_marking()
+    :pull => start_pull()
+  }
+}
+
+// The paper has to be still before it's marked.
+fn start_marking() {
+  viewport.settle()
+  @gesture = if controls.tool == :draw { :drawing } else { :erasing(pointed_at()) }
+  advance()
+}
+
+fn start_pull() {
   point = pointed_at()
   id = pressed_figure(point) else return
   controls.choose_figure(id)
@@ -39,9 +57,9 @@ pub fn move(event: PointerEvent) {
 
 pub fn release(event: PointerEvent) {
   if event.id != @pointer.id or @gesture == :idle { return }
-  @gesture = :idle
+  if @gesture == :drawing { controls.draft_stroke(Stroke(controls.ink, @trail)) }
   sketchbook.keep_draft()
-  controls.reframe()
+  finish()
 }
 
 pub fn lose_pointer(event: PointerEvent) {
@@ -50,9 +68,14 @@ pub fn lose_pointer(event: PointerEvent) {
 
 pub fn cancel() {
   if @gesture == :idle { return }
-  @gesture = :idle
   sketchbook.drop_draft()
-  controls.reframe()
+  finish()
+}
+
+fn finish() {
+  if @is_pulling { controls.reframe() }
+  @gesture = :idle
+  @trail = []
 }
 
 // A whole pull in one step, for the keyboard.
@@ -77,7 +100,16 @@ fn advance() {
   match @gesture {
     :idle => {}
     :pulling(id, offset) => controls.draft_pull(id, pointed_at().y + offset)
+    :drawing => follow_pointer(edit @trail, pointed_at())
+    :erasing(last) => rub_from(last)
   }
+}
+
+fn rub_from(last: Point) {
+  var path: List<Point> = [last]
+  extend_line(edit path, pointed_at())
+  sketchbook.draft(scene => erase(edit scene, path))
+  @gesture = :erasing(pointed_at())
 }
 
 fn pointed_at() -> Point { viewport.camera.point_at(@pointer.x, @pointer.y) }
@@ -85,7 +117,7 @@ fn pointed_at() -> Point { viewport.camera.point_at(@pointer.x, @pointer.y) }
 fn pressed_figure(point: Point) -> Int? {
   nearest = try @handles.min_by(handle => pixels_to_knob(handle, point).to_int_clamped())
   if pixels_to_knob(nearest, point) <= knob_reach { return nearest.figure }
-  figure_at(sketchbook.scene, point)
+  figure_at(viewport.shown, point)
 }
 
 fn pixels_to_knob(handle: Handle, point: Point) -> F64 {

@@ -1,4 +1,4 @@
-// Keeps the camera on the scene.
+// Keeps the camera on the scene, and eases the figures on and off their stilts.
 import page
 import ../rules/camera { Camera }
 import ../rules/geometry { Bounds }
@@ -7,15 +7,29 @@ import ./sketchbook
 pub var camera = Camera {}
 var framed = sketchbook.scene.bounds()
 
+// This goes from 0, where everyone is as they were drawn, to 1, where they're as they were pulled.
+var standing = 1.0
+var wanted_standing = 1.0
+
+live percent_standing = (@standing * 100.0).round().to_int_clamped(0, 100)
+pub live shown = sketchbook.scene.lowered(@percent_standing)
+
 live wanted_scale = @camera.scale_to_show(@framed)
-pub live is_moving = @camera.scale != @wanted_scale
+pub live is_moving = @camera.scale != @wanted_scale or @standing != @wanted_standing
 
 pub fn frame(bounds: Bounds) { @framed = bounds }
 
 // The camera only backs away during a pull. Coming closer would move the figure under the pointer.
 pub fn make_room_for(bounds: Bounds) { @framed = @framed.joined(bounds) }
 
-pub fn settle() { @camera.scale = @wanted_scale }
+pub fn stand(is_on_stilts: Bool) {
+  @wanted_standing = if is_on_stilts { 1.0 } else { 0.0 }
+}
+
+pub fn settle() {
+  @camera.scale = @wanted_scale
+  @standing = @wanted_standing
+}
 
 pub fn follow_stage_size() {
   await page.watch_rect("#stage", found => {
@@ -34,6 +48,7 @@ task glide {
     share = 1.0 - ((last_frame - now) / 90.0).exp()
     last_frame = now
     @camera.scale = approach(@camera.scale, @wanted_scale, share)
+    @standing = approach(@standing, @wanted_standing, share)
   }
 }
 

@@ -9,6 +9,24 @@ pub view Hint() {
 }
 
 fn hint() -> Text {
+  if sketchbook.scene.figures.is_empty() { return empty_hint() }
+  match controls.tool {
+    :draw if controls.is_starting_figure => "Your next line starts a figure of its own."
+    :draw => "Add three or more stripes or buttons, then choose Pull."
+    :erase => "Rub over a line to take it away."
+    :pull => pull_hint()
+  }
+}
+
+fn empty_hint() -> Text {
+  if controls.tool == :draw {
+    "Draw someone with long legs. Or a ladder, or a giraffe!"
+  } else {
+    "There's nobody here yet. Pick a crayon and draw."
+  }
+}
+
+fn pull_hint() -> Text {
   id = controls.current else return "Drag anyone upward to put them on stilts."
   describe_troupe(sketchbook.scene, id)
 }

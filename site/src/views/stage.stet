@@ -1,6 +1,6 @@
-import ../rules/svg { view_box }
+import ../rules/svg { point_list, view_box }
+import ../state/controls
 import ../state/gestures
-import ../state/sketchbook
 import ../state/viewport
 import ./figure { Strokes }
 import ./knobs { PullKnob }
@@ -16,6 +16,7 @@ pub view Stage() {
     viewBox={view_box(@visible)}
     role="group"
     aria-label="The parade"
+    class="tool-{controls.tool.name}"
     class.pulling={gestures.is_pulling}
     on.pointerdown={gestures.press(event)}
     on.pointermove={gestures.move(event)}
@@ -23,11 +24,37 @@ pub view Stage() {
     on.pointercancel={gestures.lose_pointer(event)}
   >
     <Scenery visible={@visible}/>
-    for id in sketchbook.scene.figures.keys() {
+    for id in viewport.shown.figures.keys() {
       <g class="figure" data-figure={id}>
-        <Strokes strokes={sketchbook.scene.pose(id).all_strokes()}/>
+        <Strokes strokes={viewport.shown.pose(id).all_strokes()}/>
       </g>
     }
-    for handle in gestures.handles { <PullKnob handle={handle}/> }
+    match controls.tool {
+      :draw => <Sketching/>
+      :erase => {}
+      :pull => for handle in gestures.handles { <PullKnob handle={handle}/> }
+    }
   </svg>
+}
+
+// The boxes show which strokes have been taken as one figure.
+view Sketching() {
+  for id, figure in viewport.shown.figures {
+    box = figure.bounds().padded(20)
+    <rect
+      class="outline"
+      class.current={id == controls.current and not controls.is_starting_figure}
+      x={box.left}
+      y={-box.top}
+      width={box.width()}
+      height={box.height()}
+      rx="24"
+    />
+  }
+  <polyline
+    id="trail"
+    class="crayon"
+    points={point_list(gestures.trail)}
+    stroke={controls.ink.color}
+  />
 }

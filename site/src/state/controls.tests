@@ -1,0 +1,65 @@
+import test_tabs { css, open_tab }
+import ../helpers {
+  bounds_of, cat, choose, drag, draw_robot, hint, lines_of, pull_of, robot, start_drag, umbrella,
+}
+
+with test_tabs
+
+test "a figure that's drawn by hand gains rungs, and goes back to what was drawn" {
+  tab = open_tab("/")
+  choose(tab, "Blank page")
+  tab.click("Green crayon")
+  draw_robot(tab, 0)
+  drawn = lines_of(tab, robot)
+  expect drawn.size == 5 and tab.count(css(".figure [stroke='#2f9e5b']")) == 5
+  expect (drawn[2][0].x + 60).abs() <= 2 and (drawn[2][0].y - 80).abs() <= 2
+
+  choose(tab, "Pull")
+  for _ in 0..4 { tab.press_in("Pull figure 1", "up") }
+  rungs = lines_of(tab, robot)[2..].map(rung => (rung[0].y + 5) / 10 * 10)
+  expect rungs.sorted() == [80, 160, 240, 320, 400, 480]
+  tab.press("home")
+  expect lines_of(tab, robot) == drawn
+}
+
+test "everyone steps down to be drawn on, and gets back up afterward" {
+  tab = open_tab("/")
+  tall = bounds_of(tab, umbrella, 0).top
+  choose(tab, "Red crayon")
+  expect bounds_of(tab, umbrella, 0).top == tall - 260
+  drag(tab, [(-435, 812), (-380, 812)])
+  flag = bounds_of(tab, umbrella, 7).top
+  choose(tab, "Pull")
+  expect bounds_of(tab, umbrella, 0).top == tall and bounds_of(tab, umbrella, 7).top == flag + 260
+}
+
+test "New figure keeps a stroke apart from the one that it touches" {
+  tab = open_tab("/")
+  choose(tab, "Blank page")
+  draw_robot(tab, 0)
+  tab.click("New figure")
+  drag(tab, [(60, 300), (200, 500)])
+  drag(tab, [(60, 300), (260, 460)])
+  expect tab.count(css(".outline")) == 2 and lines_of(tab, robot + 1).size == 2
+}
+
+test "a quick rub erases all that it crosses" {
+  tab = open_tab("/")
+  choose(tab, "Erase")
+  before = lines_of(tab, cat)
+  drag(tab, [(760, 30), (760, 145)])
+  expect lines_of(tab, cat) == before[2..]
+}
+
+test "a stroke that's called off leaves nothing, and an empty page says what to do" {
+  tab = open_tab("/")
+  choose(tab, "Blank page")
+  start_drag(tab, [(0, 0), (0, 200)])
+  expect tab.attribute(css("#trail"), "points") != ""
+  tab.press("escape")
+  tab.pointer_up()
+  expect tab.attribute(css("#trail"), "points") == "" and tab.count(css(".figure")) == 0
+  choose(tab, "Pull")
+  drag(tab, [(0, 0), (0, 200)])
+  expect hint(tab) == "There's nobody here yet. Pick a crayon and draw."
+}

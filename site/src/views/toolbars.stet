@@ -1,0 +1,54 @@
+import icons { Icon }
+import ../rules/stroke { Ink }
+import ../state/commands { run }
+import ../state/controls { Tool }
+
+pub view TopBar() {
+  <header>
+    <h1>"Put It on " <span>"Stilts"</span></h1>
+    <button class="ghost" on.click={run(:example)}>
+      <Icon name={icons.umbrella}/><span>"Example"</span>
+    </button>
+    <button on.click={run(:blank_page)}><Icon name={icons.file}/><span>"Blank page"</span></button>
+  </header>
+}
+
+pub view ToolBar() {
+  <footer>
+    <div class="crayons" role="group" aria-label="Crayons">
+      for ink in Ink.all { <Crayon ink={ink}/> }
+    </div>
+    <div class="tools" role="group" aria-label="Tools">
+      <ToolButton tool={:draw}><Icon name={icons.pencil}/></ToolButton>
+      <ToolButton tool={:erase}><Icon name={icons.eraser}/></ToolButton>
+      <ToolButton tool={:pull}><Icon name={icons.move_vertical}/></ToolButton>
+    </div>
+    <div class="tools switches" role="group" aria-label="Switches">
+      <button class="plain" aria-pressed={controls.is_starting_figure} on.click={run(:new_figure)}>
+        <Icon name={icons.user_plus}/>"New figure"
+      </button>
+    </div>
+  </footer>
+}
+
+view ToolButton(tool: Tool, children: view()) {
+  <button class="plain" aria-pressed={controls.tool == tool} on.click={run(:tool(tool))}>
+    children()
+    {tool.label}
+  </button>
+}
+
+view Crayon(ink: Ink) {
+  <button
+    class="plain"
+    aria-label="{ink.label} crayon"
+    aria-pressed={controls.ink == ink and controls.tool == :draw}
+    on.click={run(:crayon(ink))}
+  >
+    <svg viewBox="0 0 28 80" aria-hidden="true">
+      <path d="M11 3q3-4 6 0l6 17h3v60H2V20h3z" fill={ink.color}/>
+      <path d="M2 30h24v50H2z" fill="white" opacity="0.3"/>
+      <path d="M2 38q4-4 8 0t8 0t8 0" fill="none" stroke="#0005" stroke-width="3"/>
+    </svg>
+  </button>
+}
