@@ -70,3 +70,6 @@
 .knob path { fill: none; stroke-linecap: round; stroke-linejoin: round }
 .knob .string { stroke: currentColor; stroke-width: 2; stroke-dasharray: 1 5 }
 .knob .symbol { stroke: white; stroke-width: 3 }
+.knob.linking { color: #c2367a; cursor: pointer }
+.knob.linking[aria-pressed="true"] { color: var(--ink) }
+.tool-link .figure { cursor: pointer }

@@ -38,10 +38,11 @@ pub fn pull_of(tab: BrowserTab, knob: Str) -> Int {
 
 // The points of one of a figure's lines, read back from the SVG.
 pub fn line_of(tab: BrowserTab, figure: Int, line: Int) -> List<Point> {
-  written = tab.attribute(
-    css("[data-figure='{figure}'] > polyline:nth-of-type({line + 1})"),
-    "points",
-  ) else ""
+  target = css("[data-figure='{figure}'] > polyline:nth-of-type({line + 1})")
+  read_points(tab.attribute(target, "points") else "")
+}
+
+pub fn read_points(written: Str) -> List<Point> {
   written.split(' ').list().filter_map(pair => {
     (x, y) = pair.cut(',')
     Point(try x.to_int(), -(try y?.to_int()))

@@ -11,6 +11,7 @@ pub table Tool | label: Str | changes_strokes: Bool {
   draw         | "Draw"     | true
   erase        | "Erase"    | true
   pull         | "Pull"     | false
+  link         | "Link"     | false
 }
 
 pub var tool = Tool.pull
@@ -68,4 +69,17 @@ pub fn draft_stroke(stroke: Stroke) {
 
   @chosen = id
   @is_starting_figure = false
+}
+
+// The first figure that's picked waits for a second. Those two are then tied together, or untied.
+pub fn pick_for_link(id: Int) {
+  first = @current else return choose_figure(id)
+  @chosen = none
+  if first == id { return }
+  sketchbook.draft(scene => {
+    if scene.are_linked(first, id) { scene.unlink(first, id) } else { scene.link(first, id) }
+  })
+
+  sketchbook.keep_draft()
+  reframe()
 }

@@ -1,6 +1,7 @@
 import test_tabs { css, open_tab }
 import ../helpers {
-  bounds_of, cat, choose, drag, draw_robot, hint, lines_of, pull_of, robot, start_drag, umbrella,
+  bounds_of, cat, choose, drag, draw_robot, hint, lines_of, pull_of, ringmaster, robot, start_drag,
+  umbrella,
 }
 
 with test_tabs
@@ -62,4 +63,47 @@ test "a stroke that's called off leaves nothing, and an empty page says what to 
   choose(tab, "Pull")
   drag(tab, [(0, 0), (0, 200)])
   expect hint(tab) == "There's nobody here yet. Pick a crayon and draw."
+}
+
+test "two taps tie figures together, and two more untie them" {
+  tab = open_tab("/")
+  choose(tab, "Link")
+  tab.click("Link figure 5")
+  expect hint(tab) == "Now tap the other one."
+  tab.click("Link figure 6")
+  expect tab.count(css(".ribbon")) == 4
+  choose(tab, "Pull")
+  tab.press_in("Pull figure 5 and its friends", "pageup")
+  expect tab.count(css(".knob")) == 2
+
+  choose(tab, "Link")
+  tab.press_in("Link figure 6", "enter")
+  tab.press_in("Link figure 5", "space")
+  choose(tab, "Pull")
+  tab.press_in("Pull figure 5", "home")
+  expect tab.count(css(".ribbon")) == 3 and pull_of(tab, "Pull figure 6") == 300
+}
+
+test "a drag ties figures too, and the ribbon's ends are on their ink" {
+  tab = open_tab("/")
+  choose(tab, "Link")
+  drag(tab, [(-290, 690), (760, 440)])
+  written = tab.attribute(css(":nth-child(4 of .ribbon) > polyline:first-of-type"), "points")
+  [from, .., to] = helpers.read_points(written else "") else panic("there's no ribbon")
+  expect lines_of(tab, ringmaster).flatten().has(from) and lines_of(tab, cat).flatten().has(to)
+}
+
+test "a half-made link is dropped by a second tap, the sky or another tool" {
+  tab = open_tab("/")
+  choose(tab, "Link")
+  for way in 0..3 {
+    tab.click("Link figure 5")
+    match way {
+      0 => tab.click("Link figure 5")
+      1 => drag(tab, [(500, 1000)])
+      else => for tool in ["Pull", "Link"] { choose(tab, tool) }
+    }
+
+    expect tab.count(css(".knob[aria-pressed=true]")) == 0 and tab.count(css(".ribbon")) == 3
+  }
 }

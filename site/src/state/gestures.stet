@@ -1,6 +1,6 @@
 // Turns presses and drags on the stage into changes. One pointer has the stage at a time.
 import ../rules/geometry { Point }
-import ../rules/handles { Handle, troupe_handles }
+import ../rules/handles { Handle, figure_handles, troupe_handles }
 import ../rules/sketching { erase, figure_at }
 import ../rules/stroke { Stroke, extend_line, follow_pointer }
 import ./controls
@@ -12,7 +12,12 @@ pub const knob_height = 42.0
 const knob_reach = 28.0
 
 // In a pull, the figure's pull is the pointer's height plus `offset`.
-type Gesture = idle | pulling(figure: Int, offset: Int) | drawing | erasing(last: Point)
+type Gesture =
+  | idle
+  | pulling(figure: Int, offset: Int)
+  | drawing
+  | erasing(last: Point)
+  | linking(from: Int)
 
 // x and y are in pixels, since the world may move under a pointer that's held still.
 type Pointer { id: Int, x: F64, y: F64 }
@@ -23,7 +28,12 @@ var pointer = Pointer { id: 0, x: 0.0, y: 0.0 }
 // The points of the stroke that's being drawn.
 pub var trail = List<Point>()
 
-pub live handles = troupe_handles(viewport.shown)
+pub live handles = if controls.tool == :link {
+  figure_handles(viewport.shown)
+} else {
+  troupe_handles(viewport.shown)
+}
+
 pub live is_pulling = @gesture is :pulling(_, _)
 
 pub fn press(event: PointerEvent) {
@@ -32,6 +42,7 @@ pub fn press(event: PointerEvent) {
   match controls.tool {
     :draw | :erase => start_marking()
     :pull => start_pull()
+    :link => start_link()
   }
 }
 
@@ -49,6 +60,18 @@ fn start_pull() {
   @gesture = :pulling(id, sketchbook.scene.figures[id].pull - point.y)
 }
 
+fn start_link() {
+  id = pressed_figure(pointed_at()) else return controls.choose_figure(none)
+  @gesture = :linking(id)
+}
+
+// A tap picks one figure, and a drag from one to another picks both.
+fn end_link(from: Int) {
+  to = pressed_figure(pointed_at()) else return
+  if to != from { controls.choose_figure(from) }
+  controls.pick_for_link(to)
+}
+
 pub fn move(event: PointerEvent) {
   if event.id != @pointer.id or @gesture == :idle { return }
   @pointer = Pointer { id: event.id, x: event.x, y: event.y }
@@ -58,6 +81,7 @@ pub fn move(event: PointerEvent) {
 pub fn release(event: PointerEvent) {
   if event.id != @pointer.id or @gesture == :idle { return }
   if @gesture == :drawing { controls.draft_stroke(Stroke(controls.ink, @trail)) }
+  if @gesture is :linking(from) { end_link(from) }
   sketchbook.keep_draft()
   finish()
 }
@@ -98,7 +122,7 @@ task pull_while_held {
 
 fn advance() {
   match @gesture {
-    :idle => {}
+    :idle | :linking(_) => {}
     :pulling(id, offset) => controls.draft_pull(id, pointed_at().y + offset)
     :drawing => follow_pointer(edit @trail, pointed_at())
     :erasing(last) => rub_from(last)

@@ -15,6 +15,10 @@ fn hint() -> Text {
     :draw => "Add three or more stripes or buttons, then choose Pull."
     :erase => "Rub over a line to take it away."
     :pull => pull_hint()
+    :link if sketchbook.scene.figures.size == 1 =>
+      "Draw a second figure, and you can tie them together."
+    :link if controls.current is none => "Tap two figures to tie them together, or to untie them."
+    :link => "Now tap the other one."
   }
 }
 

@@ -1,9 +1,12 @@
 import ../rules/caption { meters }
 import ../rules/growth { max_pull }
 import ../rules/handles { Handle }
+import ../state/commands { run }
+import ../state/controls
 import ../state/gestures { knob_height }
 import ../state/viewport
 
+// A pointer's presses on a knob are heard by the stage, so the knobs only handle keys.
 table pull_for_key(key: Str) -> Int? {
   "ArrowUp" or "ArrowRight"  => 60
   "ArrowDown" or "ArrowLeft" => -60
@@ -38,6 +41,20 @@ pub view PullKnob(handle: Handle) {
     }
   >
     <Knob handle={handle} symbol="M-7 -4l7-7 7 7M-7 4l7 7 7-7"/>
+  </g>
+}
+
+pub view LinkKnob(handle: Handle) {
+  <g
+    class="knob linking"
+    role="button"
+    tabindex="0"
+    aria-label="Link figure {handle.number}"
+    aria-pressed={controls.current == handle.figure}
+    on.keydown.enter={run(:pick_for_link(handle.figure))}
+    on.keydown.space.prevent={run(:pick_for_link(handle.figure))}
+  >
+    <Knob handle={handle} symbol="M-9 -6L9 6V-6L-9 6z"/>
   </g>
 }
 

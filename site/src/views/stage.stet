@@ -1,9 +1,10 @@
+import ../rules/ribbons { ribbon }
 import ../rules/svg { point_list, view_box }
 import ../state/controls
 import ../state/gestures
 import ../state/viewport
 import ./figure { Strokes }
-import ./knobs { PullKnob }
+import ./knobs { LinkKnob, PullKnob }
 import ./scenery { Scenery }
 
 pub view Stage() {
@@ -29,10 +30,14 @@ pub view Stage() {
         <Strokes strokes={viewport.shown.pose(id).all_strokes()}/>
       </g>
     }
+    for i, link in viewport.shown.links key i {
+      <g class="ribbon"><Strokes strokes={ribbon(viewport.shown, link)}/></g>
+    }
     match controls.tool {
       :draw => <Sketching/>
       :erase => {}
       :pull => for handle in gestures.handles { <PullKnob handle={handle}/> }
+      :link => for handle in gestures.handles { <LinkKnob handle={handle}/> }
     }
   </svg>
 }

@@ -22,6 +22,7 @@ pub view ToolBar() {
       <ToolButton tool={:draw}><Icon name={icons.pencil}/></ToolButton>
       <ToolButton tool={:erase}><Icon name={icons.eraser}/></ToolButton>
       <ToolButton tool={:pull}><Icon name={icons.move_vertical}/></ToolButton>
+      <ToolButton tool={:link}><Icon name={icons.link}/></ToolButton>
     </div>
     <div class="tools switches" role="group" aria-label="Switches">
       <button class="plain" aria-pressed={controls.is_starting_figure} on.click={run(:new_figure)}>
