@@ -1,12 +1,25 @@
+import widgets/shortcuts
+import widgets/tooltips
+import ./state/commands
 import ./state/gestures
+import ./views/help { Help }
 import ./views/hint { Hint }
 import ./views/stage { Stage }
 import ./views/toolbars { ToolBar, TopBar }
 
+var listener = shortcuts.Listener()
+
+fn press_key(event: KeyEvent) {
+  if event.key == "Escape" { gestures.cancel() }
+  if @listener.press(event, commands.keys) is some(action) { commands.run(action) }
+}
+
 view Page() {
-  <div class="app light" on.keydown.escape={gestures.cancel()}>
+  <div class="app light" on.keydown={press_key(event)}>
     <TopBar/>
     <main><Hint/><Stage/></main>
     <ToolBar/>
+    <tooltips.Tooltips/>
+    if commands.shows_help { <Help/> }
   </div>
 }

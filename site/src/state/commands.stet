@@ -1,4 +1,5 @@
-// What the buttons do.
+// What the buttons and the keys do.
+import widgets/shortcuts { Command }
 import ../rules/example { example_scene }
 import ../rules/scene { Scene }
 import ../rules/stroke { Ink }
@@ -6,7 +7,31 @@ import ./controls { Tool }
 import ./gestures
 import ./sketchbook
 
-pub type Action = tool(Tool) | crayon(Ink) | new_figure | pick_for_link(Int) | blank_page | example
+pub type Action =
+  | tool(Tool)
+  | crayon(Ink)
+  | new_figure
+  | pick_for_link(Int)
+  | blank_page
+  | example
+  | undo
+  | redo
+  | help
+
+pub const keys: List<Command<Action>> = [
+  Command { id: :tool(:draw), label: "Draw", keys: "d" },
+  Command { id: :tool(:erase), label: "Erase", keys: "e" },
+  Command { id: :tool(:pull), label: "Pull", keys: "p" },
+  Command { id: :tool(:link), label: "Link", keys: "l" },
+  Command { id: :new_figure, label: "New figure", keys: "n" },
+  Command { id: :undo, label: "Undo", keys: "mod+z" },
+  Command { id: :redo, label: "Redo", keys: "mod+shift+z" },
+  Command { id: :help, label: "Help", keys: "?" },
+]
+
+pub var shows_help = false
+
+pub fn close_help() { @shows_help = false }
 
 // A second finger can press a button in the middle of a gesture, so that's called off first.
 pub fn run(action: Action) {
@@ -18,6 +43,9 @@ pub fn run(action: Action) {
     :pick_for_link(id) => controls.pick_for_link(id)
     :blank_page => start_over(Scene(), :draw)
     :example => start_over(example_scene(), :pull)
+    :undo => travel(() => sketchbook.step_back())
+    :redo => travel(() => sketchbook.step_forward())
+    :help => @shows_help = true
   }
 }
 
@@ -26,4 +54,14 @@ fn start_over(fresh: Scene, tool: Tool) {
   sketchbook.keep_draft()
   controls.choose_figure(none)
   controls.choose_tool(tool)
+}
+
+// A pull can't be seen while everyone is off their stilts, so undoing one puts them back on.
+fn travel(step: fn()) {
+  before = sketchbook.scene
+  step()
+  was_pull = sketchbook.scene != before and sketchbook.scene.lowered(0) == before.lowered(0)
+  if was_pull and controls.tool.changes_strokes { controls.choose_tool(:pull) }
+  if controls.tool == :link { controls.choose_figure(none) }
+  controls.reframe()
 }

@@ -1,10 +1,12 @@
-// The scene that's being worked on.
+// The scene that's being worked on, and its earlier versions.
+import extra/undo
 import ../rules/example { example_scene }
 import ../rules/scene { Scene }
 
 // While a gesture is under way, `scene` is a draft, and `kept` is how things were before it.
 pub var scene = example_scene()
 var kept = @scene
+pub var history = undo.History<Scene>.new(max_steps: 200)
 
 pub fn draft(make_change: fn(edit Scene)) {
   var changed = @scene
@@ -12,6 +14,18 @@ pub fn draft(make_change: fn(edit Scene)) {
   @scene = changed
 }
 
-pub fn keep_draft() { @kept = @scene }
+pub fn keep_draft() {
+  if @scene == @kept { return }
+  @history.record(@kept)
+  @kept = @scene
+}
 
 pub fn drop_draft() { @scene = @kept }
+
+pub fn step_back() {
+  if @history.undo(edit @scene) { @kept = @scene }
+}
+
+pub fn step_forward() {
+  if @history.redo(edit @scene) { @kept = @scene }
+}

@@ -1,11 +1,19 @@
 import icons { Icon }
 import ../rules/stroke { Ink }
-import ../state/commands { run }
+import ../state/commands { Action, run }
 import ../state/controls { Tool }
+import ../state/sketchbook
 
 pub view TopBar() {
   <header>
     <h1>"Put It on " <span>"Stilts"</span></h1>
+    <IconButton label="Undo" action={:undo} disabled={not sketchbook.history.can_undo()}>
+      <Icon name={icons.undo_2}/>
+    </IconButton>
+    <IconButton label="Redo" action={:redo} disabled={not sketchbook.history.can_redo()}>
+      <Icon name={icons.redo_2}/>
+    </IconButton>
+    <IconButton label="Help" action={:help}><Icon name={icons.circle_question_mark}/></IconButton>
     <button class="ghost" on.click={run(:example)}>
       <Icon name={icons.umbrella}/><span>"Example"</span>
     </button>
@@ -30,6 +38,12 @@ pub view ToolBar() {
       </button>
     </div>
   </footer>
+}
+
+view IconButton(label: Str, action: Action, children: view(), ...button) {
+  <button class="ghost icon" aria-label={label} data-tip={label} on.click={run(action)} ...>
+    children()
+  </button>
 }
 
 view ToolButton(tool: Tool, children: view()) {

@@ -1,0 +1,28 @@
+import widgets/dialog
+import widgets/shortcuts
+import ../state/commands
+
+pub view Help() {
+  <dialog.Dialog aria-label="How it works" on.close={commands.close_help()}>
+    <h2 tabindex="-1" autofocus>"How it works"</h2>
+    <ol>
+      <li>
+        <b>"Draw "</b>
+        "someone, with three or more evenly spaced stripes, rungs or buttons. "
+        "Lines that touch become one figure. To keep the next line apart, press New figure."
+      </li>
+      <li>
+        <b>"Pull "</b>
+        "them upward. The plain parts grow, and the marks multiply. "
+        "Push them down again to get your drawing back."
+      </li>
+      <li><b>"Link "</b>"each person to an umbrella, and they'll all keep hold of it."</li>
+    </ol>
+    <details>
+      <summary>"Keys"</summary>
+      <p>"Tab to a knob, and pull it with the arrow keys."</p>
+      <shortcuts.Sheet commands={commands.keys}/>
+    </details>
+    <button class="primary" on.click={commands.close_help()}>"Got it"</button>
+  </dialog.Dialog>
+}
