@@ -1,12 +1,19 @@
 // Points and boxes. Coordinates are whole numbers, so that moving something and moving it back is
 // exact. x runs right from the middle of the stage, and y runs up from the ground.
 
+// Nothing is drawn farther out than this, however far the camera backs away.
+pub const paper_edge = 20_000
+
 pub data Point { x: Int, y: Int }
 
 pub fn Point.new(x: Int, y: Int) -> Point { Point { x, y } }
 
 pub fn Point.nearest(x: F64, y: F64) -> Point {
   Point(x.round().to_int_clamped(), y.round().to_int_clamped())
+}
+
+pub fn Point.on_paper(self) -> Point {
+  Point(@x.clamp(-paper_edge, paper_edge), @y.clamp(-paper_edge, paper_edge))
 }
 
 pub fn Point.squared_distance(self, other: Point) -> Int {

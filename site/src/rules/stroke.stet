@@ -1,4 +1,5 @@
 // A stroke is one line of crayon, from where it touched the paper to where it left.
+import json { Json }
 import ./geometry { Bounds, Point }
 
 // A stroke's points are kept about this far apart, so that it can bend at any height.
@@ -16,6 +17,8 @@ pub table Ink | label: Str | color: Literal | tint: Literal {
   pink        | "Pink"     | "#ec5f9f"      | "#ffdeed"
   brown       | "Brown"    | "#8a5634"      | "#e3b98f"
 }
+
+pub Ink is Json
 
 pub data Stroke { ink: Ink, points: List<Point>, is_filled: Bool = false }
 

@@ -17,6 +17,7 @@ pub type Action =
   | undo
   | redo
   | help
+  | reopen
 
 pub const keys: List<Command<Action>> = [
   Command { id: :tool(:draw), label: "Draw", keys: "d" },
@@ -45,6 +46,7 @@ pub fn run(action: Action) {
     :example => start_over(example_scene(), :pull)
     :undo => travel(() => sketchbook.step_back())
     :redo => travel(() => sketchbook.step_forward())
+    :reopen => follow_other_tab()
     :help => @shows_help = true
   }
 }
@@ -54,6 +56,12 @@ fn start_over(fresh: Scene, tool: Tool) {
   sketchbook.keep_draft()
   controls.choose_figure(none)
   controls.choose_tool(tool)
+}
+
+fn follow_other_tab() {
+  sketchbook.reopen()
+  controls.choose_figure(none)
+  controls.reframe()
 }
 
 // A pull can't be seen while everyone is off their stilts, so undoing one puts them back on.

@@ -124,7 +124,7 @@ fn advance() {
   match @gesture {
     :idle | :linking(_) => {}
     :pulling(id, offset) => controls.draft_pull(id, pointed_at().y + offset)
-    :drawing => follow_pointer(edit @trail, pointed_at())
+    :drawing => follow_pointer(edit @trail, pointed_at().on_paper())
     :erasing(last) => rub_from(last)
   }
 }
