@@ -18,6 +18,7 @@
 }
 
 .app > main {
+  position: relative;
   display: grid;
   grid-template: 3rem minmax(0, 1fr) / minmax(0, 1fr);
   background: linear-gradient(#cfe9fb, #eef8fd 55%, var(--paper) 90%);
@@ -73,3 +74,28 @@
 .knob.linking { color: #c2367a; cursor: pointer }
 .knob.linking[aria-pressed="true"] { color: var(--ink) }
 .tool-link .figure { cursor: pointer }
+
+.finding-stretches { --finding: #35d07f66 }
+.finding-firm { --finding: #6a6f9a26 }
+.finding-repeats { --finding: #7db4ff }
+.finding-added { --finding: #ffe45c }
+.xray rect { fill: var(--finding) }
+#stage:has(.xray) .figure polygon { fill: transparent }
+
+.legend {
+  position: absolute;
+  bottom: 0.6rem;
+  justify-self: center;
+  display: flex;
+  gap: 0.7rem;
+  margin: 0;
+  padding: 0.25rem 0.8rem;
+  border-radius: 1rem;
+  background: white;
+  font-size: min(0.85rem, 2.9vw);
+  white-space: nowrap;
+  pointer-events: none;
+}
+
+.legend li { display: flex; align-items: center; gap: 0.3em; margin: 0 }
+.legend li::before { content: ""; width: 1em; height: 1em; border-radius: 3px; background: var(--finding) }

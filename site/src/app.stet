@@ -6,6 +6,7 @@ import ./views/help { Help }
 import ./views/hint { Hint }
 import ./views/stage { Stage }
 import ./views/toolbars { ToolBar, TopBar }
+import ./views/xray { Legend }
 
 var listener = shortcuts.Listener()
 
@@ -17,7 +18,11 @@ fn press_key(event: KeyEvent) {
 view Page() {
   <div class="app light" on.keydown={press_key(event)}>
     <TopBar/>
-    <main><Hint/><Stage/></main>
+    <main>
+      <Hint/>
+      <Stage/>
+      if commands.shows_xray { <Legend/> }
+    </main>
     <ToolBar/>
     <tooltips.Tooltips/>
     if commands.shows_help { <Help/> }

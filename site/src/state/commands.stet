@@ -16,6 +16,7 @@ pub type Action =
   | example
   | undo
   | redo
+  | xray
   | help
   | reopen
 
@@ -25,11 +26,13 @@ pub const keys: List<Command<Action>> = [
   Command { id: :tool(:pull), label: "Pull", keys: "p" },
   Command { id: :tool(:link), label: "Link", keys: "l" },
   Command { id: :new_figure, label: "New figure", keys: "n" },
+  Command { id: :xray, label: "X-ray", keys: "x" },
   Command { id: :undo, label: "Undo", keys: "mod+z" },
   Command { id: :redo, label: "Redo", keys: "mod+shift+z" },
   Command { id: :help, label: "Help", keys: "?" },
 ]
 
+pub var shows_xray = false
 pub var shows_help = false
 
 pub fn close_help() { @shows_help = false }
@@ -47,6 +50,7 @@ pub fn run(action: Action) {
     :undo => travel(() => sketchbook.step_back())
     :redo => travel(() => sketchbook.step_forward())
     :reopen => follow_other_tab()
+    :xray => @shows_xray = not @shows_xray
     :help => @shows_help = true
   }
 }

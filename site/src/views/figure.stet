@@ -1,3 +1,4 @@
+import ../rules/geometry { Bounds }
 import ../rules/stroke { Stroke }
 import ../rules/svg { point_list }
 
@@ -11,4 +12,8 @@ pub view Strokes(strokes: [Stroke]) {
   for i, stroke in strokes key i {
     <polyline class="crayon" points={point_list(stroke.points)} stroke={stroke.ink.color}/>
   }
+}
+
+pub view Area(bounds: Bounds, ...rect) {
+  <rect x={bounds.left} y={-bounds.top} width={bounds.width()} height={bounds.height()} .../>
 }

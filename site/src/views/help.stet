@@ -17,6 +17,7 @@ pub view Help() {
         "Push them down again to get your drawing back."
       </li>
       <li><b>"Link "</b>"each person to an umbrella, and they'll all keep hold of it."</li>
+      <li><b>"X-ray "</b>"shows which slices will stretch, and which marks will repeat."</li>
     </ol>
     <details>
       <summary>"Keys"</summary>

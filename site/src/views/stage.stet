@@ -1,11 +1,13 @@
 import ../rules/ribbons { ribbon }
 import ../rules/svg { point_list, view_box }
+import ../state/commands
 import ../state/controls
 import ../state/gestures
 import ../state/viewport
-import ./figure { Strokes }
+import ./figure { Area, Strokes }
 import ./knobs { LinkKnob, PullKnob }
 import ./scenery { Scenery }
+import ./xray { XRay }
 
 pub view Stage() {
   live visible = viewport.camera.visible()
@@ -25,6 +27,7 @@ pub view Stage() {
     on.pointercancel={gestures.lose_pointer(event)}
   >
     <Scenery visible={@visible}/>
+    if commands.shows_xray { <XRay scene={viewport.shown}/> }
     for id in viewport.shown.figures.keys() {
       <g class="figure" data-figure={id}>
         <Strokes strokes={viewport.shown.pose(id).all_strokes()}/>
@@ -45,14 +48,10 @@ pub view Stage() {
 // The boxes show which strokes have been taken as one figure.
 view Sketching() {
   for id, figure in viewport.shown.figures {
-    box = figure.bounds().padded(20)
-    <rect
+    <Area
       class="outline"
       class.current={id == controls.current and not controls.is_starting_figure}
-      x={box.left}
-      y={-box.top}
-      width={box.width()}
-      height={box.height()}
+      bounds={figure.bounds().padded(20)}
       rx="24"
     />
   }

@@ -36,6 +36,9 @@ pub view ToolBar() {
       <button class="plain" aria-pressed={controls.is_starting_figure} on.click={run(:new_figure)}>
         <Icon name={icons.user_plus}/>"New figure"
       </button>
+      <button class="plain" aria-pressed={commands.shows_xray} on.click={run(:xray)}>
+        <Icon name={icons.scan_line}/>"X-ray"
+      </button>
     </div>
   </footer>
 }
