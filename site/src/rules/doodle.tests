@@ -33,6 +33,11 @@ test "stripes fill the body from end to end" {
   expect stripes.all(stripe => stripe.bounds().height() == 10)
 }
 
+test "a hand that hangs beside a striped shirt leaves no bare patch below it" {
+  pose = pulled(clown() + [line(:blue, [(40, 300), (90, 140)])], 900)
+  expect pose.strokes[5] == clown()[5]
+}
+
 test "buttons beside an arm stay level with it" (pull: Pull) {
   body = [line(:black, [(0, 0), (0, 400)]), line(:black, [(0, 200), (150, 210)])]
   buttons = [100, 150, 200, 250].map(y => circle(:red, (30, y), 12))

@@ -2,8 +2,8 @@
 import ./doodle { Doodle }
 import ./geometry { Point }
 
-// Places that are this much farther apart than the nearest ones count as touching too.
-const touch_margin = 10
+// A hand that was drawn this close to something was meant to hold it.
+const touching_distance = 40
 
 // Every pair of points is tried, so a huge scribble is sampled.
 const most_samples = 1200
@@ -23,8 +23,9 @@ pub fn find_grips(first: Doodle, second: Doodle) -> (Point, Point) {
 
 fn lowest_touch(pairs: [(Point, Point)]) -> (Point, Point)? {
   nearest = try pairs.map(((a, b)) => a.distance(b)).min()
-  touching = pairs.filter(((a, b)) => a.distance(b) <= nearest + touch_margin)
-  touching.min_by(((a, b)) => (a.y + b.y, a.distance(b)))
+  touching = pairs.filter(((a, b)) => a.distance(b) <= max(nearest, touching_distance))
+  lowest = try touching.map(((a, _)) => a.y).min()
+  touching.min_by(((a, b)) => (a.y > lowest + touching_distance * 2, a.distance(b), a.y))
 }
 
 fn is_foot(doodle: Doodle, point: Point) -> Bool {

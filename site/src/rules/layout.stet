@@ -75,7 +75,7 @@ fn batches_that_fit(pattern: Pattern, gaps: Int, length: Int, extra: Int) -> Int
   batch_height = cycle * pattern.pitch()
   nearest = (extra + batch_height / 2) / batch_height
   spacing = (length + extra) / (gaps + nearest * cycle)
-  is_roomy = spacing * 4 >= pattern.pitch() * 3
+  is_roomy = spacing * 3 >= pattern.pitch() * 2
     and pattern.marks.all(mark => mark.bounds.height() + clearance <= spacing)
   if is_roomy { nearest } else { extra / batch_height }
 }

@@ -72,3 +72,11 @@ test "a ring of links is fine, but no link is made twice, or from a figure to it
   scene.set_pull(2, 70)
   expect scene.links.size == 3 and pulls(scene) == [70, 70, 70, 0]
 }
+
+test "a hand that just misses the pole holds it, even though the canopy rests on the head" {
+  var scene = Scene()
+  scene.add(person(0))
+  scene.add([line(:red, [(120, 120), (120, 380)]), line(:red, [(-80, 380), (320, 380)])])
+  scene.link(2, 1)
+  expect scene.links[0].second.at == Point(96, 200)
+}

@@ -88,7 +88,7 @@ fn Slices.mark_margins(edit self, pattern: Pattern, patterns: [Pattern]) {
   area = pattern.bounds()
   for band in @bands() {
     overlap = min(band.top, area.top) - max(band.bottom, area.bottom)
-    if band.kind != :plain or overlap < pattern.pitch() { continue }
+    if band.kind != :plain or overlap < shortest_band { continue }
     for (bottom, top) in [(band.bottom, area.bottom), (area.top, band.top)] {
       if top - bottom > pattern.pitch() * 2 { continue }
       for y in bottom..top {
