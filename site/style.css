@@ -19,6 +19,7 @@
 
 .app > main {
   position: relative;
+  overflow: clip;
   display: grid;
   grid-template: 3rem minmax(0, 1fr) / minmax(0, 1fr);
   background: linear-gradient(#cfe9fb, #eef8fd 55%, var(--paper) 90%);
@@ -27,18 +28,19 @@
 #stage {
   width: 100%;
   height: 100%;
+  overflow: visible;
   touch-action: none;
   user-select: none;
 }
 
 .crayon {
   fill: none;
-  stroke-width: 9;
   stroke-linecap: round;
   stroke-linejoin: round;
 }
 
 #hint {
+  z-index: 1;
   place-self: center;
   margin: 0;
   padding-inline: 0.75rem;

@@ -30,6 +30,9 @@ pub fn Camera.visible(self) -> Bounds {
   Bounds.around([@point_at(0.0, 0.0), @point_at(@width, @height)])
 }
 
+// Lines are drawn thicker from far away, so that they don't fade to hairs.
+pub fn Camera.line_width(self) -> F64 { (@scale * 2.2).clamp(9.0, 12.0) }
+
 test "the camera shows all that it's asked to" (left: u16, right: u16, top: u16) {
   bounds = Bounds { left: -Int(left), right, bottom: 0, top }
   stage = each(Camera {}, Camera { width: 390.0, height: 560.0 })

@@ -1,7 +1,7 @@
 // The knobs that float above the figures.
-import ./geometry { Point }
+import ./geometry { Bounds, Point }
 import ./growth { Pull }
-import ./scene { Scene }
+import ./scene { Figure, Scene }
 
 // `at` is the top of the figure, and `number` counts the figures from the left.
 pub data Handle { key figure: Int, number: Int, at: Point, pull: Pull, troupe_size: Int }
@@ -10,7 +10,7 @@ pub fn figure_handles(scene: Scene) -> List<Handle> {
   ids = scene.figures.keys().sorted_by(id => scene.figures[id].bounds().center().x)
   List.filled_by(ids.size, i => {
     figure = scene.figures[ids[i]]
-    at = Point(figure.bounds().center().x, figure.bounds().top)
+    at = crown(figure)
     Handle {
       figure: ids[i],
       number: i + 1,
@@ -19,6 +19,14 @@ pub fn figure_handles(scene: Scene) -> List<Handle> {
       troupe_size: scene.troupe(ids[i]).size,
     }
   })
+}
+
+// The middle of a figure's highest part, such as a giraffe's head.
+fn crown(figure: Figure) -> Point {
+  drawn = figure.doodle.bounds
+  points = figure.doodle.strokes.flat_map(stroke => stroke.points)
+  highest = points.filter(point => point.y >= drawn.top - drawn.height() / 10)
+  Point(Bounds.around(highest).center().x, figure.bounds().top)
 }
 
 // Linked figures share one handle, which is on the tallest.

@@ -18,12 +18,17 @@ pub fn highlights(doodle: Doodle, pose: Pose) -> List<Highlight> {
   bands(doodle, pose) + repeated + pose.copies.map(added => around(:added, added.strokes))
 }
 
+// A band is only as wide as its ink, so that an umbrella's pole doesn't color the people under it.
 fn bands(doodle: Doodle, pose: Pose) -> List<Highlight> {
+  points = pose.all_strokes().flat_map(stroke => stroke.points)
   var found = List<Highlight>(), y = doodle.bounds.bottom
   for alike in pose.growth.gives.chunks_by(gives => gives) {
     bottom = y + pose.growth.lift(y)
     y += alike.size
-    area = Bounds { ..doodle.bounds.padded(12), bottom, top: y + pose.growth.lift(y) }
+    top = y + pose.growth.lift(y)
+    ink = points.filter(point => bottom <= point.y <= top)
+    if ink.is_empty() { continue }
+    area = Bounds { ..Bounds.around(ink).padded(24), bottom, top }
     found.push(Highlight { finding: if alike[0] { :stretches } else { :firm }, area })
   }
 

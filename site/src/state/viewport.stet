@@ -4,6 +4,12 @@ import ../rules/camera { Camera }
 import ../rules/geometry { Bounds }
 import ./sketchbook
 
+// How long the camera takes to get most of the way. It's gentle during a pull, or a figure would
+// shoot up to its limit as soon as it reached the top of the stage.
+const brisk_ms = 90.0
+const gentle_ms = 260.0
+
+var easing_ms = brisk_ms
 pub var camera = Camera {}
 var framed = sketchbook.scene.bounds()
 
@@ -17,10 +23,16 @@ pub live shown = sketchbook.scene.lowered(@percent_standing)
 live wanted_scale = @camera.scale_to_show(@framed)
 pub live is_moving = @camera.scale != @wanted_scale or @standing != @wanted_standing
 
-pub fn frame(bounds: Bounds) { @framed = bounds }
+pub fn frame(bounds: Bounds) {
+  @framed = bounds
+  @easing_ms = brisk_ms
+}
 
 // The camera only backs away during a pull. Coming closer would move the figure under the pointer.
-pub fn make_room_for(bounds: Bounds) { @framed = @framed.joined(bounds) }
+pub fn make_room_for(bounds: Bounds) {
+  @framed = @framed.joined(bounds)
+  @easing_ms = gentle_ms
+}
 
 pub fn stand(is_on_stilts: Bool) {
   @wanted_standing = if is_on_stilts { 1.0 } else { 0.0 }
@@ -42,10 +54,14 @@ pub fn follow_stage_size() {
 task glide {
   run while @is_moving
 
+  if Window.matches_media("(prefers-reduced-motion: reduce)") and @easing_ms == brisk_ms {
+    return settle()
+  }
+
   var last_frame = await Window.next_frame()
   loop {
     now = await Window.next_frame()
-    share = 1.0 - ((last_frame - now) / 90.0).exp()
+    share = 1.0 - ((last_frame - now) / @easing_ms).exp()
     last_frame = now
     @camera.scale = approach(@camera.scale, @wanted_scale, share)
     @standing = approach(@standing, @wanted_standing, share)

@@ -1,5 +1,6 @@
 // The hills and the sky. There's more to see higher up, for those who pull that far.
 import ../rules/geometry { Bounds }
+import ./figure { Area }
 
 // Each has an x, a height and a size.
 const clouds = [
@@ -11,8 +12,7 @@ const birds = [(-1250, 1750), (-1110, 1830), (-1000, 1720), (2300, 1150), (2440,
 
 pub view Scenery(visible: Bounds) {
   <g aria-hidden="true">
-    <circle cx="960" cy="-1060" r="150" fill="#fff6c9" opacity="0.6"/>
-    <circle cx="960" cy="-1060" r="96" fill="#ffe68a"/>
+    <Sun visible={visible}/>
     for i, (x, y, size) in clouds key i {
       <path
         transform="translate({x} {-y}) scale({size})"
@@ -25,7 +25,7 @@ pub view Scenery(visible: Bounds) {
       <path class="crayon" d="M{x} {-y}q30-34 56 4q26-38 56-4" stroke="#8fa9c9"/>
     }
     <Balloon/>
-    for hill in -4..=4 {
+    for hill in -6..=6 {
       <ellipse
         cx={hill * 1500 + 420}
         cy="40"
@@ -34,7 +34,17 @@ pub view Scenery(visible: Bounds) {
         fill="#e4f2d3"
       />
     }
-    <rect x={visible.left} y="0" width={visible.width()} height={-visible.bottom} fill="#b9df9f"/>
+    <Area bounds={Bounds { ..visible.padded(20), top: 0 }} fill="#b9df9f"/>
+  </g>
+}
+
+// The sun is far away, so it stays in its corner as the camera moves.
+view Sun(visible: Bounds) {
+  radius = min(visible.width(), visible.height()) / 14
+
+  <g transform="translate({visible.right - radius * 3} {radius * 2 - visible.top})">
+    <circle r={radius * 3 / 2} fill="#fff6c9" opacity="0.6"/>
+    <circle r={radius} fill="#ffe68a"/>
   </g>
 }
 

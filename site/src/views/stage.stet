@@ -20,6 +20,7 @@ pub view Stage() {
     role="group"
     aria-label="The parade"
     class="tool-{controls.tool.name}"
+    stroke-width={viewport.camera.line_width()}
     class.pulling={gestures.is_pulling}
     on.pointerdown={gestures.press(event)}
     on.pointermove={gestures.move(event)}
