@@ -17,6 +17,7 @@ pub type Action =
   | undo
   | redo
   | xray
+  | parade
   | help
   | reopen
 
@@ -27,6 +28,7 @@ pub const keys: List<Command<Action>> = [
   Command { id: :tool(:link), label: "Link", keys: "l" },
   Command { id: :new_figure, label: "New figure", keys: "n" },
   Command { id: :xray, label: "X-ray", keys: "x" },
+  Command { id: :parade, label: "Parade", keys: "m" },
   Command { id: :undo, label: "Undo", keys: "mod+z" },
   Command { id: :redo, label: "Redo", keys: "mod+shift+z" },
   Command { id: :help, label: "Help", keys: "?" },
@@ -40,6 +42,9 @@ pub fn close_help() { @shows_help = false }
 // A second finger can press a button in the middle of a gesture, so that's called off first.
 pub fn run(action: Action) {
   gestures.cancel()
+
+  // A figure that came back during a parade would be out of step with its troupe.
+  if action is :undo | :redo | :reopen { controls.stop_parade() }
   match action {
     :tool(tool) => controls.choose_tool(tool)
     :crayon(ink) => controls.choose_ink(ink)
@@ -51,6 +56,7 @@ pub fn run(action: Action) {
     :redo => travel(() => sketchbook.step_forward())
     :reopen => follow_other_tab()
     :xray => @shows_xray = not @shows_xray
+    :parade => controls.toggle_parade()
     :help => @shows_help = true
   }
 }

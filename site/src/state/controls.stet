@@ -17,6 +17,7 @@ pub table Tool | label: Str | changes_strokes: Bool {
 pub var tool = Tool.pull
 pub var ink = Ink.black
 pub var is_starting_figure = false
+pub var is_parading = false
 var chosen: Int? = none
 
 // The figure that was last worked on, if it's still there.
@@ -32,6 +33,7 @@ pub fn choose_tool(picked: Tool) {
   if not (picked.changes_strokes and @tool.changes_strokes) { @chosen = none }
   @tool = picked
   @is_starting_figure = false
+  @is_parading = false
   viewport.stand(not picked.changes_strokes)
   reframe()
 }
@@ -45,6 +47,13 @@ pub fn toggle_new_figure() {
   if @tool != :draw { choose_tool(:draw) }
   @is_starting_figure = not @is_starting_figure
 }
+
+pub fn toggle_parade() {
+  if @tool != :pull { choose_tool(:pull) }
+  @is_parading = not @is_parading
+}
+
+pub fn stop_parade() { @is_parading = false }
 
 pub fn reframe() {
   viewport.frame(sketchbook.scene.lowered(if @tool.changes_strokes { 0 } else { 100 }).bounds())

@@ -10,7 +10,7 @@ const clouds = [
 
 const birds = [(-1250, 1750), (-1110, 1830), (-1000, 1720), (2300, 1150), (2440, 1230)]
 
-pub view Scenery(visible: Bounds) {
+pub view Scenery(visible: Bounds, is_passing: Bool) {
   <g aria-hidden="true">
     <Sun visible={visible}/>
     for i, (x, y, size) in clouds key i {
@@ -25,15 +25,17 @@ pub view Scenery(visible: Bounds) {
       <path class="crayon" d="M{x} {-y}q30-34 56 4q26-38 56-4" stroke="#8fa9c9"/>
     }
     <Balloon/>
-    for hill in -6..=6 {
-      <ellipse
-        cx={hill * 1500 + 420}
-        cy="40"
-        rx="980"
-        ry={130 + hill.floor_mod(3) * 45}
-        fill="#e4f2d3"
-      />
-    }
+    <g class="hills" class.passing={is_passing}>
+      for hill in -6..=9 {
+        <ellipse
+          cx={hill * 1500 + 420}
+          cy="40"
+          rx="980"
+          ry={130 + hill.floor_mod(3) * 45}
+          fill="#e4f2d3"
+        />
+      }
+    </g>
     <Area bounds={Bounds { ..visible.padded(20), top: 0 }} fill="#b9df9f"/>
   </g>
 }

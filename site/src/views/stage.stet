@@ -6,8 +6,10 @@ import ../state/gestures
 import ../state/viewport
 import ./figure { Area, Strokes }
 import ./knobs { LinkKnob, PullKnob }
+import ./parade { Festivities, Marcher }
 import ./scenery { Scenery }
 import ./xray { XRay }
+import ../rules/scene
 
 pub view Stage() {
   live visible = viewport.camera.visible()
@@ -27,16 +29,10 @@ pub view Stage() {
     on.pointerup={gestures.release(event)}
     on.pointercancel={gestures.lose_pointer(event)}
   >
-    <Scenery visible={@visible}/>
+    <Scenery visible={@visible} is_passing={controls.is_parading}/>
+    if controls.is_parading { <Festivities visible={@visible}/> }
     if commands.shows_xray { <XRay scene={viewport.shown}/> }
-    for id in viewport.shown.figures.keys() {
-      <g class="figure" data-figure={id}>
-        <Strokes strokes={viewport.shown.pose(id).all_strokes()}/>
-      </g>
-    }
-    for i, link in viewport.shown.links key i {
-      <g class="ribbon"><Strokes strokes={ribbon(viewport.shown, link)}/></g>
-    }
+    <Figures scene={viewport.shown}/>
     match controls.tool {
       :draw => <Sketching/>
       :erase => {}
@@ -44,6 +40,19 @@ pub view Stage() {
       :link => for handle in gestures.handles { <LinkKnob handle={handle}/> }
     }
   </svg>
+}
+
+view Figures(scene: scene.Scene) {
+  for id in scene.figures.keys() {
+    <Marcher scene={scene} figure={id} class="figure" data-figure={id}>
+      <Strokes strokes={scene.pose(id).all_strokes()}/>
+    </Marcher>
+  }
+  for i, link in scene.links key i {
+    <Marcher scene={scene} figure={link.first.figure} class="ribbon">
+      <Strokes strokes={ribbon(scene, link)}/>
+    </Marcher>
+  }
 }
 
 // The boxes show which strokes have been taken as one figure.

@@ -39,6 +39,9 @@ pub view ToolBar() {
       <button class="plain" aria-pressed={commands.shows_xray} on.click={run(:xray)}>
         <Icon name={icons.scan_line}/>"X-ray"
       </button>
+      <button class="plain" aria-pressed={controls.is_parading} on.click={run(:parade)}>
+        <Icon name={icons.drum}/>"Parade!"
+      </button>
     </div>
   </footer>
 }
