@@ -1,6 +1,8 @@
 // What the buttons and the keys do.
+import browser
 import widgets/shortcuts { Command }
 import ../rules/example { example_scene }
+import ../rules/picture { picture }
 import ../rules/scene { Scene }
 import ../rules/stroke { Ink }
 import ./controls { Tool }
@@ -18,6 +20,7 @@ pub type Action =
   | redo
   | xray
   | parade
+  | save_picture
   | help
   | reopen
 
@@ -57,6 +60,8 @@ pub fn run(action: Action) {
     :reopen => follow_other_tab()
     :xray => @shows_xray = not @shows_xray
     :parade => controls.toggle_parade()
+    :save_picture =>
+      Files.download(File([picture(sketchbook.scene)], "stilt-parade.svg", type: "image/svg+xml"))
     :help => @shows_help = true
   }
 }

@@ -45,3 +45,13 @@ test "the help opens and closes" {
   tab.click("Got it")
   expect not tab.is_visible(role(:dialog))
 }
+
+test "the saved picture has the lines that are on the stage" {
+  tab = open_tab("/")
+  tab.press_in("Pull figure 6", "pageup")
+  tab.click("Save picture")
+  file = tab.downloads()[0].text()
+  expect file.split_text("<polyline").list().size - 1 == tab.count(css("#stage polyline"))
+  last_rung = tab.attribute(css("[data-figure='{cat}'] > polyline:last-of-type"), "points")
+  expect last_rung is some(points) and file.contains(points)
+}

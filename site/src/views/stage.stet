@@ -9,7 +9,7 @@ import ./knobs { LinkKnob, PullKnob }
 import ./parade { Festivities, Marcher }
 import ./scenery { Scenery }
 import ./xray { XRay }
-import ../rules/scene
+import ../rules/scene { Scene }
 
 pub view Stage() {
   live visible = viewport.camera.visible()
@@ -42,7 +42,7 @@ pub view Stage() {
   </svg>
 }
 
-view Figures(scene: scene.Scene) {
+view Figures(scene: Scene) {
   for id in scene.figures.keys() {
     <Marcher scene={scene} figure={id} class="figure" data-figure={id}>
       <Strokes strokes={scene.pose(id).all_strokes()}/>

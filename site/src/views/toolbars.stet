@@ -13,6 +13,9 @@ pub view TopBar() {
     <IconButton label="Redo" action={:redo} disabled={not sketchbook.history.can_redo()}>
       <Icon name={icons.redo_2}/>
     </IconButton>
+    <IconButton label="Save picture" action={:save_picture}>
+      <Icon name={icons.download}/>
+    </IconButton>
     <IconButton label="Help" action={:help}><Icon name={icons.circle_question_mark}/></IconButton>
     <button class="ghost" on.click={run(:example)}>
       <Icon name={icons.umbrella}/><span>"Example"</span>
