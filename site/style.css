@@ -21,7 +21,7 @@
   position: relative;
   overflow: clip;
   display: grid;
-  grid-template: 3rem minmax(0, 1fr) / minmax(0, 1fr);
+  grid-template: min(3rem, 7dvh) minmax(0, 1fr) / minmax(0, 1fr);
   background: linear-gradient(#cfe9fb, #eef8fd 55%, var(--paper) 90%);
 }
 
@@ -45,7 +45,7 @@
   margin: 0;
   padding-inline: 0.75rem;
   color: #27466b;
-  font-size: 1.1rem;
+  font-size: clamp(0.9rem, 3.6vmin, 1.1rem);
   font-weight: 600;
   line-height: 1.25;
   text-align: center;

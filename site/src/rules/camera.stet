@@ -2,10 +2,7 @@
 // so only the scale changes.
 import ./geometry { Bounds, Point }
 
-// These three are in pixels. The headroom leaves space for a handle above the tallest figure.
-const ground_depth = 52.0
-const headroom = 92.0
-const side_margin = 20.0
+const side_margin = 20.0  // In pixels.
 
 // The camera never comes closer than it takes to show this much.
 const smallest_view = Bounds { left: -400, right: 400, bottom: 0, top: 900 }
@@ -13,17 +10,22 @@ const smallest_view = Bounds { left: -400, right: 400, bottom: 0, top: 900 }
 // The stage's size is in pixels, and `scale` is how many of the world's units there are to each.
 pub data Camera { width: F64 = 1280.0, height: F64 = 660.0, scale: F64 = 2.0 }
 
+fn Camera.ground_depth(self) -> F64 { min(@height / 10.0, 52.0) }
+
+// The pixels that are left for a knob above the tallest figure.
+fn Camera.headroom(self) -> F64 { (@height / 7.0).clamp(64.0, 92.0) }
+
 pub fn Camera.scale_to_show(self, bounds: Bounds) -> F64 {
   shown = bounds.joined(smallest_view)
   across = F64(max(-shown.left, shown.right)) / max(@width / 2.0 - side_margin, 60.0)
-  max(across, F64(shown.top) / max(@height - ground_depth - headroom, 60.0))
+  max(across, F64(shown.top) / max(@height - @ground_depth() - @headroom(), 60.0))
 }
 
 // The point that's x and y pixels from the stage's top left corner, or the nearest one on the
 // stage.
 pub fn Camera.point_at(self, x: F64, y: F64) -> Point {
   (across, down) = (x.clamp(0.0, @width), y.clamp(0.0, @height))
-  Point.nearest((across - @width / 2.0) * @scale, (@height - ground_depth - down) * @scale)
+  Point.nearest((across - @width / 2.0) * @scale, (@height - @ground_depth() - down) * @scale)
 }
 
 pub fn Camera.visible(self) -> Bounds {
