@@ -7,9 +7,10 @@ import ./controls
 import ./sketchbook
 import ./viewport
 
-// These two are in pixels.
+// These three are in pixels.
 pub const knob_height = 42.0
 const knob_reach = 28.0
+const snap_distance = 6.0
 
 // In a pull, the figure's pull is the pointer's height plus `offset`.
 type Gesture =
@@ -123,10 +124,15 @@ task pull_while_held {
 fn advance() {
   match @gesture {
     :idle | :linking(_) => {}
-    :pulling(id, offset) => controls.draft_pull(id, pointed_at().y + offset)
+    :pulling(id, offset) => controls.draft_pull(id, snapped(pointed_at().y + offset))
     :drawing => follow_pointer(edit @trail, pointed_at().on_paper())
     :erasing(last) => rub_from(last)
   }
+}
+
+// Nobody can find the first height to the pixel, so a figure that's close to it drops into place.
+fn snapped(pull: Int) -> Int {
+  if F64(pull) < snap_distance * viewport.camera.scale { 0 } else { pull }
 }
 
 fn rub_from(last: Point) {

@@ -49,6 +49,12 @@ test "a figure that's held at the top grows to the limit, and stays in view" {
   expect tab.bounding_box("Pull figure 6").y > tab.bounding_box(css("#stage")).y
 }
 
+test "a figure that's let go a hair above its first height drops into place" {
+  tab = open_tab("/")
+  drag(tab, [(760, 440), (760, 700), (760, 446)])
+  expect pull_of(tab, "Pull figure 6") == 0
+}
+
 test "the keys pull too" {
   tab = open_tab("/")
   for key in ["pageup", "up", "up", "down"] { tab.press_in("Pull figure 5", key) }

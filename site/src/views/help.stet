@@ -9,7 +9,7 @@ pub view Help() {
       <li>
         <b>"Draw "</b>
         "someone, with three or more evenly spaced stripes, rungs or buttons. "
-        "Lines that touch become one figure. To keep the next line apart, press New figure."
+        "A line joins the figure that it touches. To keep one apart, press New figure."
       </li>
       <li>
         <b>"Pull "</b>
