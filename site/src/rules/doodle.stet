@@ -5,7 +5,7 @@ import ./growth { Growth, Pull }
 import ./layout { Placement, arrange }
 import ./marks { Mark }
 import ./patterns { Pattern, find_patterns }
-import ./slices { Slices }
+import ./slices { Band, Slices, is_bridged }
 import ./stroke { Stroke }
 
 pub type Doodle {
@@ -62,6 +62,10 @@ pub spec fn follows_slices(stroke: Stroke, original: Stroke, growth: Growth) -> 
   }
 }
 
+spec fn is_lifted_whole(stroke: Stroke, original: Stroke) -> Bool {
+  any dy: Int { stroke.is_moved(original, 0, dy) }
+}
+
 // The doodle made taller by `pull`, all of which is added below the height `ceiling`.
 pub fn Doodle.pose(self, ceiling: Int, pull: Pull) -> Pose {
   claim every y: Int {
@@ -71,13 +75,14 @@ pub fn Doodle.pose(self, ceiling: Int, pull: Pull) -> Pose {
   claim if @slices.kinds.has(:plain) { result.growth.spares_detail(@slices) }
   claim result.strokes.size == @strokes.size
   claim every i in 0..@strokes.size {
-    is_repeated(@patterns, i) or follows_slices(result.strokes[i], @strokes[i], result.growth)
+    follows_slices(result.strokes[i], @strokes[i], result.growth)
+      or (is_repeated(@patterns, i) and is_lifted_whole(result.strokes[i], @strokes[i]))
   }
 
   claim every added in result.copies { @is_whole_copy(added) }
   claim if pull == 0 { result.strokes == @strokes and result.copies.is_empty() }
 
-  growth = Growth(@slices, ceiling, pull)
+  growth = Growth(@slices, @usable_ceiling(ceiling), pull)
   var strokes = @strokes.map(stroke => stretched(stroke, growth))
   var copies = List<MarkCopy>()
   for pattern in @patterns {
@@ -90,6 +95,19 @@ pub fn Doodle.pose(self, ceiling: Int, pull: Pull) -> Pose {
   }
 
   Pose { growth, strokes, copies }
+}
+
+// A ceiling may cut a band so short that a mark bridges it, and then that band can't stretch.
+fn Doodle.usable_ceiling(self, ceiling: Int) -> Int {
+  claim result <= ceiling
+
+  for band in @slices.bands() {
+    if band.bottom < ceiling < band.top and is_bridged(Band { ..band, top: ceiling }, @patterns) {
+      return band.bottom
+    }
+  }
+
+  ceiling
 }
 
 fn stretched(stroke: Stroke, growth: Growth) -> Stroke {

@@ -45,6 +45,14 @@ test "buttons beside an arm stay level with it" (pull: Pull) {
   expect pose.strokes[4].bounds().center().y == pose.strokes[1].points[0].y
 }
 
+test "a large button that touches two details, or a detail and a grip, holds them together" {
+  buttons = [100, 250, 400].map(y => circle(:red, (0, y), 55))
+  body = buttons + [line(:black, [(0, 0), (0, 500)]), line(:black, [(50, 210), (250, 210)])]
+  (strokes, ceiling) = each((body + [line(:black, [(-50, 290), (-250, 290)])], 500), (body, 290))
+  pose = Doodle(strokes).pose(ceiling, 600)
+  expect pose.strokes[1].bounds().center().y - pose.strokes[4].points[0].y == 40
+}
+
 test "a face with no body has to stretch" {
   expect pulled(clown()[..4], 100).strokes[0].bounds().height() == 220
 }
@@ -82,4 +90,23 @@ test "any scribble grows by just what it's pulled, and its marks keep their shap
     if not is_repeated(doodle.patterns, i) { continue }
     expect pose.strokes[i] == drawn.moved(0, pose.strokes[i].bounds().top - drawn.bounds().top)
   }
+}
+
+test "in any scribble, a mark that's among detail or above the ceiling stays with its slices" (
+  scribbles: List<Scribble>,
+  ceiling: u8,
+  pull: Pull,
+) {
+  doodle = Doodle(scribbles.first_items(8).flat_map(scribble => scribble.strokes()))
+  pose = doodle.pose(Int(ceiling) * 4, pull)
+  for i, drawn in doodle.strokes {
+    lift = pose.growth.lift(drawn.bounds().bottom)
+    if drawn.bounds().height() > 0 and is_firm(pose.growth, drawn.bounds()) {
+      expect pose.strokes[i] == drawn.moved(0, lift)
+    }
+  }
+}
+
+fn is_firm(growth: Growth, area: Bounds) -> Bool {
+  not growth.gives[area.bottom - growth.bottom..area.top - growth.bottom].has(true)
 }

@@ -134,6 +134,9 @@ pub fn Scene.pose(self, id: Int) -> Pose {
       and (link.second.figure != id or result.growth.lift(link.second.at.y) == pull)
   }
 
+  spec slices = @figures[id].doodle.slices
+  claim if slices.kinds.has(:plain) { result.growth.spares_detail(slices) }
+  claim every added in result.copies { @figures[id].doodle.is_whole_copy(added) }
   claim if pull == 0 {
     result.strokes == @figures[id].doodle.strokes and result.copies.is_empty()
   }

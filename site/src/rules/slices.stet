@@ -104,10 +104,17 @@ fn Slices.drop_slivers(edit self, kind: Kind, busier: Kind, patterns: [Pattern])
   tallest = bands.map(band => band.height()).max() else return
   for band in bands {
     is_minor = band.height() * 5 < tallest and not is_patterned(band.bottom, patterns)
-    if is_minor or band.height() < shortest_band {
+    if is_minor or band.height() < shortest_band or is_bridged(band, patterns) {
       @kinds[band.bottom - @bottom..band.top - @bottom].fill(busier)
     }
   }
+}
+
+// A mark that reaches right across a band holds together the detail on either side of it.
+pub fn is_bridged(band: Band, patterns: [Pattern]) -> Bool {
+  patterns.any(pattern => {
+    pattern.marks.any(mark => mark.bounds.bottom < band.bottom and mark.bounds.top >= band.top)
+  })
 }
 
 fn is_patterned(y: Int, patterns: [Pattern]) -> Bool {
