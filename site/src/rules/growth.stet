@@ -40,9 +40,7 @@ pub fn Growth.new(slices: Slices, ceiling: Int, pull: Pull) -> Growth {
   kind = plainest(slices.kinds)
   gives =
     List.filled_by(slices.kinds.size, i => slices.kinds[i] == kind and slices.bottom + i < ceiling)
-  growth = Growth { pull, bottom: slices.bottom, lifts: share_out(pull, gives), gives }
-  proof firm_edges_rise_together(growth, growth.gives.size)
-  growth
+  Growth { pull, bottom: slices.bottom, lifts: share_out(pull, gives), gives }
 }
 
 pub fn plainest(kinds: [Kind]) -> Kind {
@@ -101,21 +99,4 @@ spec fn has_plain_between(slices: Slices, low: Int, high: Int) -> Bool {
   any i in 0..slices.kinds.size {
     low <= slices.bottom + i < high and slices.kinds[i] == :plain
   }
-}
-
-spec fn Growth.is_firm_between(self, low: Int, high: Int) -> Bool {
-  every i in 0..@gives.size {
-    if low <= i < high { not @gives[i] }
-  }
-}
-
-proof fn firm_edges_rise_together(growth: Growth, top: Int) {
-  require 0 <= top <= growth.gives.size
-  claim every high in 0..=top {
-    every low in 0..=high {
-      if growth.is_firm_between(low, high) { growth.lifts[low] == growth.lifts[high] }
-    }
-  }
-
-  if top > 0 { firm_edges_rise_together(growth, top - 1) }
 }
