@@ -34,6 +34,14 @@ test "everyone steps down to be drawn on, and gets back up afterward" {
   expect bounds_of(tab, umbrella, 0).top == tall and bounds_of(tab, umbrella, 7).top == flag + 260
 }
 
+test "the paper holds still for a stroke that's begun while everyone is stepping down" {
+  tab = open_tab("/")
+  tall = bounds_of(tab, umbrella, 0).top
+  tab.click("Draw")
+  start_drag(tab, [(500, 700)])
+  expect bounds_of(tab, umbrella, 0).top == tall - 260
+}
+
 test "New figure keeps a stroke apart from the one that it touches" {
   tab = open_tab("/")
   choose(tab, "Blank page")

@@ -55,6 +55,15 @@ test "a figure that's let go a hair above its first height drops into place" {
   expect pull_of(tab, "Pull figure 6") == 0
 }
 
+test "tapping the smallest of a troupe tells of the whole troupe" {
+  tab = open_tab("/")
+  drag(tab, [(-860, 550)])
+
+  // The girl was drawn with 19 strokes, and the ringmaster with 14.
+  added = lines_of(tab, girl).size + lines_of(tab, ringmaster).size - 19 - 14
+  expect hint(tab) == "3.6 m, taller than a door, with {added} new marks!"
+}
+
 test "the keys pull too" {
   tab = open_tab("/")
   for key in ["pageup", "up", "up", "down"] { tab.press_in("Pull figure 5", key) }

@@ -16,6 +16,13 @@ test "strokes, pulls and links are still there after a reload" {
   expect tab.count(css("[data-figure='{cat}'] [stroke='#ec5f9f']")) == 1
 }
 
+test "what was undone stays undone after a reload" {
+  tab = open_tab("/")
+  for key in ["up", "pageup", "ctrl+z"] { tab.press_in("Pull figure 6", key) }
+  tab.reload()
+  expect pull_of(tab, "Pull figure 6") == 60
+}
+
 test "another tab's change calls off a pull in this one, and can't be undone from here" {
   tab = open_tab("/")
   other = open_tab("/")
