@@ -11,19 +11,19 @@ const grabbing_reach = 40
 // that the last stroke went to.
 pub fn draw(edit scene: Scene, stroke: Stroke, current: Int?) -> Int {
   nearby = scene.figures.keys().filter(id => is_near(scene.figures[id], stroke))
-  (scraps, whole) =
-    (nearby.filter(id => is_scrap(scene, id)), nearby.filter(id => not is_scrap(scene, id)))
+  scraps = nearby.filter(id => is_scrap(scene, id))
+  var hosts = nearby.filter(id => not scraps.has(id))
 
   // A stroke that shelters several figures, as an umbrella does, isn't part of any of them.
   is_shelter = shelters_several(scene, stroke.bounds())
-  hosts =
-    whole.filter(id => not is_shelter or shelters_several(scene, scene.figures[id].doodle.bounds))
-  host = hosts.min_by(
-    id => (
-      id != current,
-      scene.figures[id].doodle.bounds.center().distance(stroke.bounds().center()),
-    )
-  )
+  if is_shelter {
+    hosts.retain(id => shelters_several(scene, scene.figures[id].doodle.bounds))
+  }
+
+  host = hosts.min_by(id => {
+    distance = scene.figures[id].doodle.bounds.center().distance(stroke.bounds().center())
+    (id != current, distance)
+  })
 
   var strokes = scraps.flat_map(id => scene.figures[id].doodle.strokes)
   strokes.push(stroke)
