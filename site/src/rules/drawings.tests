@@ -1,0 +1,47 @@
+// Drawings that several tests share, and ways to vary them.
+import ./doodle { Doodle, Pose }
+import ./growth { Pull }
+import ./shapes { circle, line }
+import ./stroke { Stroke }
+
+pub fn posed(strokes: [Stroke], pull: Pull) -> Pose {
+  doodle = Doodle(strokes)
+  doodle.pose(doodle.bounds.top, pull)
+}
+
+// Draws in black, with every measure scaled to `percent`.
+pub data Pen { percent: Int = 100 }
+
+pub fn Pen.scaled(self, measure: Int) -> Int { measure * @percent / 100 }
+
+pub fn Pen.line(self, corners: [(Int, Int)]) -> Stroke {
+  line(:black, corners.map(((x, y)) => (@scaled(x), @scaled(y))))
+}
+
+pub fn Pen.ring(self, x: Int, y: Int, radius: Int) -> Stroke {
+  circle(:black, (@scaled(x), @scaled(y)), @scaled(radius))
+}
+
+pub fn Pen.box(self, reach: Int, bottom: Int, top: Int) -> Stroke {
+  @line([(-reach, top), (reach, top), (reach, bottom), (-reach, bottom), (-reach, top)])
+}
+
+pub fn Pen.face(self) -> List<Stroke> {
+  [
+    @ring(0, 220, 30),
+    @line([(-10, 228)]),
+    @line([(10, 228)]),
+    @line([(-14, 212), (0, 204), (14, 212)]),
+  ]
+}
+
+// A face, a body, two legs and two arms.
+pub fn Pen.person(self) -> List<Stroke> {
+  @face() + [
+    @line([(0, 190), (0, 90)]),
+    @line([(0, 90), (-50, 0)]),
+    @line([(0, 90), (50, 0)]),
+    @line([(0, 170), (-60, 120)]),
+    @line([(0, 170), (60, 120)]),
+  ]
+}

@@ -1,0 +1,65 @@
+// A stick person has nothing that repeats, however small it's drawn.
+import ./doodle { Doodle }
+import ./drawings { Pen, posed }
+import ./geometry { Point }
+import ./scene { Scene }
+import ./shapes { arc, line }
+import ./stroke { Stroke }
+import ./xray { highlights }
+
+fn shows_repeats(strokes: [Stroke]) -> Bool {
+  highlights(Doodle(strokes), posed(strokes, 600)).any(it => it.finding is :repeats | :added)
+}
+
+test "a stick person keeps its one face, and its limbs" {
+  drawn = Pen { percent: each(60, 80, 100, 120, 200) }.person()
+  strokes = posed(drawn, 600).all_strokes()
+  expect strokes.size == 9 and not shows_repeats(drawn)
+  expect strokes[..4] == drawn[..4].map(stroke => stroke.moved(0, 600))
+  body = strokes[4]
+  expect body.bounds().top == strokes[0].bounds().bottom
+  for leg in strokes[5..7] {
+    expect leg.points.first() == body.points.last() and leg.bounds().bottom == 0
+  }
+
+  for arm in strokes[7..] { expect body.bounds().has(arm.points[0]) }
+  expect posed(drawn, 0).all_strokes() == drawn
+}
+
+test "so does one with a blank head, and a single stroke for each pair of limbs" {
+  pen = Pen { percent: each(60, 80, 100, 120, 200) }
+  drawn: List<Stroke> = [
+    pen.ring(0, 220, 30),
+    pen.line([(0, 190), (0, 90)]),
+    pen.line([(-40, 0), (0, 90), (40, 0)]),
+    pen.line([(-50, 150), (50, 150)]),
+  ]
+  strokes = posed(drawn, 600).all_strokes()
+  expect strokes.size == 4 and not shows_repeats(drawn)
+  (head, body, legs, arms) = (strokes[0], strokes[1].bounds(), strokes[2], strokes[3])
+  expect head == drawn[0].moved(0, 600) and body.top == head.bounds().bottom
+  expect legs.points.has(Point(0, body.bottom)) and body.has(arms.bounds().center())
+  expect legs.points.first()?.y == 0 and legs.points.last()?.y == 0
+  expect posed(drawn, 0).all_strokes() == drawn
+}
+
+test "two small people under an umbrella stay on the ground, and keep hold of it" {
+  var scene = Scene()
+  people = [-60, 60].map(x => scene.add(Pen {}.person().map(stroke => stroke.moved(x, 0))))
+  dome = arc(:black, (0, 330), (180, 80), 0.0, 0.5).points + [Point(180, 330)]
+  umbrella = scene.add([Stroke.through(:black, dome), line(:black, [(0, 330), (0, 110)])])
+  for person in people { scene.link(person, umbrella) }
+  drawn = scene.figures.values().map(figure => figure.doodle.strokes)
+
+  scene.set_pull(umbrella, 600)
+  expect scene.pose(umbrella).all_strokes() == drawn[2].map(stroke => stroke.moved(0, 600))
+  for i, inner_arm in [8, 7] {
+    strokes = scene.pose(people[i]).all_strokes()
+    expect strokes[5..7].map(leg => leg.bounds().bottom) == [0, 0]
+    expect strokes.size == 9 and strokes[inner_arm].points.last() == Point(0, 720)
+    expect strokes[..4] == drawn[i][..4].map(stroke => stroke.moved(0, 600))
+  }
+
+  scene.set_pull(umbrella, 0)
+  expect scene.figures.keys().map(id => scene.pose(id).all_strokes()) == drawn
+}
