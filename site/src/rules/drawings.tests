@@ -1,8 +1,10 @@
 // Drawings that several tests share, and ways to vary them.
+import random { Rng }
 import ./doodle { Doodle, Pose }
+import ./geometry { Point }
 import ./growth { Pull }
 import ./shapes { circle, line }
-import ./stroke { Stroke }
+import ./stroke { Stroke, follow_pointer }
 
 pub fn posed(strokes: [Stroke], pull: Pull) -> Pose {
   doodle = Doodle(strokes)
@@ -44,4 +46,20 @@ pub fn Pen.person(self) -> List<Stroke> {
     @line([(0, 170), (-60, 120)]),
     @line([(0, 170), (60, 120)]),
   ]
+}
+
+// What the page would get from a hand that strays from the stroke by up to `shake` each way.
+pub fn by_hand(stroke: Stroke, shake: Int, edit rng: Rng) -> Stroke {
+  steady_for = 6
+  strays = List.filled_by(stroke.points.size / steady_for + 2, _ => {
+    Point(rng.between(-shake, shake), rng.between(-shake, shake))
+  })
+
+  var trail = List<Point>()
+  for i, point in stroke.points {
+    stray = strays[i / steady_for].toward(strays[i / steady_for + 1], i % steady_for, steady_for)
+    follow_pointer(edit trail, Point(point.x + stray.x, point.y + stray.y))
+  }
+
+  Stroke(stroke.ink, trail)
 }

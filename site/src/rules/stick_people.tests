@@ -1,7 +1,10 @@
 // A stick person has nothing that repeats, however small it's drawn.
-import ./doodle { Doodle }
-import ./drawings { Pen, posed }
+import random
+import ./doodle { Doodle, is_repeated }
+import ./drawings { Pen, by_hand, posed }
 import ./geometry { Point }
+import ./growth { Pull }
+import ./random_people { random_person }
 import ./scene { Scene }
 import ./shapes { arc, line }
 import ./stroke { Stroke }
@@ -62,4 +65,16 @@ test "two small people under an umbrella stay on the ground, and keep hold of it
 
   scene.set_pull(umbrella, 0)
   expect scene.figures.keys().map(id => scene.pose(id).all_strokes()) == drawn
+}
+
+// People from half a meter tall to about the height of the stage.
+type Percent = Int where 60 <= it <= 400
+type Shake = Int where 0 <= it <= 3
+
+test "no stick person gains a stroke" (seed: u32, percent: Percent, shake: Shake, pull: Pull) {
+  var rng = random.new(seed)
+  person = random_person(Pen { percent }, edit rng)
+  doodle = Doodle(person.strokes().map(stroke => by_hand(stroke, shake, edit rng)))
+  expect doodle.pose(doodle.bounds.top, pull).all_strokes().size == doodle.strokes.size
+  for i in 0..person.face.size { expect not is_repeated(doodle.patterns, i) }
 }
