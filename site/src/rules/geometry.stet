@@ -27,6 +27,12 @@ pub fn Point.toward(self, other: Point, step: Int, steps: Int) -> Point {
   Point(@x + (other.x - @x) * step / steps, @y + (other.y - @y) * step / steps)
 }
 
+// At most `limit` of the points, taken evenly from first to last.
+pub fn sample(points: [Point], limit: Int) -> List<Point> {
+  count = min(points.size, limit)
+  List.filled_by(count, i => points[i * points.size / count])
+}
+
 pub data Bounds { left: Int, right: Int, bottom: Int, top: Int }
 
 pub fn Bounds.around(points: [Point]) -> Bounds {
@@ -41,10 +47,20 @@ fn Bounds.at(point: Point) -> Bounds {
 
 pub fn Bounds.width(self) -> Int { @right - @left }
 pub fn Bounds.height(self) -> Int { @top - @bottom }
+pub fn Bounds.is_squat(self) -> Bool { @height() * 2 <= @width() * 3 }
 pub fn Bounds.center(self) -> Point { Point(@left + @width() / 2, @bottom + @height() / 2) }
 
 pub fn Bounds.has(self, point: Point) -> Bool {
   @left <= point.x <= @right and @bottom <= point.y <= @top
+}
+
+pub fn Bounds.encloses(self, other: Bounds) -> Bool {
+  @left <= other.left and other.right <= @right and @bottom <= other.bottom and other.top <= @top
+}
+
+// How far the other is to its left or right, or 0 if it's neither.
+pub fn Bounds.gap_across(self, other: Bounds) -> Int {
+  max(0, max(@left - other.right, other.left - @right))
 }
 
 pub fn Bounds.padded(self, margin: Int) -> Bounds {

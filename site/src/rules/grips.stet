@@ -1,6 +1,6 @@
 // Chooses where two figures hold each other.
 import ./doodle { Doodle }
-import ./geometry { Point }
+import ./geometry { Point, sample }
 
 // A hand that was drawn this close to something was meant to hold it.
 const touching_distance = 40
@@ -11,8 +11,8 @@ const most_samples = 1200
 // The point of each doodle by which it holds the other. If they touch in several places, it's the
 // lowest, since all that's above a grip rises with it.
 pub fn find_grips(first: Doodle, second: Doodle) -> (Point, Point) {
-  others = sample(second)
-  pairs = sample(first).filter_map(point => {
+  others = points_of(second)
+  pairs = points_of(first).filter_map(point => {
     (point, try others.min_by(other => point.squared_distance(other)))
   })
 
@@ -32,8 +32,6 @@ fn is_foot(doodle: Doodle, point: Point) -> Bool {
   (point.y - doodle.bounds.bottom) * 4 < doodle.bounds.height()
 }
 
-fn sample(doodle: Doodle) -> List<Point> {
-  points = doodle.strokes.flat_map(stroke => stroke.points)
-  count = min(points.size, most_samples)
-  List.filled_by(count, i => points[i * points.size / count])
+fn points_of(doodle: Doodle) -> List<Point> {
+  sample(doodle.strokes.flat_map(stroke => stroke.points), most_samples)
 }

@@ -1,8 +1,10 @@
 // Finds the stripes, rungs and buttons in a figure: marks that look alike and are evenly spaced,
-// one above another.
+// one above another, along one part of it.
 import ./geometry { Bounds }
-import ./marks { Mark, find_marks, wobble }
+import ./marks { Mark, find_marks }
+import ./parts { Parts }
 import ./stroke { Stroke }
+import ./wobble { wobble_of }
 
 const fewest_marks = 3
 const narrowest_gap = 12
@@ -12,34 +14,87 @@ const widest_gap = 240
 pub data Pattern { marks: List<Mark> }
 
 pub fn find_patterns(strokes: [Stroke]) -> List<Pattern> {
-  var spare = find_marks(strokes)
-  var patterns = List<Pattern>()
-  while not spare.is_empty() {
-    var pattern = Pattern { marks: [spare.remove(0)] }
-    while pattern.next_mark(spare) is some(mark) { pattern.marks.push(mark) }
-    if pattern.marks.size < fewest_marks { continue }
-    spare.retain(mark => not pattern.marks.has(mark))
-    patterns.push(pattern)
+  wobble = wobble_of(strokes, Bounds.around(strokes.flat_map(stroke => stroke.points)))
+  all = List.filled_by(strokes.size, i => i)
+  runs = find_runs(find_marks(strokes), strokes, wobble)
+  parts = Parts(left_over(all, runs).map(i => strokes[i]), wobble)
+  var patterns = runs.flat_map(run => run.split_by_part(parts))
+  others = left_over(all, patterns).map(i => strokes[i].bounds())
+  for edit pattern in patterns {
+    while pattern.marks.last() is some(top) and is_eye(top, others, wobble) { pattern.marks.pop() }
+  }
+
+  patterns.filter(pattern => pattern.marks.size >= fewest_marks)
+}
+
+// Those of the strokes that are in none of the patterns.
+fn left_over(strokes: [Int], patterns: [Pattern]) -> List<Int> {
+  taken = Set.of(patterns.flat_map(pattern => pattern.marks.flat_map(mark => mark.strokes)))
+  strokes.filter(i => not taken.has(i))
+}
+
+// The stretches of a run that each have enough marks on one part of the figure.
+fn Pattern.split_by_part(self, parts: Parts) -> List<Pattern> {
+  var patterns = List<Pattern>(), first = 0
+  while first < @marks.size {
+    var next = first + fewest_marks - 1
+    while next < @marks.size and parts.has_on_one(@marks[first..=next]) { next += 1 }
+    if next - first < fewest_marks {
+      first += 1
+    } else {
+      patterns.push(Pattern { marks: @marks[first..next] })
+      first = next
+    }
   }
 
   patterns
 }
 
-// Only the nearest likely mark is tried, so that a pattern never skips one.
-fn Pattern.next_mark(self, spare: [Mark]) -> Mark? {
-  last = try @marks.last()
-  next = try spare.first_where(mark => could_follow(last, mark))
-  if @marks.size == 1 or @keeps_step(last, next) { next } else { none }
+// An eye may be in step with a nose and a mouth. What gives it away is the other eye, which is left
+// over beside it, in the same squat shape.
+fn is_eye(mark: Mark, others: [Bounds], wobble: Int) -> Bool {
+  heads = others.filter(head => head.is_squat() and head.encloses(mark.bounds))
+  others.any(twin => {
+    (twin.center().y - mark.middle()).abs() <= wobble
+      and mark.has_size_of(twin, wobble)
+      and heads.any(head => head != twin and head.encloses(twin))
+  })
 }
 
-fn could_follow(lower: Mark, upper: Mark) -> Bool {
+// A run is marks that look alike and are evenly spaced, whatever they're on.
+fn find_runs(take spare: List<Mark>, strokes: [Stroke], wobble: Int) -> List<Pattern> {
+  var runs = List<Pattern>()
+  while not spare.is_empty() {
+    var run = Pattern { marks: [spare.remove(0)] }
+    while run.next_mark(spare, strokes, wobble) is some(mark) { run.marks.push(mark) }
+    if run.marks.size < fewest_marks { continue }
+    spare.retain(mark => not run.marks.has(mark))
+    runs.push(run)
+  }
+
+  runs
+}
+
+// Only the nearest likely mark is tried, so that a pattern never skips one.
+fn Pattern.next_mark(self, spare: [Mark], strokes: [Stroke], wobble: Int) -> Mark? {
+  last = try @marks.last()
+  above = spare.filter(mark => could_follow(last, mark, wobble))
+  next = try above.first_where(mark => last.looks_like(mark, strokes, wobble))
+  if @marks.size > 1 and not @keeps_step(last, next, wobble) { return none }
+  is_limb = above.any(mark => {
+    last.is_joined_to(mark, strokes, wobble) and last.looks_like(mark, strokes, wobble)
+  })
+
+  if is_limb { none } else { next }
+}
+
+fn could_follow(lower: Mark, upper: Mark, wobble: Int) -> Bool {
   gap = upper.middle() - lower.middle()
   max(narrowest_gap, lower.bounds.height() / 3) <= gap <= widest_gap
     and drift(lower, upper).abs() <= gap / 2 + wobble
-    and lower.looks_like(upper)
 }
 
-fn Pattern.keeps_step(self, last: Mark, next: Mark) -> Bool {
+fn Pattern.keeps_step(self, last: Mark, next: Mark, wobble: Int) -> Bool {
   gap = next.middle() - last.middle()
   usual_drift = drift(@marks[0], last) / (@marks.size - 1)
   (gap - @pitch()).abs() * 5 <= max(gap, @pitch()) * 2

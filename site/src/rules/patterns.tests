@@ -53,3 +53,42 @@ test "colors that take turns are noticed" {
   strokes = List.filled_by(4, i => rung(i * 50, ink: inks[i]))
   expect find_patterns(strokes).map(pattern => pattern.color_cycle()) == [cycle]
 }
+
+fn post(x: Int, bottom: Int, top: Int) -> Stroke { line(:black, [(x, bottom), (x, top)]) }
+
+test "marks need a line that runs past them all, which may be drawn in pieces" {
+  rungs = [50, 150, 250].map(y => rung(y))
+  expect found(rungs + [post(40, 0, 245)]) == [[50, 150, 250]]
+  expect found(rungs + [post(40, 0, 100), post(44, 105, 300)]) == [[50, 150, 250]]
+  expect found(rungs + [post(40, 0, 200)]).is_empty()
+}
+
+test "marks have to be on that line, or between two" {
+  rungs = [50, 150, 250].map(y => rung(y))
+  expect found(rungs + [post(90, 0, 300)]).is_empty()
+  expect found(rungs + [post(90, 0, 300), post(-90, 0, 300)]) == [[50, 150, 250]]
+}
+
+test "a mouth that's in step with the buttons isn't one of them" {
+  rings = [50, 100, 150, 200].map(y => circle(:black, (0, y), 8))
+  expect found(rings + [post(0, 0, 192), circle(:black, (0, 230), 45)]) == [[50, 100, 150]]
+}
+
+test "lines that meet end to end aren't marks, but dashes and laces are" {
+  expect found([0, 60, 120].map(y => post(0, y, y + 56))).is_empty()
+  expect found([0, 60, 120].map(y => post(0, y, y + 30))) == [[15, 75, 135]]
+  laces = [0, 60, 120].flat_map(y => [-30, 30].map(x => line(:red, [(x, y), (-x, y + 60)])))
+  expect found(laces + [post(30, 0, 180)]) == [[30, 90, 150]]
+}
+
+test "a slanting line, a peak and a ring aren't alike, though they're the same size" {
+  slant = line(:black, [(-30, 0), (30, 60)])
+  peak = line(:black, [(-30, 100), (0, 160), (30, 100)])
+  expect found([slant, peak, circle(:black, (0, 230), 30), post(30, 0, 300)]).is_empty()
+}
+
+test "three dots in a ring are a face if the top one has a twin" {
+  dots = [-20, 0, 20].map(y => circle(:black, (-8, y), 3)) + [circle(:black, (0, 0), 70)]
+  expect found(dots) == [[-20, 0, 20]]
+  expect found(dots + [circle(:black, (25, 20), 3)]).is_empty()
+}

@@ -126,7 +126,7 @@ fn is_head(line: Stroke, lines: [Stroke], figure: Bounds) -> Bool {
   if not line.is_filled { return false }
   head = line.bounds()
   head.bottom >= figure.center().y
-    and head.height() * 2 <= head.width() * 3
+    and head.is_squat()
     and lines.count(other => other.points.all(point => head.padded(-1).has(point))) >= 2
 }
 

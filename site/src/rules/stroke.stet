@@ -3,7 +3,7 @@ import json { Json }
 import ./geometry { Bounds, Point }
 
 // A stroke's points are kept about this far apart, so that it can bend at any height.
-const point_spacing = 8
+pub const point_spacing = 8
 
 // `tint` colors in a closed shape.
 pub table Ink | label: Str | color: Literal | tint: Literal {

@@ -1,0 +1,32 @@
+// Stripes, rungs and buttons multiply, on a small figure as on a large one.
+import ./drawings { Pen, posed }
+import ./stroke { Stroke }
+
+test "buttons of several strokes multiply whole" {
+  pen = Pen {}
+  button: List<Stroke> = each(
+    [-6, 6].map(x => pen.line([(x, 0)])) + [pen.ring(0, 0, 20)],
+    [-15, 15].map(x => pen.line([(x, -15), (-x, 15)])),
+  )
+  legs = [-25, 25].map(x => pen.line([(x, 120), (x, 0)]))
+  person = Pen { percent: 200 }.face() + [pen.box(60, 120, 380)] + legs
+  drawn = person + [180, 250, 320].flat_map(y => button.map(stroke => stroke.moved(0, y)))
+  strokes = posed(drawn, 600).all_strokes()
+  expect strokes.size == person.size + 8 * button.size
+  for found in strokes[person.size..].chunks(button.size) {
+    expect found == button.map(stroke => stroke.moved(0, found[0].bounds().center().y))
+  }
+
+  expect posed(drawn, 0).all_strokes() == drawn
+}
+
+test "a small ladder gains rungs" {
+  rails = [-30, 30].map(x => Pen {}.line([(x, 0), (x, 160)]))
+  rung = Pen {}.line([(-30, 0), (30, 0)])
+  drawn = rails + [40, 80, 120].map(y => rung.moved(0, y))
+  strokes = posed(drawn, 600).all_strokes()
+  expect strokes[..2].map(rail => rail.bounds().height()) == [760, 760]
+  expect strokes[2..].sorted_by(it => it.bounds().top)
+    == List.filled_by(18, i => rung.moved(0, 40 + i * 40))
+  expect posed(drawn, 0).all_strokes() == drawn
+}

@@ -1,0 +1,63 @@
+// Stripes, rungs and buttons lie along one part of a figure, such as a shirt or a pair of rails. A
+// foot, a hand and a head may be just as evenly spaced, but each is on a different part.
+import ./geometry { Bounds }
+import ./marks { Mark }
+import ./stroke { Stroke, point_spacing }
+
+// The boxes around a figure's lines, and around those of them that are closed.
+pub type Parts { lines: List<Bounds>, outlines: List<Bounds>, wobble: Int }
+
+// `strokes` are those of the figure that don't repeat.
+pub fn Parts.new(strokes: [Stroke], wobble: Int) -> Parts {
+  var lines = List<Bounds>()
+  for piece in strokes.map(stroke => stroke.bounds()).sorted_by(it => it.bottom) {
+    if edit lines.first_where(line => is_continued(line, piece, wobble)) is some(line) {
+      line = line.joined(piece)
+    } else {
+      lines.push(piece)
+    }
+  }
+
+  outlines = strokes.filter(stroke => stroke.is_filled).map(stroke => stroke.bounds())
+  Parts { lines, outlines, wobble }
+}
+
+// An upright line, such as a rail, may be drawn in pieces.
+fn is_continued(line: Bounds, piece: Bounds, wobble: Int) -> Bool {
+  min(line.height(), piece.height()) > wobble * 2
+    and piece.bottom - wobble <= line.top < piece.center().y
+    and line.joined(piece).width() <= wobble
+}
+
+// Whether these marks, which run from the lowest up, are all on one part. They are if they're on or
+// between the lines that run past them all, and none is in a closed shape that ends sooner.
+pub fn Parts.has_on_one(self, marks: [Mark]) -> Bool {
+  (lowest, highest) = (marks[0].middle(), marks[marks.size - 1].middle())
+  other_shapes = @outlines.filter(outline => not spans(outline, lowest, highest))
+  if marks.any(mark => other_shapes.any(shape => shape.encloses(mark.bounds))) { return false }
+
+  // A rail may stop just short of its last rung.
+  (low, high) = (lowest + @wobble / 2, highest - @wobble / 2)
+  sides = @lines.filter(line => spans(line, low, high))
+  var part = sides.first() else return @stand_alone(marks, low, high)
+  for side in sides { part = part.joined(side) }
+
+  // They may all be a little to one side of it, but not some on it and some off.
+  gaps = marks.map(mark => part.gap_across(mark.bounds))
+  nearest = gaps.min() else panic("there are marks")
+  gaps.all(gap => gap <= min(@wobble, nearest + point_spacing))
+}
+
+fn spans(line: Bounds, low: Int, high: Int) -> Bool { line.bottom <= low and high <= line.top }
+
+// Marks with nothing else at their heights are a part by themselves. But bundles of strokes with no
+// room between them may be a whole person: legs, a body with its arms, and a face.
+fn Parts.stand_alone(self, marks: [Mark], low: Int, high: Int) -> Bool {
+  for i in 1..marks.size {
+    (lower, upper) = (marks[i - 1], marks[i])
+    is_bundle = lower.strokes.size > 1 or upper.strokes.size > 1
+    if is_bundle and upper.bounds.bottom - lower.bounds.top < @wobble { return false }
+  }
+
+  @lines.all(line => line.top <= low or high <= line.bottom)
+}

@@ -1,0 +1,12 @@
+// How far a child's hand may miss by. The allowances for rough drawing all come from this, and
+// shrink with a small figure, which they would otherwise blur away.
+import ./geometry { Bounds }
+import ./stroke { Stroke, point_spacing }
+
+const widest_wobble = 20
+
+// It's a tenth of the figure's tallest line, or of half its height if that's more.
+pub fn wobble_of(strokes: [Stroke], figure: Bounds) -> Int {
+  tallest = strokes.map(stroke => stroke.bounds().height()).max() else 0
+  (max(tallest, figure.height() / 2) / 10).clamp(point_spacing, widest_wobble)
+}
