@@ -67,6 +67,22 @@ test "two small people under an umbrella stay on the ground, and keep hold of it
   expect scene.figures.keys().map(id => scene.pose(id).all_strokes()) == drawn
 }
 
+test "a small person's body grows, as well as its legs" {
+  drawn = Pen { percent: each(100, 60, 80, 120, 200) }.person()
+  growth = posed(drawn, 600).strokes[4].bounds().height() - drawn[4].bounds().height()
+  expect 100 <= growth <= 120
+}
+
+test "a face stays round above a short body and short legs" {
+  pen = Pen {}
+  drawn = pen.face() + [
+    pen.line([(0, 190), (0, 130)]),
+    pen.line([(-40, 165), (40, 165)]),
+    pen.line([(-15, 95), (0, 130), (15, 95)]),
+  ]
+  expect posed(drawn, 600).strokes[..4] == pen.face().map(stroke => stroke.moved(0, 600))
+}
+
 // People from half a meter tall to about the height of the stage.
 type Percent = Int where 60 <= it <= 400
 type Shake = Int where 0 <= it <= 3
