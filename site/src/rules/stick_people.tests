@@ -94,3 +94,67 @@ test "no stick person gains a stroke" (seed: u32, percent: Percent, shake: Shake
   expect doodle.pose(doodle.bounds.top, pull).all_strokes().size == doodle.strokes.size
   for i in 0..person.face.size { expect not is_repeated(doodle.patterns, i) }
 }
+
+test "any stick person keeps its face, its joints and its footing" (
+  seed: u32,
+  percent: Percent,
+  shake: Shake,
+  pull: Pull,
+) {
+  var rng = random.new(seed)
+  person = random_person(Pen { percent }, edit rng)
+  meant = person.strokes()
+  drawn = meant.map(stroke => by_hand(stroke, shake, edit rng))
+  pulled = posed(drawn, pull).strokes
+
+  lift = pulled[0].bounds().top - drawn[0].bounds().top
+  for i in 0..person.face.size { expect pulled[i] == drawn[i].moved(0, lift) }
+  for i, stroke in meant {
+    if stroke.bounds().bottom <= 0 { expect pulled[i].bounds().bottom == drawn[i].bounds().bottom }
+    for j, other in meant {
+      for end in 0..2 {
+        if not other.passes_near(ends(stroke)[end], 5) { continue }
+
+        // A joint may open by less than half the width of a line.
+        expect distance_to_ink(ends(pulled[i])[end], pulled[j])
+          <= distance_to_ink(ends(drawn[i])[end], drawn[j]) + 4
+      }
+    }
+  }
+}
+
+fn ends(stroke: Stroke) -> List<Point> { [stroke.points[0], stroke.points[stroke.points.size - 1]] }
+
+fn distance_to_ink(point: Point, stroke: Stroke) -> Int {
+  var nearest = point.distance(stroke.points[0])
+  for i in 1..stroke.points.size {
+    (from, to) = (stroke.points[i - 1], stroke.points[i])
+    along = (point.x - from.x) * (to.x - from.x) + (point.y - from.y) * (to.y - from.y)
+    length = from.squared_distance(to)
+    nearest = min(nearest, point.distance(from.toward(to, along.clamp(0, length), length)))
+  }
+
+  nearest
+}
+
+test "a person of any size grows below the hand that holds a pole" (
+  seed: u32,
+  percent: Percent,
+  shake: Shake,
+  pull: Pull,
+) {
+  var rng = random.new(seed), scene = Scene()
+  pen = Pen { percent }
+  drawn = pen.person().map(stroke => by_hand(stroke, shake, edit rng))
+  person = scene.add(drawn)
+  pole = scene.add([pen.line([(60, 110), (60, 330)])])
+  scene.link(person, pole)
+  scene.set_pull(pole, pull)
+
+  strokes = scene.pose(person).all_strokes()
+  for leg in 5..7 {
+    expect strokes[leg].points.last() == drawn[leg].points.last()
+  }
+
+  expect strokes[8..] == [drawn[8].moved(0, pull)]
+}
