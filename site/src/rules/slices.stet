@@ -2,11 +2,9 @@
 import ./geometry { Bounds, Point }
 import ./patterns { Pattern }
 import ./stroke { Stroke }
+import ./wobble { wobble_of }
 
-// The ends and corners of a line are detail for this far, so that joints don't come apart.
-const joint_margin = 10
 const most_plain_lines = 8
-const shortest_band = 20
 
 // From plainest to busiest. In a plain slice there are a few lines, all nearly upright. Light
 // detail is lines that slant, or too many of them.
@@ -22,21 +20,22 @@ pub data Slices { bottom: Int, kinds: List<Kind> }
 
 // `lines` are the strokes of a figure that fills `bounds`, apart from those in its `patterns`.
 pub fn Slices.examine(lines: [Stroke], bounds: Bounds, patterns: [Pattern]) -> Slices {
+  wobble = wobble_of(lines, bounds)
   var slices = Slices { bottom: bounds.bottom, kinds: List.filled(bounds.height(), Kind.plain) }
   var line_counts = List.filled(bounds.height(), 0)
   for line in lines {
     if is_head(line, lines, bounds) { slices.mark(line.bounds(), :detail) }
     for piece in pieces(line.points) {
-      slices.mark_piece(line.points, piece)
+      slices.mark_piece(line.points, piece, wobble)
       area = Bounds.around(line.points[piece.first..=piece.last])
       for y in area.bottom..area.top { line_counts[y - bounds.bottom] += 1 }
     }
   }
 
   slices.mark_by_count(line_counts, patterns)
-  for pattern in patterns { slices.mark_margins(pattern, patterns) }
-  slices.drop_slivers(:plain, :light_detail, patterns)
-  slices.drop_slivers(:light_detail, :detail, patterns)
+  for pattern in patterns { slices.mark_margins(pattern, patterns, wobble) }
+  slices.drop_slivers(:plain, :light_detail, patterns, wobble)
+  slices.drop_slivers(:light_detail, :detail, patterns, wobble)
   slices
 }
 
@@ -57,7 +56,9 @@ fn Slices.mark(edit self, area: Bounds, kind: Kind) {
   }
 }
 
-fn Slices.mark_piece(edit self, points: [Point], piece: Piece) {
+fn Slices.mark_piece(edit self, points: [Point], piece: Piece, wobble: Int) {
+  // The ends and corners of a line are detail for this far, so that joints don't come apart.
+  joint_margin = wobble / 2
   own = points[piece.first..=piece.last]
   if piece.heading == :across or is_round(own) {
     return @mark(Bounds.around(own).padded(joint_margin), :detail)
@@ -84,11 +85,11 @@ fn Slices.mark_by_count(edit self, line_counts: [Int], patterns: [Pattern]) {
 
 // The short ends of a ladder, beyond its last rungs, would grow long and bare. So they leave the
 // stretching to the part that has rungs.
-fn Slices.mark_margins(edit self, pattern: Pattern, patterns: [Pattern]) {
+fn Slices.mark_margins(edit self, pattern: Pattern, patterns: [Pattern], wobble: Int) {
   area = pattern.bounds()
   for band in @bands() {
     overlap = min(band.top, area.top) - max(band.bottom, area.bottom)
-    if band.kind != :plain or overlap < shortest_band { continue }
+    if band.kind != :plain or overlap < wobble { continue }
     for (bottom, top) in [(band.bottom, area.bottom), (area.top, band.top)] {
       if top - bottom > pattern.pitch() * 2 { continue }
       for y in bottom..top {
@@ -98,13 +99,15 @@ fn Slices.mark_margins(edit self, pattern: Pattern, patterns: [Pattern]) {
   }
 }
 
-// A sliver between two details, such as a short neck, belongs with them.
-fn Slices.drop_slivers(edit self, kind: Kind, busier: Kind, patterns: [Pattern]) {
+// A sliver between two details, such as a short neck, belongs with them. But the tallest band of
+// light detail is kept however short it is, since it's better to stretch that than a face.
+fn Slices.drop_slivers(edit self, kind: Kind, busier: Kind, patterns: [Pattern], wobble: Int) {
   bands = @bands().filter(band => band.kind == kind)
   tallest = bands.map(band => band.height()).max() else return
+  shortest = if kind == :light_detail { min(wobble, tallest) } else { wobble }
   for band in bands {
     is_minor = band.height() * 5 < tallest and not is_patterned(band.bottom, patterns)
-    if is_minor or band.height() < shortest_band or is_bridged(band, patterns) {
+    if is_minor or band.height() < shortest or is_bridged(band, patterns) {
       @kinds[band.bottom - @bottom..band.top - @bottom].fill(busier)
     }
   }
