@@ -30,3 +30,33 @@ test "a small ladder gains rungs" {
     == List.filled_by(18, i => rung.moved(0, 40 + i * 40))
   expect posed(drawn, 0).all_strokes() == drawn
 }
+
+test "a small shirt gains stripes" {
+  pen = Pen { percent: each(100, 40, 60, 200) }
+  legs = [-20, 20].map(x => pen.line([(x, 70), (x, 0)]))
+  stripe = pen.line([(-50, 0), (50, 0)])
+  person = pen.face() + [pen.box(50, 70, 190)] + legs
+  drawn = person + [100, 130, 160].map(y => stripe.moved(0, pen.scaled(y)))
+  strokes = posed(drawn, 600).all_strokes()
+  stripes = strokes[person.size..].sorted_by(it => it.bounds().top)
+  expect stripes.size > 3
+  expect strokes[4].bounds().height() > drawn[4].bounds().height()
+  for i, found in stripes {
+    expect found == stripe.moved(0, found.bounds().top)
+    expect strokes[4].bounds().encloses(found.bounds())
+    if i > 0 {
+      expect (found.bounds().top - stripes[i - 1].bounds().top - pen.scaled(30)).abs() <= 2
+    }
+  }
+
+  expect posed(drawn, 0).all_strokes() == drawn
+}
+
+test "a stripe beside an arm multiplies without the arm" {
+  pen = Pen {}
+  arms = [-90, 90].map(x => pen.line([(0, 180), (x, 152)]))
+  stripes = [96, 128, 160].map(y => pen.line([(-40, y), (40, y)]))
+  pose = posed(stripes + pen.face() + arms + [pen.line([(0, 190), (0, 0)])], 600)
+  expect not pose.copies.is_empty()
+  expect pose.copies.all(added => added.original.strokes.all(i => i < stripes.size))
+}
