@@ -2,17 +2,15 @@
 import ./geometry { Bounds, Point, sample }
 import ./stroke { Ink, Stroke, point_spacing }
 
-const tallest_mark = 120
-
 // Shapes are compared at this many points at most, so that a dense scribble doesn't take long.
 const most_samples = 24
 
 // `strokes` are positions in the figure's list of strokes. `length` counts their points.
 pub data Mark { strokes: List<Int>, bounds: Bounds, ink: Ink, length: Int }
 
-// All of a figure's marks, from the lowest up.
-pub fn find_marks(strokes: [Stroke]) -> List<Mark> {
-  var parts = List.filled_by(strokes.size, i => {
+// The marks that are made of those `spare` strokes no taller than `tallest`, from the lowest up.
+pub fn find_marks(strokes: [Stroke], spare: [Int], tallest: Int) -> List<Mark> {
+  var parts = spare.map(i => {
     Mark {
       strokes: [i],
       bounds: strokes[i].bounds(),
@@ -21,13 +19,13 @@ pub fn find_marks(strokes: [Stroke]) -> List<Mark> {
     }
   })
 
-  parts.retain(part => part.bounds.height() <= tallest_mark)
+  parts.retain(part => part.bounds.height() <= tallest)
 
   // The largest go first, so that a button is there to take in its holes.
   parts.sort_by(part => -(part.bounds.width() + part.bounds.height()))
   var marks = List<Mark>()
   for part in parts {
-    if edit marks.first_where(mark => mark.takes_in(part.bounds)) is some(mark) {
+    if edit marks.first_where(mark => mark.takes_in(part.bounds, tallest)) is some(mark) {
       mark.strokes.extend(part.strokes)
       mark.strokes.sort()
       mark.bounds = mark.bounds.joined(part.bounds)
@@ -40,10 +38,13 @@ pub fn find_marks(strokes: [Stroke]) -> List<Mark> {
   marks.sorted_by(mark => mark.middle())
 }
 
-// A wide mark, such as a stripe, only takes in a stroke that goes over it again.
-fn Mark.takes_in(self, part: Bounds) -> Bool {
-  @bounds.padded(4).has(part.center())
-    and (@bounds.width() <= tallest_mark or are_similar(@bounds.width(), part.width(), 0))
+// A wide mark, such as a stripe, only takes in a stroke that goes over it again. No mark takes in
+// one that sticks far out of one side, as a stripe does from an arm.
+fn Mark.takes_in(self, part: Bounds, tallest: Int) -> Bool {
+  if not @bounds.padded(4).has(part.center()) { return false }
+  shift = @bounds.joined(part).center().x - @bounds.center().x
+  (@bounds.width() <= tallest or are_similar(@bounds.width(), part.width(), 0))
+    and shift.abs() <= max(@bounds.width(), @bounds.height()) / 8 + 4
 }
 
 // The height of its center.

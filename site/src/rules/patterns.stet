@@ -10,16 +10,25 @@ const fewest_marks = 3
 const narrowest_gap = 12
 const widest_gap = 240
 
+// A shirt that's short enough to be a mark takes in its stripes, as a button does its holes. So
+// whatever doesn't repeat is looked at again, for marks that are half as tall.
+const mark_heights = [120, 60, 30, 15]
+
 // The marks run from the lowest up.
 pub data Pattern { marks: List<Mark> }
 
 pub fn find_patterns(strokes: [Stroke]) -> List<Pattern> {
   wobble = wobble_of(strokes, Bounds.around(strokes.flat_map(stroke => stroke.points)))
-  all = List.filled_by(strokes.size, i => i)
-  runs = find_runs(find_marks(strokes), strokes, wobble)
-  parts = Parts(left_over(all, runs).map(i => strokes[i]), wobble)
-  var patterns = runs.flat_map(run => run.split_by_part(parts))
-  others = left_over(all, patterns).map(i => strokes[i].bounds())
+  var patterns = List<Pattern>(), spare = List.filled_by(strokes.size, i => i)
+  for tallest in mark_heights {
+    runs = find_runs(find_marks(strokes, spare, tallest), strokes, wobble)
+    if runs.is_empty() { continue }
+    parts = Parts(left_over(spare, runs).map(i => strokes[i]), wobble)
+    for run in runs { patterns.append(run.split_by_part(parts)) }
+    spare = left_over(spare, patterns)
+  }
+
+  others = spare.map(i => strokes[i].bounds())
   for edit pattern in patterns {
     while pattern.marks.last() is some(top) and is_eye(top, others, wobble) { pattern.marks.pop() }
   }
