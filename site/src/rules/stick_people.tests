@@ -83,6 +83,35 @@ test "a face stays round above a short body and short legs" {
   expect posed(drawn, 600).strokes[..4] == pen.face().map(stroke => stroke.moved(0, 600))
 }
 
+test "a foot, an arm and a hat brim beside a staff aren't its rungs" {
+  pen = Pen {}
+  drawn: List<Stroke> = [
+    pen.ring(0, 140, 24),
+    pen.line([(0, 116), (0, 60)]),
+    pen.line([(-19, 0), (0, 60), (19, 0)]),
+    pen.line([(19, 0), (34, 0)]),
+    pen.line([(0, 93), (29, 78)]),
+    pen.line([(-28, 163), (27, 163)]),
+    pen.line([(37, 0), (37, 160)]),
+  ]
+  expect posed(drawn, 600).all_strokes().size == drawn.size
+}
+
+test "nor are legs, arms and a face" {
+  pen = Pen {}
+  drawn: List<Stroke> = [
+    pen.ring(0, 145, 23),
+    pen.line([(-9, 156)]),
+    pen.line([(9, 156)]),
+    pen.line([(-7, 136), (0, 132), (7, 136)]),
+    pen.line([(0, 121), (0, 58)]),
+    pen.line([(-27, 0), (0, 58), (27, 0)]),
+    pen.line([(-26, 68), (0, 101), (26, 68)]),
+    pen.line([(38, 0), (38, 163)]),
+  ]
+  expect posed(drawn, 600).all_strokes().size == drawn.size
+}
+
 // People from half a meter tall to about the height of the stage.
 type Percent = Int where 60 <= it <= 400
 type Shake = Int where 0 <= it <= 3
