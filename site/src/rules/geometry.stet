@@ -58,6 +58,10 @@ pub fn Bounds.encloses(self, other: Bounds) -> Bool {
   @left <= other.left and other.right <= @right and @bottom <= other.bottom and other.top <= @top
 }
 
+pub fn Bounds.meets(self, other: Bounds) -> Bool {
+  @left <= other.right and other.left <= @right and @bottom <= other.top and other.bottom <= @top
+}
+
 // How far the other is to its left or right, or 0 if it's neither.
 pub fn Bounds.gap_across(self, other: Bounds) -> Int {
   max(0, max(@left - other.right, other.left - @right))

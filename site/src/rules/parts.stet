@@ -30,7 +30,7 @@ fn is_continued(line: Bounds, piece: Bounds, wobble: Int) -> Bool {
 }
 
 // Whether these marks, which run from the lowest up, are all on one part. They are if they're on or
-// between the lines that run past them all, and none is in a closed shape that ends sooner.
+// between the lines that run past them all, unless they belong to shorter ones.
 pub fn Parts.has_on_one(self, marks: [Mark]) -> Bool {
   (lowest, highest) = (marks[0].middle(), marks[marks.size - 1].middle())
   other_shapes = @outlines.filter(outline => not spans(outline, lowest, highest))
@@ -41,6 +41,7 @@ pub fn Parts.has_on_one(self, marks: [Mark]) -> Bool {
   sides = @lines.filter(line => spans(line, low, high))
   var part = sides.first() else return @stand_alone(marks, low, high)
   for side in sides { part = part.joined(side) }
+  if belong_to(marks, @lines.filter(line => not spans(line, low, high)), part) { return false }
 
   // They may all be a little to one side of it, but not some on it and some off.
   gaps = marks.map(mark => part.gap_across(mark.bounds))
@@ -49,6 +50,17 @@ pub fn Parts.has_on_one(self, marks: [Mark]) -> Bool {
 }
 
 fn spans(line: Bounds, low: Int, high: Int) -> Bool { line.bottom <= low and high <= line.top }
+
+// Whether every mark belongs to one of the `shorter` lines more than to `part`, as a foot, an arm
+// and a hat do beside a staff. It does if it's alone on that line, or touches it and not the part.
+fn belong_to(marks: [Mark], shorter: [Bounds], part: Bounds) -> Bool {
+  marks.all(mark => shorter.any(line => {
+    touches(mark, line)
+      and (part.gap_across(mark.bounds) > 0 or marks.count(other => touches(other, line)) == 1)
+  }))
+}
+
+fn touches(mark: Mark, line: Bounds) -> Bool { line.meets(mark.bounds.padded(point_spacing)) }
 
 // Marks with nothing else at their heights are a part by themselves. But bundles of strokes with no
 // room between them may be a whole person: legs, a body with its arms, and a face.
