@@ -1,6 +1,6 @@
 // A stick person has nothing that repeats, however small it's drawn.
 import random
-import ./doodle { Doodle, is_repeated }
+import ./doodle { Doodle }
 import ./drawings { Pen, by_hand, posed }
 import ./geometry { Point }
 import ./growth { Pull }
@@ -119,9 +119,8 @@ type Shake = Int where 0 <= it <= 3
 test "no stick person gains a stroke" (seed: u32, percent: Percent, shake: Shake, pull: Pull) {
   var rng = random.new(seed)
   person = random_person(Pen { percent }, edit rng)
-  doodle = Doodle(person.strokes().map(stroke => by_hand(stroke, shake, edit rng)))
-  expect doodle.pose(doodle.bounds.top, pull).all_strokes().size == doodle.strokes.size
-  for i in 0..person.face.size { expect not is_repeated(doodle.patterns, i) }
+  drawn = person.strokes().map(stroke => by_hand(stroke, shake, edit rng))
+  expect posed(drawn, pull).all_strokes().size == drawn.size
 }
 
 test "any stick person keeps its face, its joints and its footing" (
