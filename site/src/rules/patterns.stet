@@ -87,20 +87,26 @@ fn find_runs(take spare: List<Mark>, strokes: [Stroke], wobble: Int) -> List<Pat
 // Only the nearest likely mark is tried, so that a pattern never skips one.
 fn Pattern.next_mark(self, spare: [Mark], strokes: [Stroke], wobble: Int) -> Mark? {
   last = try @marks.last()
-  above = spare.filter(mark => could_follow(last, mark, wobble))
-  next = try above.first_where(mark => last.looks_like(mark, strokes, wobble))
+  above = within_a_step(last, spare)
+  next = try above.first_where(mark => could_follow(last, mark, strokes, wobble))
   if @marks.size > 1 and not @keeps_step(last, next, wobble) { return none }
   is_limb = above.any(mark => {
-    last.is_joined_to(mark, strokes, wobble) and last.looks_like(mark, strokes, wobble)
+    last.is_joined_to(mark, strokes, wobble) and could_follow(last, mark, strokes, wobble)
   })
 
   if is_limb { none } else { next }
 }
 
-fn could_follow(lower: Mark, upper: Mark, wobble: Int) -> Bool {
-  gap = upper.middle() - lower.middle()
-  max(narrowest_gap, lower.bounds.height() / 3) <= gap <= widest_gap
-    and drift(lower, upper).abs() <= gap / 2 + wobble
+// Those of the marks, which run from the lowest up, that are at a height to come after `lower`.
+fn within_a_step(lower: Mark, marks: [Mark]) -> [Mark] {
+  lowest = lower.middle() + max(narrowest_gap, lower.bounds.height() / 3)
+  above = marks[marks.partition_point(mark => mark.middle() < lowest)..]
+  above[..above.partition_point(mark => mark.middle() <= lower.middle() + widest_gap)]
+}
+
+fn could_follow(lower: Mark, upper: Mark, strokes: [Stroke], wobble: Int) -> Bool {
+  drift(lower, upper).abs() <= (upper.middle() - lower.middle()) / 2 + wobble
+    and lower.looks_like(upper, strokes, wobble)
 }
 
 fn Pattern.keeps_step(self, last: Mark, next: Mark, wobble: Int) -> Bool {
