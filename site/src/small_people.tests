@@ -1,0 +1,47 @@
+// Small people, drawn with the pointer and read back from the page.
+import test_tabs { BrowserTab, css, open_tab }
+import ./helpers { choose, drag, lines_of, raised }
+import ./rules/drawings { Pen }
+import ./rules/geometry { sample }
+import ./rules/stroke { Stroke }
+
+with test_tabs
+
+// The pointer skips most of a long stroke's points, since each move takes a while.
+fn draw_figure(tab: BrowserTab, strokes: [Stroke], x: Int) {
+  tab.click("New figure")
+  for stroke in strokes {
+    path = sample(stroke.points, 12) + stroke.points.last_items(1)
+    drag(tab, path.map(point => (point.x + x, point.y)))
+  }
+}
+
+test "two small people who hold an umbrella grow below their hands, and gain nothing" {
+  set_time_limit(120s)
+  tab = open_tab("/")
+  choose(tab, "Blank page")
+  pen = Pen {}
+  for x in [-60, 60] { draw_figure(tab, pen.person(), x) }
+  dome = pen.line([(-180, 330), (-100, 395), (0, 410), (100, 395), (180, 330), (-180, 330)])
+  draw_figure(tab, [dome, pen.line([(0, 330), (0, 110)])], 0)
+  drawn = [1, 2, 3].map(id => lines_of(tab, id))
+  choose(tab, "Link")
+
+  // Knobs are numbered from the left, so the umbrella's is the second.
+  for knob in [1, 2, 3, 2] { tab.press_in("Link figure {knob}", "enter") }
+  for button in ["X-ray", "Pull"] { choose(tab, button) }
+  for _ in 0..2 { tab.press_in(css(".knob"), "pageup") }
+
+  expect tab.count(css("rect.finding-repeats, rect.finding-added")) == 0
+  expect lines_of(tab, 3) == drawn[2].map(line => raised(line, 600))
+  for id in [1, 2] {
+    (before, after) = (drawn[id - 1], lines_of(tab, id))
+    expect after.size == 9
+    for i in [0, 1, 2, 3, 7, 8] { expect after[i] == raised(before[i], 600) }
+    for leg in [5, 6] { expect after[leg].last() == before[leg].last() }
+  }
+
+  tab.reload()
+  tab.press_in(css(".knob"), "home")
+  expect [1, 2, 3].map(id => lines_of(tab, id)) == drawn
+}
