@@ -20,6 +20,11 @@ pub data Link { first: Grip, second: Grip }
 
 pub fn Link.holds(self, id: Int) -> Bool { @first.figure == id or @second.figure == id }
 
+pub spec fn Link.joins(self, one: Int, other: Int) -> Bool {
+  (@first.figure == one and @second.figure == other)
+    or (@first.figure == other and @second.figure == one)
+}
+
 pub type Scene {
   pub readonly figures: Map<Int, Figure> = Map(),
   pub readonly links: List<Link> = [],
@@ -31,6 +36,7 @@ pub type Scene {
       and @figures.get(link.second.figure) is some(second)
       and first.pull == second.pull
   }
+  claim every link in @links { link.first.figure != link.second.figure }
   claim every id, _ in @figures { id < @next_id }
 
 pub fn Scene.new() -> Scene { Scene {} }
@@ -41,8 +47,44 @@ pub fn Scene.bounds(self) -> Bounds {
   bounds
 }
 
+// A figure that isn't there has none.
+pub spec fn Scene.strokes_of(self, id: Int) -> [Stroke] {
+  if @figures.get(id) is some(figure) { figure.doodle.strokes } else { [] }
+}
+
+// Whether it has the same figures in the same order, and nothing but their pulls has changed.
+pub spec fn Scene.has_drawings_of(self, before: Scene) -> Bool {
+  @figures.keys() == before.figures.keys() and every id, was in before.figures {
+    @figures.get(id) is some(figure)
+      and identical(figure.doodle, was.doodle)
+      and figure.is_apart == was.is_apart
+  }
+}
+
+// Whether no figure but this one has come, gone or changed.
+pub spec fn Scene.differs_only_in(self, id: Int, before: Scene) -> Bool {
+  every other: Int {
+    other == id or identical(@figures.get(other), before.figures.get(other))
+  }
+}
+
+// Whether any two figures that were linked still are, unless one has gone.
+pub spec fn Scene.keeps_links_of(self, before: Scene) -> Bool {
+  every link in before.links {
+    (one, other) = (link.first.figure, link.second.figure)
+    if @figures.has(one) and @figures.has(other) { @has_link(one, other) }
+  }
+}
+
 // Returns the new figure's id.
 pub fn Scene.add(edit self, take strokes: List<Stroke>, is_apart: Bool = false) -> ignorable Int {
+  claim not (old @figures).has(result) and @figures.keys() == (old @figures).keys() + [result]
+  claim @figures.get(result) is some(added)
+    and added.doodle.strokes == old strokes
+    and added.pull == 0
+    and added.is_apart == is_apart
+  claim @differs_only_in(result, old self) and @links == old @links
+
   figure = Figure { doodle: Frozen.of(Doodle(strokes)), is_apart }
   @figures[@next_id] = figure
   @next_id += 1
@@ -50,17 +92,36 @@ pub fn Scene.add(edit self, take strokes: List<Stroke>, is_apart: Bool = false) 
 }
 
 pub fn Scene.remove(edit self, id: Int) {
+  claim not @figures.has(id) and @differs_only_in(id, old self)
+  claim @links == (old @links).filter(link => not link.holds(id))
+
   @links.retain(link => not link.holds(id))
   @figures.retain((other, _) => other != id)
 }
 
 // Gives a figure other strokes. Its links are tied afresh, since a hand may have come or gone.
 pub fn Scene.redraw(edit self, id: Int, take strokes: List<Stroke>) {
+  claim @differs_only_in(id, old self)
+  claim @figures.has(id) == not (old strokes).is_empty()
+  claim if @figures.get(id) is some(figure) {
+    figure.doodle.strokes == old strokes
+      and (old @figures).get(id) is some(was)
+      and figure.pull == was.pull
+      and figure.is_apart == was.is_apart
+  }
+
+  claim every link in @links { (old self).has_link(link.first.figure, link.second.figure) }
+  claim @keeps_links_of(old self)
+
   if strokes.is_empty() { return @remove(id) }
+  untied = @links.filter(link => link.holds(id))
+  @links.retain(link => not link.holds(id))
   doodle = Frozen.of(Doodle(strokes))
   @figures[id].doodle = doodle
-  for link in @links.filter(it => it.holds(id)) {
-    @unlink(link.first.figure, link.second.figure)
+  spec redrawn = @figures
+  for link in untied {
+    invariant every other: Int { identical(@figures.get(other), redrawn.get(other)) }
+
     @link(link.first.figure, link.second.figure)
   }
 }
@@ -68,8 +129,9 @@ pub fn Scene.redraw(edit self, id: Int, take strokes: List<Stroke>) {
 // Pulls a figure, and with it all that it's linked to. No stroke is touched.
 pub fn Scene.set_pull(edit self, id: Int, pull: Pull) {
   claim if @figures.get(id) is some(figure) { figure.pull == pull }
-  claim every other, before in old @figures {
-    @figures.get(other) is some(figure) and identical(figure.doodle, before.doodle)
+  claim @has_drawings_of(old self) and @links == old @links
+  claim every other, was in old @figures {
+    @figures[other].pull == if (old self).troupe(id).has(other) { pull } else { was.pull }
   }
 
   troupe = @troupe(id)
@@ -81,10 +143,12 @@ pub fn Scene.set_pull(edit self, id: Int, pull: Pull) {
 // The same scene, with everyone pulled only `percent` as far.
 pub fn Scene.lowered(self, percent: Int) -> Scene {
   require 0 <= percent <= 100
+  claim result.has_drawings_of(self) and result.links == @links
+  claim every id, figure in @figures { result.figures[id].pull == figure.pull * percent / 100 }
 
-  var lowered = self
-  for id, figure in @figures { lowered.set_pull(id, figure.pull * percent / 100) }
-  lowered
+  var figures = @figures
+  for _, edit figure in figures { figure.pull = figure.pull * percent / 100 }
+  Scene { ..self, figures }
 }
 
 // A figure and all those that a chain of links leads to.
@@ -93,6 +157,13 @@ pub fn Scene.troupe(self, id: Int) -> List<Int> {
   claim every link in @links {
     result.has(link.first.figure) == result.has(link.second.figure)
   }
+
+  // Nobody else is in it, since each member is linked to an earlier one.
+  claim result.first() == id and every later in 1..result.size {
+    any earlier in 0..later { @has_link(result[earlier], result[later]) }
+  }
+
+  claim every member in result { @figures.get(member)?.pull == @figures.get(id)?.pull }
 
   var members: List<Int> = [id]
   loop {
@@ -104,12 +175,30 @@ pub fn Scene.troupe(self, id: Int) -> List<Int> {
   }
 }
 
+pub spec fn Scene.has_link(self, one: Int, other: Int) -> Bool {
+  any link in @links { link.joins(one, other) }
+}
+
 pub fn Scene.are_linked(self, first: Int, second: Int) -> Bool {
+  claim if first != second { result == @has_link(first, second) }
+
   @links.any(link => link.holds(first) and link.holds(second))
 }
 
 // Whichever has been pulled less grows to match the other.
 pub fn Scene.link(edit self, first: Int, second: Int) {
+  claim @has_drawings_of(old self) and @links.starts_with(old @links)
+  claim every link in @links[(old @links).size..] { link.joins(first, second) }
+  claim if first != second and @figures.has(first) and @figures.has(second) {
+    @has_link(first, second)
+  }
+
+  // Nobody gets shorter, and nobody moves at all if the two were level.
+  claim every id, was in old @figures { @figures[id].pull >= was.pull }
+  claim if (old @figures).get(first)?.pull == (old @figures).get(second)?.pull {
+    every id: Int { identical(@figures.get(id), (old @figures).get(id)) }
+  }
+
   if first == second or @are_linked(first, second) { return }
   one = @figures.get(first) else return
   other = @figures.get(second) else return
@@ -121,6 +210,13 @@ pub fn Scene.link(edit self, first: Int, second: Int) {
 }
 
 pub fn Scene.unlink(edit self, first: Int, second: Int) {
+  claim identical(@figures, old @figures)
+  claim if first != second {
+    every link: Link {
+      @links.has(link) == ((old @links).has(link) and not link.joins(first, second))
+    }
+  }
+
   @links.retain(link => not (link.holds(first) and link.holds(second)))
 }
 

@@ -10,27 +10,90 @@ const grabbing_reach = 40
 // Adds a stroke, and returns the id of the figure that it became part of. `current` is the figure
 // that the last stroke went to.
 pub fn draw(edit scene: Scene, stroke: Stroke, current: Int?) -> Int {
-  nearby = scene.figures.keys().filter(id => is_near(scene.figures[id], stroke))
-  scraps = nearby.filter(id => is_scrap(scene, id))
-  var hosts = nearby.filter(id => not scraps.has(id))
+  // That figure has its own strokes, then the scraps that it took in, and then the new one.
+  spec before = old scene
+  spec taken_in = scraps_near(before, stroke)
+  claim scene.strokes_of(result)
+    == before.strokes_of(result) + taken_in.flat_map(id => before.strokes_of(id)) + [stroke]
+  claim every id in taken_in { not scene.figures.has(id) }
+  claim every id: Int {
+    id == result or taken_in.has(id) or identical(scene.figures.get(id), before.figures.get(id))
+  }
+
+  // No stroke, pull or link is ever lost.
+  claim every id, figure in before.figures {
+    every drawn in figure.doodle.strokes {
+      scene.strokes_of(id).has(drawn) or scene.strokes_of(result).has(drawn)
+    }
+  }
+
+  claim every id, figure in before.figures { (scene.figures.get(id)?.pull else 0) == figure.pull }
+  claim every link in before.links { scene.has_link(link.first.figure, link.second.figure) }
+
+  scraps = scraps_near(scene, stroke)
+  var strokes = scraps.flat_map(id => scene.figures[id].doodle.strokes)
+  spec gathered = strokes
+  prove gathered == taken_in.flat_map(id => before.strokes_of(id))
+  prove every id in scraps {
+    every drawn in before.strokes_of(id) { gathered.has(drawn) }
+  }
+
+  strokes.push(stroke)
 
   // A stroke that shelters several figures, as an umbrella does, isn't part of any of them.
   is_shelter = shelters_several(scene, stroke.bounds())
+  id = if find_host(scene, stroke, current, is_shelter) is some(host) {
+    scene.redraw(host, scene.figures[host].doodle.strokes + strokes)
+    host
+  } else {
+    scene.add(strokes, is_apart: is_shelter)
+  }
+
+  remove_all(edit scene, scraps)
+  prove scene.strokes_of(id) == before.strokes_of(id) + gathered + [stroke]
+  prove every drawn in gathered { scene.strokes_of(id).has(drawn) }
+  prove every drawn in before.strokes_of(id) { scene.strokes_of(id).has(drawn) }
+  id
+}
+
+// Two larger figures never merge, and nor does one that was begun apart.
+fn scraps_near(scene: Scene, stroke: Stroke) -> List<Int> {
+  claim every id in result {
+    scene.figures.get(id) is some(figure)
+      and figure.doodle.strokes.size == 1
+      and not figure.is_apart
+      and is_scrap(scene, id)
+  }
+
+  scene.figures.keys().filter(id => is_scrap(scene, id) and is_near(scene.figures[id], stroke))
+}
+
+fn find_host(scene: Scene, stroke: Stroke, current: Int?, is_shelter: Bool) -> Int? {
+  claim if result is some(id) { scene.figures.has(id) and not is_scrap(scene, id) }
+
+  var hosts = scene.figures.keys()
+    .filter(id => not is_scrap(scene, id) and is_near(scene.figures[id], stroke))
   if is_shelter {
     hosts.retain(id => shelters_several(scene, scene.figures[id].doodle.bounds))
   }
 
-  host = hosts.min_by(id => {
+  hosts.min_by(id => {
     distance = scene.figures[id].doodle.bounds.center().distance(stroke.bounds().center())
     (id != current, distance)
   })
+}
 
-  var strokes = scraps.flat_map(id => scene.figures[id].doodle.strokes)
-  strokes.push(stroke)
-  for id in scraps { scene.remove(id) }
-  id = host else return scene.add(strokes, is_apart: is_shelter)
-  scene.redraw(id, scene.figures[id].doodle.strokes + strokes)
-  id
+fn remove_all(edit scene: Scene, ids: [Int]) {
+  claim every id in ids { not scene.figures.has(id) }
+  claim every id: Int {
+    ids.has(id) or identical(scene.figures.get(id), (old scene).figures.get(id))
+  }
+
+  claim every link in (old scene).links {
+    scene.links.has(link) or ids.has(link.first.figure) or ids.has(link.second.figure)
+  }
+
+  for id in ids { scene.remove(id) }
 }
 
 // A stroke is near a figure if it almost touches it, or is inside one of its closed shapes.
@@ -65,10 +128,43 @@ fn shelters_several(scene: Scene, roof: Bounds) -> Bool {
 
 // Removes every stroke that passes under a point of `path`.
 pub fn erase(edit scene: Scene, path: [Point]) {
-  for id in scene.figures.keys() {
+  spec before = old scene
+  claim every id: Int {
+    scene.strokes_of(id) == before.strokes_of(id).filter(stroke => not is_rubbed(stroke, path))
+  }
+
+  claim every id, figure in scene.figures { before.figures.get(id)?.pull == figure.pull }
+  claim scene.keeps_links_of(before)
+
+  ids = scene.figures.keys()
+  for at, id in ids {
+    invariant every other: Int {
+      if ids[..at].has(other) {
+        scene.strokes_of(other) == before.strokes_of(other).filter(it => not is_rubbed(it, path))
+      } else {
+        identical(scene.figures.get(other), before.figures.get(other))
+      }
+    }
+
+    invariant every other, figure in scene.figures {
+      before.figures.get(other)?.pull == figure.pull
+    }
+
+    invariant scene.keeps_links_of(before)
+
     strokes = scene.figures[id].doodle.strokes
     kept = strokes.filter(stroke => not path.any(point => stroke.passes_near(point, eraser_reach)))
+    prove kept == strokes.filter(stroke => not is_rubbed(stroke, path))
     if kept.size < strokes.size { scene.redraw(id, kept) }
+  }
+}
+
+spec fn is_rubbed(stroke: Stroke, path: [Point]) -> Bool {
+  any rubbed in path {
+    any own in stroke.points {
+      (dx, dy) = (own.x - rubbed.x, own.y - rubbed.y)
+      dx * dx + dy * dy <= eraser_reach * eraser_reach
+    }
   }
 }
 
