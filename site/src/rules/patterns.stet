@@ -9,10 +9,11 @@ import ./wobble { wobble_of }
 const fewest_marks = 3
 const narrowest_gap = 12
 const widest_gap = 240
+const tallest_mark = 120
 
 // A shirt that's short enough to be a mark takes in its stripes, as a button does its holes. So
 // whatever doesn't repeat is looked at again, for marks that are half as tall.
-const mark_heights = [120, 60, 30, 15]
+const mark_heights = [tallest_mark, 60, 30, 15]
 
 // The marks run from the lowest up.
 pub data Pattern { marks: List<Mark> }
@@ -21,7 +22,9 @@ pub fn find_patterns(strokes: [Stroke]) -> List<Pattern> {
   wobble = wobble_of(strokes, Bounds.around(strokes.flat_map(stroke => stroke.points)))
   var patterns = List<Pattern>(), spare = List.filled_by(strokes.size, i => i)
   for tallest in mark_heights {
-    runs = find_runs(find_marks(strokes, spare, tallest), strokes, wobble)
+    // Strokes that are each short enough may overlap to make a mark that isn't.
+    marks = find_marks(strokes, spare, tallest).filter(mark => mark.bounds.height() <= tallest_mark)
+    runs = find_runs(marks, strokes, wobble)
     if runs.is_empty() { continue }
     parts = Parts(left_over(spare, runs).map(i => strokes[i]), wobble)
     for run in runs { patterns.append(run.split_by_part(parts)) }

@@ -92,3 +92,10 @@ test "three dots in a ring are a face if the top one has a twin" {
   expect found(dots) == [[-20, 0, 20]]
   expect found(dots + [circle(:black, (25, 20), 3)]).is_empty()
 }
+
+test "a mark is at most 40 cm tall, however many strokes it has" {
+  (height, patterns) = each((120, 1), (121, 0), (178, 0))
+  expect found([0, 230, 460].map(y => post(0, y, y + height))).size == patterns
+  doubled = [0, 230, 460].flat_map(y => [post(0, y, y + 120), post(2, y + 60, y + height)])
+  expect found(doubled).size == patterns
+}
