@@ -36,6 +36,15 @@ pub fn sample(points: [Point], limit: Int) -> List<Point> {
 pub data Bounds { left: Int, right: Int, bottom: Int, top: Int }
 
 pub fn Bounds.around(points: [Point]) -> Bounds {
+  claim result.left <= result.right and result.bottom <= result.top
+  claim every point in points { result.has(point) }
+  claim if not points.is_empty() {
+    (any point in points { point.x == result.left })
+      and (any point in points { point.x == result.right })
+      and (any point in points { point.y == result.bottom })
+      and (any point in points { point.y == result.top })
+  }
+
   var bounds = Bounds.at(points.first() else Point(0, 0))
   for point in points { bounds = bounds.joined(Bounds.at(point)) }
   bounds

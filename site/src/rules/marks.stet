@@ -8,34 +8,114 @@ const most_samples = 24
 // `strokes` are positions in the figure's list of strokes. `length` counts their points.
 pub data Mark { strokes: List<Int>, bounds: Bounds, ink: Ink, length: Int }
 
+// Whether it's one or more of the `drawn` strokes, each taken once, in a box that just holds them.
+pub spec fn Mark.is_made_of(self, drawn: [Stroke]) -> Bool {
+  has_no_repeats(@strokes)
+    and @bounds.bottom <= @bounds.top
+    and (every i in @strokes {
+      0 <= i < drawn.size and every point in drawn[i].points { @bounds.has(point) }
+    })
+    and (any i in @strokes { drawn[i].bounds().left == @bounds.left })
+    and (any i in @strokes { drawn[i].bounds().right == @bounds.right })
+    and (any i in @strokes { drawn[i].bounds().bottom == @bounds.bottom })
+    and (any i in @strokes { drawn[i].bounds().top == @bounds.top })
+    and (any i in @strokes { drawn[i].ink == @ink })
+}
+
+pub spec fn has_no_repeats(positions: [Int]) -> Bool {
+  every j in 0..positions.size {
+    every i in 0..j { positions[i] != positions[j] }
+  }
+}
+
+pub spec fn Mark.shares_no_stroke(self, other: Mark) -> Bool {
+  every i in @strokes { not other.strokes.has(i) }
+}
+
+pub spec fn share_no_stroke(marks: [Mark]) -> Bool {
+  every i, one in marks {
+    every j, other in marks { i == j or one.shares_no_stroke(other) }
+  }
+}
+
+pub spec fn has_stroke(marks: [Mark], i: Int) -> Bool {
+  any mark in marks { mark.strokes.has(i) }
+}
+
+// The height of its center, for claims. Unlike `middle`, it can't overflow.
+pub spec fn Mark.level(self) -> Int { @bounds.bottom + (@bounds.top - @bounds.bottom) / 2 }
+
+pub spec fn run_upward(marks: [Mark]) -> Bool {
+  every j in 0..marks.size {
+    every i in 0..j { marks[i].level() <= marks[j].level() }
+  }
+}
+
 // The marks that are made of those `spare` strokes no taller than `tallest`, from the lowest up.
 pub fn find_marks(strokes: [Stroke], spare: [Int], tallest: Int) -> List<Mark> {
-  var parts = spare.map(i => {
-    Mark {
-      strokes: [i],
-      bounds: strokes[i].bounds(),
-      ink: strokes[i].ink,
-      length: strokes[i].points.size,
-    }
-  })
+  proved require has_no_repeats(spare)
+  claim share_no_stroke(result) and run_upward(result)
+  claim every mark in result {
+    mark.is_made_of(strokes) and every i in mark.strokes { spare.has(i) }
+  }
 
+  claim every i in spare {
+    strokes[i].bounds().height() > tallest or has_stroke(result, i)
+  }
+
+  var parts = spare.map(i => lone_mark(strokes, i))
+  prove share_no_stroke(parts)
   parts.retain(part => part.bounds.height() <= tallest)
+  prove share_no_stroke(parts)
 
   // The largest go first, so that a button is there to take in its holes.
   parts.sort_by(part => -(part.bounds.width() + part.bounds.height()))
+  bundled(parts, strokes, tallest).sorted_by(mark => mark.middle())
+}
+
+fn lone_mark(strokes: [Stroke], i: Int) -> Mark {
+  claim result.strokes == [i]
+    and result.bounds == strokes[i].bounds()
+    and result.is_made_of(strokes)
+
+  stroke = strokes[i]
+  Mark { strokes: [i], bounds: stroke.bounds(), ink: stroke.ink, length: stroke.points.size }
+}
+
+// Each part goes to the first mark that takes it in, or else starts a mark.
+fn bundled(parts: [Mark], strokes: [Stroke], tallest: Int) -> List<Mark> {
+  proved require share_no_stroke(parts) and every part in parts { part.is_made_of(strokes) }
+  claim share_no_stroke(result) and every mark in result { mark.is_made_of(strokes) }
+  claim every i: Int { has_stroke(result, i) == has_stroke(parts, i) }
+
   var marks = List<Mark>()
-  for part in parts {
-    if edit marks.first_where(mark => mark.takes_in(part.bounds, tallest)) is some(mark) {
-      mark.strokes.extend(part.strokes)
-      mark.strokes.sort()
-      mark.bounds = mark.bounds.joined(part.bounds)
-      mark.length += part.length
+  for at, part in parts {
+    invariant share_no_stroke(marks) and every mark in marks { mark.is_made_of(strokes) }
+    invariant every i: Int { has_stroke(marks, i) == has_stroke(parts[..at], i) }
+
+    prove every i in part.strokes { not has_stroke(parts[..at], i) }
+    prove every mark in marks { part.shares_no_stroke(mark) }
+    if marks.find_where(mark => mark.takes_in(part.bounds, tallest)) is some(host) {
+      marks[host].take_in(part, strokes)
     } else {
       marks.push(part)
     }
   }
 
-  marks.sorted_by(mark => mark.middle())
+  marks
+}
+
+fn Mark.take_in(edit self, part: Mark, drawn: [Stroke]) {
+  proved require @is_made_of(drawn) and part.is_made_of(drawn) and part.shares_no_stroke(self)
+  claim @is_made_of(drawn)
+  claim every i: Int {
+    @strokes.has(i) == ((old @strokes).has(i) or part.strokes.has(i))
+  }
+
+  @strokes.extend(part.strokes)
+  @strokes.sort()
+  @bounds = @bounds.joined(part.bounds)
+  @length += part.length
 }
 
 // A wide mark, such as a stripe, only takes in a stroke that goes over it again. No mark takes in
