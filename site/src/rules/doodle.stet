@@ -4,7 +4,7 @@ import ./geometry { Bounds, Point }
 import ./growth { Growth, Pull }
 import ./layout { Placement, arrange }
 import ./marks { Mark }
-import ./patterns { Pattern, find_patterns }
+import ./patterns { Pattern, are_patterns_of, find_patterns }
 import ./slices { Band, Slices, is_bridged }
 import ./stroke { Stroke }
 
@@ -14,6 +14,7 @@ pub type Doodle {
   pub readonly patterns: List<Pattern>,
   pub readonly slices: Slices,
 }
+  claim are_patterns_of(@patterns, @strokes)
 
 pub fn Doodle.new(take strokes: List<Stroke>) -> Doodle {
   claim result.strokes == strokes

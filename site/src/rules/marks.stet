@@ -29,7 +29,9 @@ pub spec fn has_no_repeats(positions: [Int]) -> Bool {
 }
 
 pub spec fn Mark.shares_no_stroke(self, other: Mark) -> Bool {
-  every i in @strokes { not other.strokes.has(i) }
+  every i in @strokes {
+    every j in other.strokes { i != j }
+  }
 }
 
 pub spec fn share_no_stroke(marks: [Mark]) -> Bool {

@@ -1,7 +1,7 @@
 // Finds the stripes, rungs and buttons in a figure: marks that look alike and are evenly spaced,
 // one above another, along one part of it.
 import ./geometry { Bounds }
-import ./marks { Mark, find_marks }
+import ./marks { Mark, find_marks, has_no_repeats, run_upward, share_no_stroke }
 import ./parts { Parts }
 import ./stroke { Stroke }
 import ./wobble { wobble_of }
@@ -18,37 +18,146 @@ const mark_heights = [tallest_mark, 60, 30, 15]
 // The marks run from the lowest up.
 pub data Pattern { marks: List<Mark> }
 
+// What a pattern is. The numbers in these specs are the README's, at 3 units to a centimeter.
+// They're written out so that changing a constant above can't change the rule.
+pub spec fn are_patterns_of(patterns: [Pattern], drawn: [Stroke]) -> Bool {
+  are_separate_columns(patterns) and every pattern in patterns {
+    every mark in pattern.marks { is_small_mark(mark, drawn) }
+  }
+}
+
+// Each has three or more marks, and no stroke is in two marks.
+spec fn are_separate_columns(patterns: [Pattern]) -> Bool {
+  (every pattern in patterns {
+    pattern.marks.size >= 3 and is_column(pattern.marks) and share_no_stroke(pattern.marks)
+  })
+    and every i, one in patterns {
+      every j, other in patterns { i == j or one.shares_no_stroke(other) }
+    }
+}
+
+spec fn is_small_mark(mark: Mark, drawn: [Stroke]) -> Bool {
+  mark.is_made_of(drawn) and mark.bounds.top - mark.bounds.bottom <= 120
+}
+
+pub spec fn is_column(marks: [Mark]) -> Bool {
+  (every i in 1..marks.size { is_next_in_column(marks[i - 1], marks[i]) })
+    and every i in 2..marks.size {
+      below = marks[i - 1].level() - marks[i - 2].level()
+      above = marks[i].level() - marks[i - 1].level()
+      above * 9 <= below * 25 and below * 9 <= above * 25
+    }
+}
+
+// The upper one is from 4 cm to 80 cm higher, not far to one side, and of about the same size.
+spec fn is_next_in_column(lower: Mark, upper: Mark) -> Bool {
+  (a, b) = (lower.bounds, upper.bounds)
+  gap = upper.level() - lower.level()
+  aside = (b.left + (b.right - b.left) / 2) - (a.left + (a.right - a.left) / 2)
+  12 <= gap <= 240
+    and aside.abs() <= gap / 2 + 20
+    and are_about_equal(a.right - a.left, b.right - b.left)
+    and are_about_equal(a.top - a.bottom, b.top - b.bottom)
+}
+
+spec fn are_about_equal(a: Int, b: Int) -> Bool { a <= b * 3 / 2 + 20 and b <= a * 3 / 2 + 20 }
+
+spec fn Pattern.shares_no_stroke(self, other: Pattern) -> Bool {
+  every own in @marks {
+    every mark in other.marks { own.shares_no_stroke(mark) }
+  }
+}
+
+spec fn use_only(patterns: [Pattern], marks: [Mark]) -> Bool {
+  every pattern in patterns {
+    every mark in pattern.marks { marks.has(mark) }
+  }
+}
+
 pub fn find_patterns(strokes: [Stroke]) -> List<Pattern> {
+  claim are_patterns_of(result, strokes)
+
   wobble = wobble_of(strokes, Bounds.around(strokes.flat_map(stroke => stroke.points)))
   var patterns = List<Pattern>(), spare = List.filled_by(strokes.size, i => i)
   for tallest in mark_heights {
+    invariant are_patterns_of(patterns, strokes)
+    invariant has_no_repeats(spare) and are_left_over(spare, patterns)
+
     // Strokes that are each short enough may overlap to make a mark that isn't.
     marks = find_marks(strokes, spare, tallest).filter(mark => mark.bounds.height() <= tallest_mark)
     runs = find_runs(marks, strokes, wobble)
     if runs.is_empty() { continue }
     parts = Parts(left_over(spare, runs).map(i => strokes[i]), wobble)
-    for run in runs { patterns.append(run.split_by_part(parts)) }
+    found = split_by_part(runs, parts)
+    prove every one in found {
+      every mark in one.marks {
+        every i in mark.strokes { spare.has(i) }
+      }
+    }
+
+    prove every one in found {
+      every other in patterns { one.shares_no_stroke(other) }
+    }
+
+    proof appending_keeps_columns(patterns, found)
+    patterns.append(found)
     spare = left_over(spare, patterns)
   }
 
-  others = spare.map(i => strokes[i].bounds())
-  for edit pattern in patterns {
-    while pattern.marks.last() is some(top) and is_eye(top, others, wobble) { pattern.marks.pop() }
-  }
-
-  patterns.filter(pattern => pattern.marks.size >= fewest_marks)
+  without_eyes(patterns, strokes, spare, wobble)
 }
 
 // Those of the strokes that are in none of the patterns.
 fn left_over(strokes: [Int], patterns: [Pattern]) -> List<Int> {
+  claim are_left_over(result, patterns)
+  claim if has_no_repeats(strokes) { has_no_repeats(result) }
+
   taken = Set.of(patterns.flat_map(pattern => pattern.marks.flat_map(mark => mark.strokes)))
   strokes.filter(i => not taken.has(i))
 }
 
+spec fn are_left_over(strokes: [Int], patterns: [Pattern]) -> Bool {
+  every pattern in patterns {
+    every mark in pattern.marks {
+      every i in strokes { not mark.strokes.has(i) }
+    }
+  }
+}
+
+fn split_by_part(runs: [Pattern], parts: Parts) -> List<Pattern> {
+  proved require are_separate_columns(runs)
+  claim are_separate_columns(result) and come_from(result, runs)
+
+  var patterns = List<Pattern>()
+  for at, run in runs {
+    invariant are_separate_columns(patterns) and come_from(patterns, runs[..at])
+
+    found = run.stretches(parts)
+    proof appending_keeps_columns(patterns, found)
+    patterns.append(found)
+  }
+
+  patterns
+}
+
+spec fn come_from(patterns: [Pattern], runs: [Pattern]) -> Bool {
+  every pattern in patterns {
+    every mark in pattern.marks {
+      any run in runs { run.marks.has(mark) }
+    }
+  }
+}
+
 // The stretches of a run that each have enough marks on one part of the figure.
-fn Pattern.split_by_part(self, parts: Parts) -> List<Pattern> {
+fn Pattern.stretches(self, parts: Parts) -> List<Pattern> {
+  proved require is_column(@marks) and share_no_stroke(@marks)
+  claim are_separate_columns(result) and use_only(result, @marks)
+
   var patterns = List<Pattern>(), first = 0
   while first < @marks.size {
+    invariant 0 <= first <= @marks.size
+    invariant are_separate_columns(patterns) and use_only(patterns, @marks[..first])
+
     var next = first + fewest_marks - 1
     while next < @marks.size and parts.has_on_one(@marks[first..=next]) { next += 1 }
     if next - first < fewest_marks {
@@ -60,6 +169,27 @@ fn Pattern.split_by_part(self, parts: Parts) -> List<Pattern> {
   }
 
   patterns
+}
+
+fn without_eyes(
+  patterns: [Pattern],
+  strokes: [Stroke],
+  spare: [Int],
+  wobble: Int,
+) -> List<Pattern> {
+  proved require are_separate_columns(patterns)
+  claim are_separate_columns(result) and come_from(result, patterns)
+
+  others = spare.map(i => strokes[i].bounds())
+  var kept = List<Pattern>()
+  for at, pattern in patterns {
+    invariant are_separate_columns(kept) and come_from(kept, patterns[..at])
+
+    top = pattern.marks.find_last_where(mark => not is_eye(mark, others, wobble)) else continue
+    if top + 1 >= fewest_marks { kept.push(Pattern { marks: pattern.marks[..=top] }) }
+  }
+
+  kept
 }
 
 // An eye may be in step with a nose and a mouth. What gives it away is the other eye, which is left
@@ -75,11 +205,28 @@ fn is_eye(mark: Mark, others: [Bounds], wobble: Int) -> Bool {
 
 // A run is marks that look alike and are evenly spaced, whatever they're on.
 fn find_runs(take spare: List<Mark>, strokes: [Stroke], wobble: Int) -> List<Pattern> {
+  proved require wobble <= 20 and run_upward(spare) and share_no_stroke(spare)
+  claim are_separate_columns(result) and use_only(result, old spare)
+
   var runs = List<Pattern>()
   while not spare.is_empty() {
-    var run = Pattern { marks: [spare.remove(0)] }
-    while run.next_mark(spare, strokes, wobble) is some(mark) { run.marks.push(mark) }
+    invariant run_upward(spare) and share_no_stroke(spare)
+    invariant every mark in spare { (old spare).has(mark) }
+    invariant are_separate_columns(runs) and use_only(runs, old spare)
+    invariant every found in runs {
+      every mark in spare { not found.marks.has(mark) }
+    }
+
+    first = spare.remove(0)
+    run = run_from(first, spare, strokes, wobble)
     if run.marks.size < fewest_marks { continue }
+    prove every mark in run.marks { (old spare).has(mark) }
+    prove share_no_stroke(run.marks)
+    prove every found in runs {
+      every mark in run.marks { not found.marks.has(mark) }
+    }
+
+    prove every found in runs { found.shares_no_stroke(run) and run.shares_no_stroke(found) }
     spare.retain(mark => not run.marks.has(mark))
     runs.push(run)
   }
@@ -87,8 +234,76 @@ fn find_runs(take spare: List<Mark>, strokes: [Stroke], wobble: Int) -> List<Pat
   runs
 }
 
+fn run_from(first: Mark, spare: [Mark], strokes: [Stroke], wobble: Int) -> Pattern {
+  proved require wobble <= 20 and run_upward(spare)
+  claim is_column(result.marks) and every mark in result.marks { mark == first or spare.has(mark) }
+  claim every j in 0..result.marks.size {
+    every i in 0..j { result.marks[i].level() < result.marks[j].level() }
+  }
+
+  // Each gap is from 3/5 to 5/3 of the average below it. That's why it's within 25/9 of the last.
+  claim every i in 2..result.marks.size {
+    is_in_step(
+      result.marks[i].level() - result.marks[i - 1].level(),
+      average_gap(result.marks[..i]),
+    )
+  }
+
+  var run = Pattern { marks: [first] }
+  while run.next_mark(spare, strokes, wobble) is some(mark) {
+    invariant run.marks.size >= 1 and is_column(run.marks)
+    invariant if run.marks.size > 1 {
+      is_in_step(
+        run.marks[run.marks.size - 1].level() - run.marks[run.marks.size - 2].level(),
+        average_gap(run.marks),
+      )
+    }
+
+    spec size = run.marks.size
+    spec last = run.marks[size - 1]
+    proof average_moves_toward(
+      last.level() - run.marks[0].level(),
+      size - 1,
+      mark.level() - last.level(),
+    )
+    run.marks.push(mark)
+  }
+
+  run
+}
+
+pub spec fn average_gap(marks: [Mark]) -> Int {
+  if marks.size < 2 { return 0 }
+  (marks[marks.size - 1].level() - marks[0].level()).abs() / (marks.size - 1)
+}
+
+spec fn is_in_step(gap: Int, usual: Int) -> Bool { gap * 3 <= usual * 5 and usual * 3 <= gap * 5 }
+
+proof fn appending_keeps_columns(patterns: [Pattern], more: [Pattern]) {
+  require are_separate_columns(patterns) and are_separate_columns(more)
+  require every one in more {
+    every other in patterns { one.shares_no_stroke(other) }
+  }
+
+  claim are_separate_columns(patterns + more)
+}
+
+proof fn average_moves_toward(total: Int, count: Int, added: Int) {
+  claim if count > 0 and total >= 0 and added >= 0 {
+    min(total / count, added) <= (total + added) / (count + 1) <= max(total / count, added)
+  }
+}
+
 // Only the nearest likely mark is tried, so that a pattern never skips one.
 fn Pattern.next_mark(self, spare: [Mark], strokes: [Stroke], wobble: Int) -> Mark? {
+  proved require wobble <= 20 and run_upward(spare)
+  claim if result is some(mark) {
+    spare.has(mark)
+      and @marks.last() is some(below)
+      and is_next_in_column(below, mark)
+      and (@marks.size == 1 or is_in_step(mark.level() - below.level(), average_gap(@marks)))
+  }
+
   last = try @marks.last()
   above = within_a_step(last, spare)
   next = try above.first_where(mark => could_follow(last, mark, strokes, wobble))
@@ -102,8 +317,15 @@ fn Pattern.next_mark(self, spare: [Mark], strokes: [Stroke], wobble: Int) -> Mar
 
 // Those of the marks, which run from the lowest up, that are at a height to come after `lower`.
 fn within_a_step(lower: Mark, marks: [Mark]) -> [Mark] {
+  proved require run_upward(marks)
+  claim every mark in result {
+    marks.has(mark) and 12 <= mark.level() - lower.level() <= 240
+  }
+
   lowest = lower.middle() + max(narrowest_gap, lower.bounds.height() / 3)
   above = marks[marks.partition_point(mark => mark.middle() < lowest)..]
+  prove run_upward(above)
+  prove every mark in above { mark.level() >= lowest }
   above[..above.partition_point(mark => mark.middle() <= lower.middle() + widest_gap)]
 }
 
@@ -122,7 +344,11 @@ fn Pattern.keeps_step(self, last: Mark, next: Mark, wobble: Int) -> Bool {
 fn drift(lower: Mark, upper: Mark) -> Int { upper.bounds.center().x - lower.bounds.center().x }
 
 // The average height from one mark to the next.
-pub fn Pattern.pitch(self) -> Int { @bounds().height() / (@marks.size - 1) }
+pub fn Pattern.pitch(self) -> Int {
+  claim result == average_gap(@marks)
+
+  @bounds().height() / (@marks.size - 1)
+}
 
 // The box from the center of the lowest mark to that of the highest.
 pub fn Pattern.bounds(self) -> Bounds {
