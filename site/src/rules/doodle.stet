@@ -84,6 +84,7 @@ pub fn Doodle.pose(self, ceiling: Int, pull: Pull) -> Pose {
   claim if pull == 0 { result.strokes == @strokes and result.copies.is_empty() }
 
   growth = Growth(@slices, @usable_ceiling(ceiling), pull)
+  proof patterns.patterns_are_spaced_out(@patterns, @strokes)
   var strokes = @strokes.map(stroke => stretched(stroke, growth))
   var copies = List<MarkCopy>()
   for pattern in @patterns {
@@ -124,7 +125,7 @@ fn stretched(stroke: Stroke, growth: Growth) -> Stroke {
 fn Doodle.copy_mark(self, pattern: Pattern, placement: Placement) -> MarkCopy {
   claim if @patterns.has(pattern) { @is_whole_copy(result) }
 
-  Placement { source, dx, dy } = placement
+  Placement { source, gap: _, dx, dy } = placement
   original = pattern.marks[source]
   MarkCopy { original, dx, dy, strokes: original.strokes.map(i => @strokes[i].moved(dx, dy)) }
 }

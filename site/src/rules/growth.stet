@@ -78,11 +78,23 @@ pub fn Growth.lift(self, y: Int) -> Int {
 
 // The height of the highest slice from `bottom` to `top` that doesn't stretch.
 pub fn Growth.highest_firm(self, bottom: Int, top: Int) -> Int? {
+  claim if result is some(y) { bottom <= y and @is_highest_firm(y, top) }
+  claim if result is none {
+    every y in bottom..=top { not @is_firm(y) }
+  }
+
   for y in reverse bottom..=top {
     if @gives.get(y - @bottom) != true { return y }
   }
 
   none
+}
+
+// Whether the slice just above height y keeps its thickness.
+pub spec fn Growth.is_firm(self, y: Int) -> Bool { @gives.get(y - @bottom) != true }
+
+pub spec fn Growth.is_highest_firm(self, y: Int, top: Int) -> Bool {
+  y <= top and @is_firm(y) and every above in y + 1..=top { not @is_firm(above) }
 }
 
 // Whether any two heights with no plain slice between them rise by the same amount, so that

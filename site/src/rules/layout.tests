@@ -60,6 +60,8 @@ test "copies follow a ladder that leans" {
   patterns =
     find_patterns([0, 1, 2].map(i => line(:red, [(i * 20, i * 50), (i * 20 + 80, i * 50)])))
   growth = Growth(Slices { bottom: 0, kinds: List.filled(100, Kind.plain) }, 100, 100)
-  expect arrange(patterns[0], growth).copies
-    == [Placement { source: 0, dx: 10, dy: 50 }, Placement { source: 1, dx: 10, dy: 100 }]
+  expect arrange(patterns[0], growth).copies == [
+    Placement { source: 0, gap: 0, dx: 10, dy: 50 },
+    Placement { source: 1, gap: 1, dx: 10, dy: 100 },
+  ]
 }

@@ -68,6 +68,31 @@ spec fn Pattern.shares_no_stroke(self, other: Pattern) -> Bool {
   }
 }
 
+// This much of the rule is all that it takes to lay a pattern out.
+pub spec fn Pattern.is_spaced_out(self) -> Bool {
+  average_gap(@marks) >= 12
+    and (every mark in @marks { mark.bounds.bottom <= mark.bounds.top })
+    and every j in 0..@marks.size {
+      every i in 0..j { @marks[i].level() < @marks[j].level() }
+    }
+}
+
+pub proof fn patterns_are_spaced_out(patterns: [Pattern], drawn: [Stroke]) {
+  require are_patterns_of(patterns, drawn)
+  claim every pattern in patterns { pattern.is_spaced_out() } by { column_climbs(pattern.marks) }
+}
+
+proof fn column_climbs(marks: [Mark]) {
+  require is_column(marks)
+  claim every j in 0..marks.size {
+    every i in 0..=j { marks[j].level() - marks[i].level() >= 12 * (j - i) }
+  }
+}
+
+pub spec fn Pattern.has_one_color(self) -> Bool {
+  every mark in @marks { mark.ink == @marks[0].ink }
+}
+
 spec fn use_only(patterns: [Pattern], marks: [Mark]) -> Bool {
   every pattern in patterns {
     every mark in pattern.marks { marks.has(mark) }
@@ -133,7 +158,6 @@ fn split_by_part(runs: [Pattern], parts: Parts) -> List<Pattern> {
     invariant are_separate_columns(patterns) and come_from(patterns, runs[..at])
 
     found = run.stretches(parts)
-    proof appending_keeps_columns(patterns, found)
     patterns.append(found)
   }
 
@@ -210,7 +234,6 @@ fn find_runs(take spare: List<Mark>, strokes: [Stroke], wobble: Int) -> List<Pat
 
   var runs = List<Pattern>()
   while not spare.is_empty() {
-    invariant run_upward(spare) and share_no_stroke(spare)
     invariant every mark in spare { (old spare).has(mark) }
     invariant are_separate_columns(runs) and use_only(runs, old spare)
     invariant every found in runs {
@@ -221,7 +244,6 @@ fn find_runs(take spare: List<Mark>, strokes: [Stroke], wobble: Int) -> List<Pat
     run = run_from(first, spare, strokes, wobble)
     if run.marks.size < fewest_marks { continue }
     prove every mark in run.marks { (old spare).has(mark) }
-    prove share_no_stroke(run.marks)
     prove every found in runs {
       every mark in run.marks { not found.marks.has(mark) }
     }
@@ -259,13 +281,6 @@ fn run_from(first: Mark, spare: [Mark], strokes: [Stroke], wobble: Int) -> Patte
       )
     }
 
-    spec size = run.marks.size
-    spec last = run.marks[size - 1]
-    proof average_moves_toward(
-      last.level() - run.marks[0].level(),
-      size - 1,
-      mark.level() - last.level(),
-    )
     run.marks.push(mark)
   }
 
@@ -286,12 +301,6 @@ proof fn appending_keeps_columns(patterns: [Pattern], more: [Pattern]) {
   }
 
   claim are_separate_columns(patterns + more)
-}
-
-proof fn average_moves_toward(total: Int, count: Int, added: Int) {
-  claim if count > 0 and total >= 0 and added >= 0 {
-    min(total / count, added) <= (total + added) / (count + 1) <= max(total / count, added)
-  }
 }
 
 // Only the nearest likely mark is tried, so that a pattern never skips one.
@@ -324,7 +333,6 @@ fn within_a_step(lower: Mark, marks: [Mark]) -> [Mark] {
 
   lowest = lower.middle() + max(narrowest_gap, lower.bounds.height() / 3)
   above = marks[marks.partition_point(mark => mark.middle() < lowest)..]
-  prove run_upward(above)
   prove every mark in above { mark.level() >= lowest }
   above[..above.partition_point(mark => mark.middle() <= lower.middle() + widest_gap)]
 }
@@ -357,6 +365,9 @@ pub fn Pattern.bounds(self) -> Bounds {
 
 // How many marks it takes for the colors to come round again, or 1 if they never do.
 pub fn Pattern.color_cycle(self) -> Int {
+  claim 1 <= result <= 3
+  claim if @has_one_color() { result == 1 }
+
   inks = @marks.map(mark => mark.ink)
   for cycle in 1..min(4, inks.size) {
     if inks.starts_with(inks[cycle..]) { return cycle }

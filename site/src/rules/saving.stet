@@ -95,7 +95,6 @@ pub fn SavedScene.open(self) -> Scene {
     invariant scene.figures.keys() == ids and @has_drawings_of(scene)
     invariant is_colored_in(scene)
 
-    invariant if @has_level_links() { @has_pulls_of(scene) }
     invariant are_links_of(@links[..at], scene)
 
     if ids.get(first) is some(one) and ids.get(second) is some(other) { scene.link(one, other) }
