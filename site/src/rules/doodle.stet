@@ -2,8 +2,8 @@
 // never changes it. Each pose is worked out afresh from those same strokes.
 import ./geometry { Bounds, Point }
 import ./growth { Growth, Pull }
-import ./layout { Placement, arrange }
-import ./marks { Mark }
+import ./layout { Layout, Placement, arrange }
+import ./marks { Mark, has_stroke, share_no_stroke }
 import ./patterns { Pattern, are_patterns_of, find_patterns }
 import ./slices { Band, Slices, is_bridged }
 import ./stroke { Stroke }
@@ -32,17 +32,82 @@ pub fn Doodle.new(take strokes: List<Stroke>) -> Doodle {
 
 // Whether the stroke at this position is part of a repeated mark.
 pub fn is_repeated(patterns: [Pattern], stroke: Int) -> Bool {
+  claim result == any pattern in patterns { has_stroke(pattern.marks, stroke) }
+
   patterns.any(pattern => pattern.marks.any(mark => mark.strokes.has(stroke)))
 }
 
 // An added mark: the strokes of `original`, moved by dx and dy.
 pub data MarkCopy { original: Mark, dx: Int, dy: Int, strokes: List<Stroke> }
 
-// A doodle at some height. strokes[i] is what became of the doodle's stroke i.
-pub data Pose { growth: Growth, strokes: List<Stroke>, copies: List<MarkCopy> }
+// A doodle at some height. strokes[i] is what became of the doodle's stroke i, and layouts[i] is
+// where the marks of its pattern i went.
+pub data Pose {
+  growth: Growth,
+  layouts: List<Layout>,
+  strokes: List<Stroke>,
+  copies: List<MarkCopy>,
+}
 
 pub fn Pose.all_strokes(self) -> List<Stroke> {
+  claim result.starts_with(@strokes)
+  claim every added in @copies {
+    every stroke in added.strokes { result.has(stroke) }
+  }
+
+  claim result.size == @strokes.size + @copies.sum(added => Int(added.strokes.size))
+
   @strokes + @copies.flat_map(added => added.strokes)
+}
+
+// The rules for every pose: the strokes follow its growth, the marks its layouts, and the copies
+// are just those that the layouts ask for.
+pub spec fn Doodle.is_shown_by(self, pose: Pose) -> Bool {
+  (if @slices.kinds.has(:plain) { pose.growth.spares_detail(@slices) })
+    and pose.layouts.size == @patterns.size
+    and (every p, pattern in @patterns { pose.layouts[p].suits(pattern, pose.growth) })
+    and @are_raised(pose.strokes, pose.growth, pose.layouts)
+    and @are_copied(pose.copies, pose.layouts)
+}
+
+// Whether each stroke has gone up with its slices, or else as one with the rest of its mark.
+spec fn Doodle.are_raised(self, strokes: [Stroke], growth: Growth, layouts: [Layout]) -> Bool {
+  strokes.size == @strokes.size
+    and (every i, drawn in @strokes {
+      is_repeated(@patterns, i) or follows_slices(strokes[i], drawn, growth)
+    })
+    and layouts.size <= @patterns.size
+    and every p, layout in layouts { @are_lifted_whole(strokes, @patterns[p].marks, layout.lifts) }
+}
+
+spec fn Doodle.are_lifted_whole(self, strokes: [Stroke], marks: [Mark], lifts: [Int]) -> Bool {
+  marks.size <= lifts.size and every position, mark in marks {
+    every i in mark.strokes {
+      strokes.get(i) is some(shown)
+        and @strokes.get(i) is some(drawn)
+        and shown.is_moved(drawn, 0, lifts[position])
+    }
+  }
+}
+
+// Whether there's a whole copy for each of the layouts' placements, and no other.
+spec fn Doodle.are_copied(self, copies: [MarkCopy], layouts: [Layout]) -> Bool {
+  layouts.size <= @patterns.size
+    and copies.size == layouts.sum(layout => Int(layout.copies.size))
+    and (every p, layout in layouts {
+      every placement in layout.copies {
+        any added in copies { added.is_at(placement, @patterns[p]) }
+      }
+    })
+    and every added in copies {
+      @is_whole_copy(added) and any p, layout in layouts {
+        any placement in layout.copies { added.is_at(placement, @patterns[p]) }
+      }
+    }
+}
+
+spec fn MarkCopy.is_at(self, placement: Placement, pattern: Pattern) -> Bool {
+  pattern.marks.get(placement.source) == @original and @dx == placement.dx and @dy == placement.dy
 }
 
 // Whether this has every stroke of one of the doodle's repeated marks, all moved as one.
@@ -55,48 +120,75 @@ pub spec fn Doodle.is_whole_copy(self, added: MarkCopy) -> Bool {
     }
 }
 
-// Whether each point of `original` has gone straight up with its slice.
+// Whether each point of `original` has gone straight up with its slice, in the same colors.
 pub spec fn follows_slices(stroke: Stroke, original: Stroke, growth: Growth) -> Bool {
-  stroke.points.size == original.points.size and every i in 0..stroke.points.size {
-    drawn = original.points[i]
-    stroke.points[i].x == drawn.x and stroke.points[i].y == drawn.y + growth.lift(drawn.y)
-  }
-}
-
-spec fn is_lifted_whole(stroke: Stroke, original: Stroke) -> Bool {
-  any dy: Int { stroke.is_moved(original, 0, dy) }
+  stroke.ink == original.ink
+    and stroke.is_filled == original.is_filled
+    and stroke.points.size == original.points.size
+    and every i in 0..stroke.points.size {
+      drawn = original.points[i]
+      stroke.points[i].x == drawn.x and stroke.points[i].y == drawn.y + growth.lift(drawn.y)
+    }
 }
 
 // The doodle made taller by `pull`, all of which is added below the height `ceiling`.
 pub fn Doodle.pose(self, ceiling: Int, pull: Pull) -> Pose {
+  claim @is_shown_by(result) and result.growth.pull == pull
   claim every y: Int {
     if y >= ceiling { result.growth.lift(y) == pull }
   }
 
-  claim if @slices.kinds.has(:plain) { result.growth.spares_detail(@slices) }
-  claim result.strokes.size == @strokes.size
-  claim every i in 0..@strokes.size {
-    follows_slices(result.strokes[i], @strokes[i], result.growth)
-      or (is_repeated(@patterns, i) and is_lifted_whole(result.strokes[i], @strokes[i]))
-  }
-
-  claim every added in result.copies { @is_whole_copy(added) }
   claim if pull == 0 { result.strokes == @strokes and result.copies.is_empty() }
 
   growth = Growth(@slices, @usable_ceiling(ceiling), pull)
   proof patterns.patterns_are_spaced_out(@patterns, @strokes)
-  var strokes = @strokes.map(stroke => stretched(stroke, growth))
-  var copies = List<MarkCopy>()
-  for pattern in @patterns {
-    layout = arrange(pattern, growth)
-    for position, mark in pattern.marks {
-      for i in mark.strokes { strokes[i] = @strokes[i].moved(0, layout.lifts[position]) }
-    }
+  layouts = @patterns.map(pattern => arrange(pattern, growth))
+  strokes = @raised_strokes(growth, layouts)
+  copies = @copied_marks(layouts)
+  Pose { growth, layouts, strokes, copies }
+}
 
-    copies.append(layout.copies.map(placement => @copy_mark(pattern, placement)))
+fn Doodle.raised_strokes(self, growth: Growth, layouts: [Layout]) -> List<Stroke> {
+  proved require layouts.size == @patterns.size
+  proved require every p, pattern in @patterns { layouts[p].lifts.size == pattern.marks.size }
+  claim @are_raised(result, growth, layouts)
+  claim if growth.pull == 0 and every layout in layouts { layout.is_as_drawn() } {
+    result == @strokes
   }
 
-  Pose { growth, strokes, copies }
+  var strokes = @strokes.map(stroke => stretched(stroke, growth))
+  for p, pattern in @patterns {
+    invariant @are_raised(strokes, growth, layouts[..p])
+
+    @lift_marks(edit strokes, pattern.marks, layouts[p].lifts)
+  }
+
+  strokes
+}
+
+fn Doodle.lift_marks(self, edit strokes: List<Stroke>, marks: [Mark], lifts: [Int]) {
+  proved require share_no_stroke(marks) and lifts.size == marks.size
+  claim strokes.size == (old strokes).size and @are_lifted_whole(strokes, marks, lifts)
+  claim every i, was in old strokes { has_stroke(marks, i) or strokes[i] == was }
+  claim if old strokes == @strokes and every lift in lifts { lift == 0 } { strokes == @strokes }
+
+  for position, mark in marks {
+    for i in mark.strokes { strokes[i] = @strokes[i].moved(0, lifts[position]) }
+  }
+}
+
+fn Doodle.copied_marks(self, layouts: [Layout]) -> List<MarkCopy> {
+  proved require layouts.size == @patterns.size
+  claim @are_copied(result, layouts)
+
+  var copies = List<MarkCopy>()
+  for p, pattern in @patterns {
+    invariant @are_copied(copies, layouts[..p])
+
+    copies.append(layouts[p].copies.map(placement => @copy_mark(pattern, placement)))
+  }
+
+  copies
 }
 
 // A ceiling may cut a band so short that a mark bridges it, and then that band can't stretch.
@@ -124,6 +216,7 @@ fn stretched(stroke: Stroke, growth: Growth) -> Stroke {
 
 fn Doodle.copy_mark(self, pattern: Pattern, placement: Placement) -> MarkCopy {
   claim if @patterns.has(pattern) { @is_whole_copy(result) }
+  claim result.is_at(placement, pattern)
 
   Placement { source, gap: _, dx, dy } = placement
   original = pattern.marks[source]

@@ -15,7 +15,7 @@ pub data Placement { source: Int, gap: Int, dx: Int, dy: Int }
 // lifts[i] is how far the pattern's mark i rises.
 pub data Layout { lifts: List<Int>, copies: List<Placement> = [] }
 
-spec fn Layout.is_as_drawn(self) -> Bool {
+pub spec fn Layout.is_as_drawn(self) -> Bool {
   @copies.is_empty() and every lift in @lifts { lift == 0 }
 }
 

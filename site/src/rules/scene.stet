@@ -225,6 +225,7 @@ pub fn Scene.unlink(edit self, first: Int, second: Int) {
 pub fn Scene.pose(self, id: Int) -> Pose {
   require @figures.has(id)
   spec pull = @figures[id].pull
+  claim @figures[id].doodle.is_shown_by(result) and result.growth.pull == pull
   claim every link in @links {
     (link.first.figure != id or result.growth.lift(link.first.at.y) == pull)
       and (link.second.figure != id or result.growth.lift(link.second.at.y) == pull)
