@@ -8,6 +8,8 @@ import ./patterns { Pattern, are_patterns_of, find_patterns }
 import ./slices { Band, Slices, is_bridged }
 import ./stroke { Stroke }
 
+part proofs/doodle
+
 pub type Doodle {
   pub readonly strokes: List<Stroke>,
   pub readonly bounds: Bounds,
@@ -131,11 +133,39 @@ pub spec fn follows_slices(stroke: Stroke, original: Stroke, growth: Growth) -> 
     }
 }
 
+// Whether all the ink that was drawn at a point is shown straight above it, higher by `lift`.
+pub spec fn Doodle.raises(self, pose: Pose, point: Point, lift: Int) -> Bool {
+  every i, drawn in @strokes {
+    every k, own in drawn.points { own != point or pose.has_raised(i, k, point, lift) }
+  }
+}
+
+// Whether point k of stroke i is straight above `drawn`, higher by `lift`.
+spec fn Pose.has_raised(self, i: Int, k: Int, drawn: Point, lift: Int) -> Bool {
+  @strokes.get(i) is some(stroke)
+    and stroke.points.get(k) is some(shown)
+    and shown.x == drawn.x
+    and shown.y == drawn.y + lift
+}
+
+pub spec fn has_ink_at(strokes: [Stroke], point: Point) -> Bool {
+  any stroke in strokes { stroke.points.has(point) }
+}
+
+// Only a save that's been tampered with has a figure without any.
+pub spec fn Doodle.has_ink(self) -> Bool {
+  any stroke in @strokes { not stroke.points.is_empty() }
+}
+
 // The doodle made taller by `pull`, all of which is added below the height `ceiling`.
 pub fn Doodle.pose(self, ceiling: Int, pull: Pull) -> Pose {
   claim @is_shown_by(result) and result.growth.pull == pull
   claim every y: Int {
     if y >= ceiling { result.growth.lift(y) == pull }
+  }
+
+  claim every point: Point {
+    if point.y >= ceiling { @raises(result, point, pull) }
   }
 
   claim if pull == 0 { result.strokes == @strokes and result.copies.is_empty() }
@@ -145,7 +175,14 @@ pub fn Doodle.pose(self, ceiling: Int, pull: Pull) -> Pose {
   layouts = @patterns.map(pattern => arrange(pattern, growth))
   strokes = @raised_strokes(growth, layouts)
   copies = @copied_marks(layouts)
-  Pose { growth, layouts, strokes, copies }
+  pose = Pose { growth, layouts, strokes, copies }
+  prove every point: Point {
+    if point.y >= ceiling { @raises(pose, point, pull) }
+  } by {
+    rises_above_the_stretch(self, pose, point)
+  }
+
+  pose
 }
 
 fn Doodle.raised_strokes(self, growth: Growth, layouts: [Layout]) -> List<Stroke> {

@@ -1,5 +1,5 @@
 // Chooses where two figures hold each other.
-import ./doodle { Doodle }
+import ./doodle { Doodle, has_ink_at }
 import ./geometry { Point, sample }
 
 // A hand that was drawn this close to something was meant to hold it.
@@ -11,6 +11,8 @@ const most_samples = 1200
 // The point of each doodle by which it holds the other. If they touch in several places, it's the
 // lowest, since all that's above a grip rises with it.
 pub fn find_grips(first: Doodle, second: Doodle) -> (Point, Point) {
+  claim are_on_ink(first, result.0, second, result.1)
+
   others = points_of(second)
   pairs = points_of(first).filter_map(point => {
     (point, try others.min_by(other => point.squared_distance(other)))
@@ -21,7 +23,15 @@ pub fn find_grips(first: Doodle, second: Doodle) -> (Point, Point) {
   lowest_touch(raised) else lowest_touch(pairs) else (first.bounds.center(), second.bounds.center())
 }
 
+pub spec fn are_on_ink(first: Doodle, a: Point, second: Doodle, b: Point) -> Bool {
+  if first.has_ink() and second.has_ink() {
+    has_ink_at(first.strokes, a) and has_ink_at(second.strokes, b)
+  }
+}
+
 fn lowest_touch(pairs: [(Point, Point)]) -> (Point, Point)? {
+  claim if result is some(pair) { pairs.has(pair) } else { pairs.is_empty() }
+
   nearest = try pairs.map(((a, b)) => a.distance(b)).min()
   touching = pairs.filter(((a, b)) => a.distance(b) <= max(nearest, touching_distance))
   lowest = try touching.map(((a, _)) => a.y).min()
@@ -33,5 +43,8 @@ fn is_foot(doodle: Doodle, point: Point) -> Bool {
 }
 
 fn points_of(doodle: Doodle) -> List<Point> {
+  claim result.is_empty() == not doodle.has_ink()
+  claim every point in result { has_ink_at(doodle.strokes, point) }
+
   sample(doodle.strokes.flat_map(stroke => stroke.points), most_samples)
 }

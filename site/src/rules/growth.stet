@@ -97,6 +97,13 @@ pub spec fn Growth.is_highest_firm(self, y: Int, top: Int) -> Bool {
   y <= top and @is_firm(y) and every above in y + 1..=top { not @is_firm(above) }
 }
 
+// Whether nothing stretches from this height up.
+pub spec fn Growth.is_all_below(self, height: Int) -> Bool {
+  every y: Int {
+    if y >= height { @is_firm(y) and @lift(y) == @pull }
+  }
+}
+
 // Whether any two heights with no plain slice between them rise by the same amount, so that
 // whatever is drawn there keeps its shape.
 pub spec fn Growth.spares_detail(self, slices: Slices) -> Bool {

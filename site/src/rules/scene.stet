@@ -1,7 +1,7 @@
 // The figures on the stage, how far each has been pulled, and the links between them.
 import ./doodle { Doodle, Pose }
 import ./geometry { Bounds, Point }
-import ./grips { find_grips }
+import ./grips { are_on_ink, find_grips }
 import ./growth { Pull }
 import ./stroke { Stroke }
 
@@ -30,11 +30,12 @@ pub type Scene {
   pub readonly links: List<Link> = [],
   next_id: Int = 1,
 }
-  // Linked figures are always pulled by the same amount.
+  // Linked figures are always pulled by the same amount, and hold each other by their ink.
   claim every link in @links {
     @figures.get(link.first.figure) is some(first)
       and @figures.get(link.second.figure) is some(second)
       and first.pull == second.pull
+      and are_on_ink(first.doodle.value, link.first.at, second.doodle.value, link.second.at)
   }
   claim every link in @links { link.first.figure != link.second.figure }
   claim every id, _ in @figures { id < @next_id }
@@ -229,6 +230,12 @@ pub fn Scene.pose(self, id: Int) -> Pose {
   claim every link in @links {
     (link.first.figure != id or result.growth.lift(link.first.at.y) == pull)
       and (link.second.figure != id or result.growth.lift(link.second.at.y) == pull)
+  }
+
+  claim every link in @links {
+    every grip in [link.first, link.second] {
+      grip.figure != id or @figures[id].doodle.raises(result, grip.at, pull)
+    }
   }
 
   spec slices = @figures[id].doodle.slices

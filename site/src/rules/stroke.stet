@@ -29,6 +29,8 @@ pub fn Stroke.new(ink: Ink, take points: List<Point>) -> Stroke {
 
 // A stroke of straight lines from each corner to the next.
 pub fn Stroke.through(ink: Ink, corners: [Point]) -> Stroke {
+  claim result.points.first() == corners.first() and result.points.last() == corners.last()
+
   var points = List<Point>()
   for corner in corners { extend_line(edit points, corner) }
   Stroke(ink, points)
@@ -42,6 +44,9 @@ fn is_closed(points: [Point]) -> Bool {
 
 // Continues a line all the way to `target`.
 pub fn extend_line(edit points: List<Point>, target: Point) {
+  claim points.starts_with(old points) and points.last() == target
+  claim if (old points).is_empty() { points == [target] }
+
   last = points.last() else return points.push(target)
   if last == target { return }
   steps = max(1, last.distance(target) / point_spacing)
