@@ -1,7 +1,7 @@
 // A doodle is the strokes of one figure as they were drawn, and what was found in them. Pulling
 // never changes it. Each pose is worked out afresh from those same strokes.
 import ./geometry { Bounds, Point }
-import ./growth { Growth, Pull }
+import ./growth { Growth, Pull, has_plain_between }
 import ./layout { Layout, Placement, arrange }
 import ./marks { Mark, has_stroke, share_no_stroke }
 import ./patterns { Pattern, are_patterns_of, find_patterns }
@@ -17,6 +17,18 @@ pub type Doodle {
   pub readonly slices: Slices,
 }
   claim are_patterns_of(@patterns, @strokes)
+  claim every stroke in @strokes {
+    every point in stroke.points { @bounds.has(point) }
+  }
+  claim if any stroke in @strokes { not stroke.points.is_empty() } {
+    (any stroke in @strokes {
+      any point in stroke.points { point.y == @bounds.bottom }
+    })
+      and any stroke in @strokes {
+        any point in stroke.points { point.y == @bounds.top }
+      }
+  }
+  claim @slices.bottom == @bounds.bottom and @slices.kinds.size == @bounds.top - @bounds.bottom
 
 pub fn Doodle.new(take strokes: List<Stroke>) -> Doodle {
   claim result.strokes == strokes
@@ -140,6 +152,32 @@ pub spec fn Doodle.raises(self, pose: Pose, point: Point, lift: Int) -> Bool {
   }
 }
 
+// Whether all that was drawn in a band with no plain slice rises as one piece, marks and all. The
+// exception is a mark that reaches out of the band, since it may not bend.
+pub spec fn Doodle.keeps_detail_in(self, pose: Pose) -> Bool {
+  every low: Int {
+    every high: Int {
+      has_plain_between(@slices, low, high) or @raises_band(pose, low, high, pose.growth.lift(low))
+    }
+  }
+}
+
+spec fn Doodle.raises_band(self, pose: Pose, low: Int, high: Int, lift: Int) -> Bool {
+  every i, drawn in @strokes {
+    @is_in_mark_beyond(i, low, high) or every k, point in drawn.points {
+      if low <= point.y <= high { pose.has_raised(i, k, point, lift) }
+    }
+  }
+}
+
+spec fn Doodle.is_in_mark_beyond(self, stroke: Int, low: Int, high: Int) -> Bool {
+  any pattern in @patterns {
+    any mark in pattern.marks {
+      mark.strokes.has(stroke) and (mark.bounds.bottom < low or mark.bounds.top >= high)
+    }
+  }
+}
+
 // Whether point k of stroke i is straight above `drawn`, higher by `lift`.
 spec fn Pose.has_raised(self, i: Int, k: Int, drawn: Point, lift: Int) -> Bool {
   @strokes.get(i) is some(stroke)
@@ -168,6 +206,8 @@ pub fn Doodle.pose(self, ceiling: Int, pull: Pull) -> Pose {
     if point.y >= ceiling { @raises(result, point, pull) }
   }
 
+  claim if @slices.kinds.has(:plain) { @keeps_detail_in(result) }
+  claim if ceiling >= @bounds.top > @bounds.bottom { result.growth.lift(@bounds.bottom) == 0 }
   claim if pull == 0 { result.strokes == @strokes and result.copies.is_empty() }
 
   growth = Growth(@slices, @usable_ceiling(ceiling), pull)
@@ -176,6 +216,7 @@ pub fn Doodle.pose(self, ceiling: Int, pull: Pull) -> Pose {
   strokes = @raised_strokes(growth, layouts)
   copies = @copied_marks(layouts)
   pose = Pose { growth, layouts, strokes, copies }
+  prove if @slices.kinds.has(:plain) { @keeps_detail_in(pose) } by { detail_is_kept(self, pose) }
   prove every point: Point {
     if point.y >= ceiling { @raises(pose, point, pull) }
   } by {
@@ -231,6 +272,7 @@ fn Doodle.copied_marks(self, layouts: [Layout]) -> List<MarkCopy> {
 // A ceiling may cut a band so short that a mark bridges it, and then that band can't stretch.
 fn Doodle.usable_ceiling(self, ceiling: Int) -> Int {
   claim result <= ceiling
+  claim if ceiling >= @bounds.top { result == ceiling }
 
   for band in @slices.bands() {
     if band.bottom < ceiling < band.top and is_bridged(Band { ..band, top: ceiling }, @patterns) {

@@ -114,7 +114,7 @@ pub spec fn Growth.spares_detail(self, slices: Slices) -> Bool {
   }
 }
 
-spec fn has_plain_between(slices: Slices, low: Int, high: Int) -> Bool {
+pub spec fn has_plain_between(slices: Slices, low: Int, high: Int) -> Bool {
   any i in 0..slices.kinds.size {
     low <= slices.bottom + i < high and slices.kinds[i] == :plain
   }

@@ -164,6 +164,7 @@ pub fn Scene.troupe(self, id: Int) -> List<Int> {
     any earlier in 0..later { @has_link(result[earlier], result[later]) }
   }
 
+  claim @links.any(link => link.holds(id)) or result == [id]
   claim every member in result { @figures.get(member)?.pull == @figures.get(id)?.pull }
 
   var members: List<Int> = [id]
@@ -226,7 +227,18 @@ pub fn Scene.unlink(edit self, first: Int, second: Int) {
 pub fn Scene.pose(self, id: Int) -> Pose {
   require @figures.has(id)
   spec pull = @figures[id].pull
-  claim @figures[id].doodle.is_shown_by(result) and result.growth.pull == pull
+  spec drawn = @figures[id].doodle.value
+  claim drawn.is_shown_by(result) and result.growth.pull == pull
+
+  // Detail keeps its shape, marks are added whole, and the first height restores the strokes.
+  claim if drawn.slices.kinds.has(:plain) {
+    result.growth.spares_detail(drawn.slices) and drawn.keeps_detail_in(result)
+  }
+
+  claim every added in result.copies { drawn.is_whole_copy(added) }
+  claim if pull == 0 { result.strokes == drawn.strokes and result.copies.is_empty() }
+
+  // The slice at a grip rises by the whole pull, and so does the ink, even if it's part of a mark.
   claim every link in @links {
     (link.first.figure != id or result.growth.lift(link.first.at.y) == pull)
       and (link.second.figure != id or result.growth.lift(link.second.at.y) == pull)
@@ -234,15 +246,17 @@ pub fn Scene.pose(self, id: Int) -> Pose {
 
   claim every link in @links {
     every grip in [link.first, link.second] {
-      grip.figure != id or @figures[id].doodle.raises(result, grip.at, pull)
+      grip.figure != id or drawn.raises(result, grip.at, pull)
     }
   }
 
-  spec slices = @figures[id].doodle.slices
-  claim if slices.kinds.has(:plain) { result.growth.spares_detail(slices) }
-  claim every added in result.copies { @figures[id].doodle.is_whole_copy(added) }
-  claim if pull == 0 {
-    result.strokes == @figures[id].doodle.strokes and result.copies.is_empty()
+  // Its top rises by the pull too. If it holds nothing, its lowest slice stays on the ground.
+  claim every point: Point {
+    if point.y == drawn.bounds.top { drawn.raises(result, point, pull) }
+  }
+
+  claim if drawn.bounds.top > drawn.bounds.bottom and not @links.any(link => link.holds(id)) {
+    result.growth.lift(drawn.bounds.bottom) == 0
   }
 
   figure = @figures[id]
@@ -253,6 +267,8 @@ pub fn Scene.pose(self, id: Int) -> Pose {
 // troupe's feet, as an umbrella does, is being carried, and doesn't grow at all.
 fn Scene.ceiling(self, id: Int) -> Int {
   claim @has_no_grip_below(id, result)
+  claim result <= @figures[id].doodle.bounds.top
+  claim @links.any(link => link.holds(id)) or result == @figures[id].doodle.bounds.top
 
   bounds = @figures[id].doodle.bounds
   grip = @lowest_grip(id)

@@ -20,6 +20,8 @@ pub data Slices { bottom: Int, kinds: List<Kind> }
 
 // `lines` are the strokes of a figure that fills `bounds`, apart from those in its `patterns`.
 pub fn Slices.examine(lines: [Stroke], bounds: Bounds, patterns: [Pattern]) -> Slices {
+  claim result.bottom == bounds.bottom and result.kinds.size == bounds.top - bounds.bottom
+
   wobble = wobble_of(lines, bounds)
   var slices = Slices { bottom: bounds.bottom, kinds: List.filled(bounds.height(), Kind.plain) }
   var line_counts = List.filled(bounds.height(), 0)
@@ -40,8 +42,14 @@ pub fn Slices.examine(lines: [Stroke], bounds: Bounds, patterns: [Pattern]) -> S
 }
 
 pub fn Slices.bands(self) -> List<Band> {
+  claim every band in result { band.top <= @bottom + @kinds.size }
+
   var bands = List<Band>(), bottom = @bottom
-  for alike in @kinds.chunks_by(kind => kind) {
+  chunks = @kinds.chunks_by(kind => kind)
+  for at, alike in chunks {
+    invariant bottom + chunks[at..].sum(chunk => Int(chunk.size)) == @bottom + @kinds.size
+    invariant every band in bands { band.top <= bottom }
+
     bands.push(Band { kind: alike[0], bottom, top: bottom + alike.size })
     bottom += alike.size
   }

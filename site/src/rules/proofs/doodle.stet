@@ -5,23 +5,53 @@ proof fn rises_above_the_stretch(doodle: Doodle, pose: Pose, point: Point) {
   require doodle.is_shown_by(pose) and pose.growth.is_all_below(point.y)
   claim doodle.raises(pose, point, pose.growth.pull)
 
-  prove every p, pattern in doodle.patterns {
-    every position, mark in pattern.marks {
-      if mark.bounds.top >= point.y { pose.layouts[p].lifts[position] == pose.growth.pull }
+  marks_rise_with_firm_tops(doodle, pose)
+}
+
+proof fn detail_is_kept(doodle: Doodle, pose: Pose) {
+  require doodle.is_shown_by(pose) and pose.growth.spares_detail(doodle.slices)
+  require every y: Int {
+    pose.growth.is_firm(y) or has_plain_between(doodle.slices, y, y + 1)
+  }
+
+  claim doodle.keeps_detail_in(pose)
+
+  prove every low: Int {
+    every high: Int {
+      if not has_plain_between(doodle.slices, low, high) {
+        doodle.raises_band(pose, low, high, pose.growth.lift(low))
+      }
     }
   } by {
-    marks_rise_above_the_stretch(pattern, pose.layouts[p], pose.growth, point.y)
+    band_rises_whole(doodle, pose, low, high, pose.growth.lift(low))
   }
 }
 
-// The slice at the top of such a mark is firm, so that's the one that it rises with.
-proof fn marks_rise_above_the_stretch(pattern: Pattern, layout: Layout, growth: Growth, y: Int) {
-  require layout.suits(pattern, growth) and growth.is_all_below(y)
-  require every mark in pattern.marks { mark.bounds.bottom <= mark.bounds.top }
-  claim every position, mark in pattern.marks {
-    if mark.bounds.top >= y { layout.lifts[position] == growth.pull }
+proof fn band_rises_whole(doodle: Doodle, pose: Pose, low: Int, high: Int, lift: Int) {
+  require doodle.is_shown_by(pose)
+  require every y: Int {
+    if low <= y <= high { pose.growth.lift(y) == lift }
+  }
+
+  require every y: Int {
+    if low <= y < high { pose.growth.is_firm(y) }
+  }
+
+  claim doodle.raises_band(pose, low, high, lift)
+
+  marks_rise_with_firm_tops(doodle, pose)
+}
+
+proof fn marks_rise_with_firm_tops(doodle: Doodle, pose: Pose) {
+  require doodle.is_shown_by(pose)
+  claim every p, pattern in doodle.patterns {
+    every position, mark in pattern.marks {
+      if pose.growth.is_firm(mark.bounds.top) {
+        pose.layouts[p].lifts[position] == pose.growth.lift(mark.bounds.top)
+      }
+    }
   } by {
-    prove growth.is_highest_firm(mark.bounds.top, mark.bounds.top)
-    prove layout.lifts[position] == growth.lift(mark.bounds.top)
+    prove pose.layouts[p].suits(pattern, pose.growth) and mark.bounds.bottom <= mark.bounds.top
+    prove pose.growth.is_highest_firm(mark.bounds.top, mark.bounds.top)
   }
 }
