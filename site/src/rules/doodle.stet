@@ -29,6 +29,9 @@ pub type Doodle {
       }
   }
   claim @slices.bottom == @bounds.bottom and @slices.kinds.size == @bounds.top - @bounds.bottom
+  claim every i, stroke in @strokes {
+    is_repeated(@patterns, i) or @slices.see_detail_of(stroke.points)
+  }
 
 pub fn Doodle.new(take strokes: List<Stroke>) -> Doodle {
   claim result.strokes == strokes
@@ -37,6 +40,8 @@ pub fn Doodle.new(take strokes: List<Stroke>) -> Doodle {
   patterns = find_patterns(strokes)
   var lines = List<Stroke>()
   for i, stroke in strokes {
+    invariant every j, done in strokes[..i] { is_repeated(patterns, j) or lines.has(done) }
+
     if not is_repeated(patterns, i) { lines.push(stroke) }
   }
 

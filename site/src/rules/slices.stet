@@ -18,20 +18,57 @@ pub fn Band.height(self) -> Int { @top - @bottom }
 // kinds[i] is the slice between the heights bottom + i and bottom + i + 1.
 pub data Slices { bottom: Int, kinds: List<Kind> }
 
+// Whether none of the slices between these heights is plain.
+spec fn Slices.are_busy(self, bottom: Int, top: Int) -> Bool {
+  every i, kind in @kinds { kind != :plain or not (bottom <= @bottom + i < top) }
+}
+
+// Whether no plain slice is within 4 units of either end of the line, or crosses it where it leans.
+pub spec fn Slices.see_detail_of(self, points: [Point]) -> Bool {
+  points.is_empty() or @see_detail_between(points, 0, points.size - 1)
+}
+
+spec fn Slices.see_detail_between(self, points: [Point], first: Int, last: Int) -> Bool {
+  0 <= first <= last < points.size
+    and @are_busy(points[first].y - 4, points[first].y + 4)
+    and @are_busy(points[last].y - 4, points[last].y + 4)
+    and @see_leaning_between(points, first, last)
+}
+
+spec fn Slices.see_leaning_between(self, points: [Point], first: Int, last: Int) -> Bool {
+  every i in max(0, first)..min(last, points.size - 1) {
+    (from, to) = (points[i].y, points[i + 1].y)
+    if leans(points, i) { @are_busy(min(from, to), max(from, to)) }
+  }
+}
+
+// Whether the three steps around the one after point i are over about 40 degrees from upright.
+spec fn leans(points: [Point], i: Int) -> Bool {
+  points.get(max(0, i - 1)) is some(from)
+    and points.get(min(points.size - 1, i + 2)) is some(to)
+    and (to.x - from.x).abs() * 6 > (to.y - from.y).abs() * 5
+}
+
+spec fn Slices.are_no_plainer_than(self, before: Slices) -> Bool {
+  @bottom == before.bottom
+    and @kinds.size == before.kinds.size
+    and every i, kind in @kinds { kind != :plain or before.kinds[i] == :plain }
+}
+
 // `lines` are the strokes of a figure that fills `bounds`, apart from those in its `patterns`.
 pub fn Slices.examine(lines: [Stroke], bounds: Bounds, patterns: [Pattern]) -> Slices {
   claim result.bottom == bounds.bottom and result.kinds.size == bounds.top - bounds.bottom
+  claim every line in lines { result.see_detail_of(line.points) }
 
   wobble = wobble_of(lines, bounds)
   var slices = Slices { bottom: bounds.bottom, kinds: List.filled(bounds.height(), Kind.plain) }
   var line_counts = List.filled(bounds.height(), 0)
-  for line in lines {
+  for at, line in lines {
+    invariant slices.bottom == bounds.bottom and slices.kinds.size == bounds.top - bounds.bottom
+    invariant every done in lines[..at] { slices.see_detail_of(done.points) }
+
     if is_head(line, lines, bounds) { slices.mark(line.bounds(), :detail) }
-    for piece in pieces(line.points) {
-      slices.mark_piece(line.points, piece, wobble)
-      area = Bounds.around(line.points[piece.first..=piece.last])
-      for y in area.bottom..area.top { line_counts[y - bounds.bottom] += 1 }
-    }
+    slices.mark_line(line.points, wobble, edit line_counts)
   }
 
   slices.mark_by_count(line_counts, patterns)
@@ -59,12 +96,34 @@ pub fn Slices.bands(self) -> List<Band> {
 
 // Makes the slices through `area` at least as busy as `kind`.
 fn Slices.mark(edit self, area: Bounds, kind: Kind) {
+  claim @are_no_plainer_than(old self)
+  claim kind == :plain or @are_busy(area.bottom, area.top)
+
   for i in max(0, area.bottom - @bottom)..min(@kinds.size, area.top - @bottom) {
     if Int(@kinds[i]) < Int(kind) { @kinds[i] = kind }
   }
 }
 
+// line_counts[i] is how many lines cross slice i.
+fn Slices.mark_line(edit self, points: [Point], wobble: Int, edit line_counts: List<Int>) {
+  proved require wobble >= 8
+  claim @are_no_plainer_than(old self) and @see_detail_of(points)
+
+  found = pieces(points)
+  for at, piece in found {
+    invariant @are_no_plainer_than(old self)
+    invariant every done in found[..at] { @see_detail_between(points, done.first, done.last) }
+
+    @mark_piece(points, piece, wobble)
+    area = Bounds.around(points[piece.first..=piece.last])
+    for y in area.bottom..area.top { line_counts[y - @bottom] += 1 }
+  }
+}
+
 fn Slices.mark_piece(edit self, points: [Point], piece: Piece, wobble: Int) {
+  proved require wobble >= 8 and piece.first <= piece.last
+  claim @are_no_plainer_than(old self) and @see_detail_between(points, piece.first, piece.last)
+
   // The ends and corners of a line are detail for this far, so that joints don't come apart.
   joint_margin = wobble / 2
   own = points[piece.first..=piece.last]
@@ -72,11 +131,12 @@ fn Slices.mark_piece(edit self, points: [Point], piece: Piece, wobble: Int) {
     return @mark(Bounds.around(own).padded(joint_margin), :detail)
   }
 
-  for end in [piece.first, piece.last] {
-    @mark(Bounds.around([points[end]]).padded(joint_margin), :detail)
-  }
-
+  @mark(Bounds.around([points[piece.first]]).padded(joint_margin), :detail)
+  @mark(Bounds.around([points[piece.last]]).padded(joint_margin), :detail)
+  spec with_ends = self
   for i in piece.first..piece.last {
+    invariant @are_no_plainer_than(with_ends) and @see_leaning_between(points, piece.first, i)
+
     if not is_upright(direction(points, i)) {
       @mark(Bounds.around(points[i..=i + 1]), :light_detail)
     }
@@ -85,6 +145,8 @@ fn Slices.mark_piece(edit self, points: [Point], piece: Piece, wobble: Int) {
 
 // Empty space isn't stretched, or a hat would fly off its head. Between repeated marks it is.
 fn Slices.mark_by_count(edit self, line_counts: [Int], patterns: [Pattern]) {
+  claim @are_no_plainer_than(old self)
+
   for i, count in line_counts {
     if count == 0 and not is_patterned(@bottom + i, patterns) { @kinds[i] = :detail }
     if count > most_plain_lines and @kinds[i] == :plain { @kinds[i] = :light_detail }
@@ -94,6 +156,8 @@ fn Slices.mark_by_count(edit self, line_counts: [Int], patterns: [Pattern]) {
 // The short ends of a ladder, beyond its last rungs, would grow long and bare. So they leave the
 // stretching to the part that has rungs.
 fn Slices.mark_margins(edit self, pattern: Pattern, patterns: [Pattern], wobble: Int) {
+  claim @are_no_plainer_than(old self)
+
   area = pattern.bounds()
   for band in @bands() {
     overlap = min(band.top, area.top) - max(band.bottom, area.bottom)
@@ -110,6 +174,8 @@ fn Slices.mark_margins(edit self, pattern: Pattern, patterns: [Pattern], wobble:
 // A sliver between two details, such as a short neck, belongs with them. But the tallest band of
 // light detail is kept however short it is, since it's better to stretch that than a face.
 fn Slices.drop_slivers(edit self, kind: Kind, busier: Kind, patterns: [Pattern], wobble: Int) {
+  claim busier == :plain or @are_no_plainer_than(old self)
+
   bands = @bands().filter(band => band.kind == kind)
   tallest = bands.map(band => band.height()).max() else return
   shortest = if kind == :light_detail { min(wobble, tallest) } else { wobble }
@@ -147,9 +213,15 @@ type Heading = up | down | across
 type Piece { heading: Heading, first: Int, last: Int }
 
 fn pieces(points: [Point]) -> List<Piece> {
+  claim every piece in result { piece.first <= piece.last }
+  claim points.is_empty() or are_pieces_up_to(result, points.size - 1)
+
   if points.size == 1 { return [Piece { heading: :across, first: 0, last: 0 }] }
   var found = List<Piece>()
   for i in 1..points.size {
+    invariant every done in found { done.first <= done.last < i }
+    invariant if i == 1 { found.is_empty() } else { are_pieces_up_to(found, i - 1) }
+
     heading = heading_of(direction(points, i - 1))
     if edit found.last() is some(piece) and piece.heading == heading {
       piece.last = i
@@ -159,6 +231,12 @@ fn pieces(points: [Point]) -> List<Piece> {
   }
 
   found
+}
+
+spec fn are_pieces_up_to(found: [Piece], last: Int) -> Bool {
+  found.first()?.first == 0 and found.last()?.last == last and every i in 0..last {
+    any piece in found { piece.first <= i < piece.last }
+  }
 }
 
 // Where a line is going after point i. It looks a little each way, to see past a shaky hand.
