@@ -1,0 +1,14 @@
+import ./example { example_scene }
+
+test "the picture has every stroke of the poses and the ribbons, in its colors" {
+  scene = example_scene()
+  file = picture(scene)
+  strokes = scene.figures.keys().flat_map(id => scene.pose(id).all_strokes())
+    + scene.links.flat_map(link => ribbon(scene, link))
+  for stroke in strokes {
+    points = point_list(stroke.points)
+    expect file.contains("<polyline points='{points}' stroke='{stroke.ink.color}'/>")
+    expect file.contains("<polygon points='{points}' fill='{stroke.ink.tint}'/>")
+      == stroke.is_filled
+  }
+}
