@@ -110,3 +110,33 @@ test "in any scribble, a mark that's among detail or above the ceiling stays wit
 fn is_firm(growth: Growth, area: Bounds) -> Bool {
   not growth.gives[area.bottom - growth.bottom..area.top - growth.bottom].has(true)
 }
+
+test "long bare legs below the stripes grow too" {
+  legs = line(:black, [(0, 0), (0, 520)])
+  stripes = [400, 450, 500].map(y => line(:red, [(-40, y), (40, y)]))
+
+  // Of the 490 plain slices, 390 are below the lowest stripe.
+  expect pulled(stripes + [legs], 490).strokes[0] == stripes[0].moved(0, 390)
+}
+
+test "a short striped shirt on very long legs gains stripes" {
+  body = [line(:black, [(0, 0), (0, 900)]), line(:blue, [(0, 900), (0, 1040)])]
+  stripes = [930, 970, 1010].map(y => line(:red, [(-40, y), (40, y)]))
+  expect not pulled(stripes + body, 1200).copies.is_empty()
+}
+
+test "no button crosses a belt" (pull: Pull) {
+  belt = each(175, 225)
+  body = [line(:black, [(0, 0), (0, 400)]), line(:black, [(-150, belt), (150, belt)])]
+  buttons = [100, 150, 200, 250, 300].map(y => circle(:red, (0, y), 4))
+  pose = pulled(buttons + body, pull)
+  for i, button in buttons {
+    y = button.bounds().center().y
+    expect (pose.strokes[i].bounds().top < pose.strokes[6].bounds().top) == (y < belt)
+
+    // The two beside it stay with their slices.
+    if (y - belt).abs() == 25 {
+      expect pose.strokes[i] == button.moved(0, pose.growth.lift(y))
+    }
+  }
+}

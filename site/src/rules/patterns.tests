@@ -1,3 +1,4 @@
+import ./drawings { Pen }
 import ./shapes { arc, circle, line }
 import ./stroke { Ink }
 
@@ -98,4 +99,62 @@ test "a mark is at most 40 cm tall, however many strokes it has" {
   expect found([0, 230, 460].map(y => post(0, y, y + height))).size == patterns
   doubled = [0, 230, 460].flat_map(y => [post(0, y, y + 120), post(2, y + 60, y + height)])
   expect found(doubled).size == patterns
+}
+
+test "marks are from 4 cm to 80 cm apart" {
+  (gap, patterns) = each((11, 0), (12, 1), (240, 1), (241, 0))
+  expect found([rung(0), rung(gap), rung(gap * 2)]).size == patterns
+}
+
+fn box(reach: Int, bottom: Int, top: Int) -> Stroke { Pen {}.box(reach, bottom, top) }
+
+test "two buttons on a shirt and one on a skirt don't repeat, even inside a coat" {
+  coat = [60, 160, 260].map(y => circle(:red, (0, y), 8)) + [box(100, -20, 340)]
+  expect found(coat + [box(60, 0, 320)]) == [[60, 160, 260]]
+  expect found(coat + [box(60, 0, 110), box(60, 110, 320)]).is_empty()
+}
+
+test "marks may all be a little to one side of a line, but not some on it and some off" {
+  pole = post(0, 0, 300)
+  expect found([pole, rung(50, x: 55), rung(150, x: 55), rung(250, x: 55)]).size == 1
+  expect found([pole, rung(50, x: 40), rung(150, x: 55), rung(250, x: 40)]).is_empty()
+}
+
+test "marks that swing from side to side aren't a pattern" {
+  expect found([rung(0), rung(100, x: 40), rung(200)]).is_empty()
+}
+
+test "bundles of strokes that stand alone need room between them" {
+  (gap, patterns) = each((60, 0), (90, 1))
+  crosses = [0, gap, gap * 2].flat_map(y => [-30, 30].map(x => line(:red, [(x, y), (-x, y + 60)])))
+  expect found(crosses).size == patterns
+}
+
+test "a scribble isn't like a rung of its size" {
+  scribble = line(:black, List.filled_by(7, i => (i % 2 * 80 - 40, 97 + i)))
+  expect found([rung(0), rung(50), scribble]).is_empty()
+}
+
+test "a cross is the same mark in one stroke as in two" {
+  crosses = [0, 150].flat_map(y => [-50, 50].map(x => line(:red, [(x, y), (-x, y + 100)])))
+  in_one = line(:red, [(-50, 300), (50, 400), (0, 350), (-50, 400), (50, 300)])
+  expect found(crosses + [in_one]) == [[50, 200, 350]]
+}
+
+test "a badge on a wide stripe, or an arm at the end of one, isn't copied with it" {
+  (reach, extra) = each((100, circle(:red, (0, 50), 5)), (40, line(:red, [(10, 50), (70, 50)])))
+  strokes =
+    [0, 50, 100].map(y => line(:black, [(-reach, y), (reach, y)])) + [extra, post(0, -50, 150)]
+  marks = find_patterns(strokes).flat_map(pattern => pattern.marks)
+  expect marks.map(mark => mark.strokes) == [[0], [1], [2]]
+}
+
+test "a top mark isn't an eye if the shape is tall, or its twin is outside it or much larger" {
+  dots = [-40, 0, 40].map(y => circle(:black, (-30, y), 3))
+  (outline, twin) = each(
+    (box(70, -200, 200), circle(:black, (30, 40), 3)),
+    (box(70, -80, 80), circle(:black, (100, 40), 3)),
+    (box(70, -80, 80), circle(:black, (30, 40), 25)),
+  )
+  expect found(dots + [outline, twin]) == [[-40, 0, 40]]
 }

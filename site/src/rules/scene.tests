@@ -80,3 +80,12 @@ test "a hand that just misses the pole holds it, even though the canopy rests on
   scene.link(2, 1)
   expect scene.links[0].second.at == Point(96, 200)
 }
+
+test "a person who stands a little higher than a friend isn't taken to be carried" {
+  var scene = Scene()
+  scene.add(person(-96))
+  scene.add(person(96).map(stroke => stroke.moved(0, 30)))
+  scene.link(1, 2)
+  scene.set_pull(1, 500)
+  expect scene.pose(2).strokes[2].points.all(point => point.y == 30)
+}

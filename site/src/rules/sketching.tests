@@ -60,3 +60,15 @@ test "a figure is grabbed where it has been pulled to" {
   scene.set_pull(second, 500)
   expect figure_at(scene, Point(400, 900)) == second
 }
+
+test "a canopy of one stroke isn't taken in by a person who reaches up to it" {
+  canopy = arc(:red, (150, 510), (260, 150), 0.0, 0.5)
+  arm = line(:black, [(-120, 200), (-120, 480)])
+  parade = person(0) + person(300) + [canopy] + person(900)
+  expect stroke_counts(drawn(parade + [arm])) == [5, 4, 1, 4]
+}
+
+test "a stroke that touches two earlier figures goes to the nearer" {
+  people = person(0) + person(260) + person(900)
+  expect stroke_counts(drawn(people + [circle(:red, (140, 200), 8)])) == [4, 5, 4]
+}

@@ -51,3 +51,10 @@ test "a robot's square head is detail, but an empty box isn't" {
 test "neither empty space nor a sliver is plain" {
   expect bands_of(:plain, [post(0, 0, 300), post(0, 400, 450)]) == [(10, 290)]
 }
+
+test "a box with pockets isn't a head if it's low down, or tall" {
+  (bottom, top, pole) = each((0, 160, post(0, 160, 400)), (400, 800, post(0, 0, 400)))
+  box = line(:black, [(-80, bottom), (80, bottom), (80, top), (-80, top), (-80, bottom)])
+  pockets = [-30, 30].map(x => circle(:red, (x, top - 30), 8))
+  expect bands_of(:plain, pockets + [box, pole]).any(band => bottom < band.0 and band.1 < top)
+}
