@@ -6,6 +6,8 @@ import ./growth { Pull }
 import ./scene { Figure, Scene }
 import ./stroke { Ink, Stroke }
 
+part proofs/saving
+
 type Coordinate = Int where -paper_edge <= it <= paper_edge
 
 data SavedStroke is Json { ink: Ink, points: List<(Coordinate, Coordinate)> }
@@ -31,6 +33,20 @@ pub proof fn opens_as_saved(scene: Scene, saved: SavedScene, opened: Scene) {
       opened.has_link(new_ids[i], new_ids[j]) == scene.has_link(ids[i], ids[j])
     }
   }
+
+  prove saved.has_level_links()
+  prove saved.has_pulls_of(opened) and saved.has_pulls_of(scene)
+  prove new_ids.size == ids.size and saved.figures.size == ids.size
+
+  // Both figures match the one that was saved.
+  prove every i in 0..ids.size {
+    is_restored(opened.figures[new_ids[i]], scene.figures[ids[i]])
+  } by {
+    figure_comes_back(scene.figures[ids[i]], saved.figures[i], opened.figures[new_ids[i]])
+  }
+
+  // Both scenes have just the links that were saved.
+  links_come_back(scene, saved.links, opened)
 }
 
 // The browser keeps a save as this text.
