@@ -17,6 +17,7 @@ pub type Doodle {
   pub readonly slices: Slices,
 }
   claim are_patterns_of(@patterns, @strokes)
+  // The bounds hold all of its ink, and the slices run from the lowest point to the highest.
   claim every stroke in @strokes {
     every point in stroke.points { @bounds.has(point) }
   }

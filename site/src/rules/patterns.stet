@@ -6,6 +6,8 @@ import ./parts { Parts }
 import ./stroke { Stroke }
 import ./wobble { wobble_of }
 
+part proofs/patterns
+
 const fewest_marks = 3
 const narrowest_gap = 12
 const widest_gap = 240
@@ -40,7 +42,8 @@ spec fn is_small_mark(mark: Mark, drawn: [Stroke]) -> Bool {
   mark.is_made_of(drawn) and mark.bounds.top - mark.bounds.bottom <= 120
 }
 
-pub spec fn is_column(marks: [Mark]) -> Bool {
+// Each mark follows the one below, and no gap is over 25/9 of the one next to it.
+spec fn is_column(marks: [Mark]) -> Bool {
   (every i in 1..marks.size { is_next_in_column(marks[i - 1], marks[i]) })
     and every i in 2..marks.size {
       below = marks[i - 1].level() - marks[i - 2].level()
@@ -82,21 +85,8 @@ pub proof fn patterns_are_spaced_out(patterns: [Pattern], drawn: [Stroke]) {
   claim every pattern in patterns { pattern.is_spaced_out() } by { column_climbs(pattern.marks) }
 }
 
-proof fn column_climbs(marks: [Mark]) {
-  require is_column(marks)
-  claim every j in 0..marks.size {
-    every i in 0..=j { marks[j].level() - marks[i].level() >= 12 * (j - i) }
-  }
-}
-
 pub spec fn Pattern.has_one_color(self) -> Bool {
   every mark in @marks { mark.ink == @marks[0].ink }
-}
-
-spec fn use_only(patterns: [Pattern], marks: [Mark]) -> Bool {
-  every pattern in patterns {
-    every mark in pattern.marks { marks.has(mark) }
-  }
 }
 
 pub fn find_patterns(strokes: [Stroke]) -> List<Pattern> {
@@ -141,14 +131,6 @@ fn left_over(strokes: [Int], patterns: [Pattern]) -> List<Int> {
   strokes.filter(i => not taken.has(i))
 }
 
-spec fn are_left_over(strokes: [Int], patterns: [Pattern]) -> Bool {
-  every pattern in patterns {
-    every mark in pattern.marks {
-      every i in strokes { not mark.strokes.has(i) }
-    }
-  }
-}
-
 fn split_by_part(runs: [Pattern], parts: Parts) -> List<Pattern> {
   proved require are_separate_columns(runs)
   claim are_separate_columns(result) and come_from(result, runs)
@@ -157,19 +139,10 @@ fn split_by_part(runs: [Pattern], parts: Parts) -> List<Pattern> {
   for at, run in runs {
     invariant are_separate_columns(patterns) and come_from(patterns, runs[..at])
 
-    found = run.stretches(parts)
-    patterns.append(found)
+    patterns.append(run.stretches(parts))
   }
 
   patterns
-}
-
-spec fn come_from(patterns: [Pattern], runs: [Pattern]) -> Bool {
-  every pattern in patterns {
-    every mark in pattern.marks {
-      any run in runs { run.marks.has(mark) }
-    }
-  }
 }
 
 // The stretches of a run that each have enough marks on one part of the figure.
@@ -293,15 +266,6 @@ pub spec fn average_gap(marks: [Mark]) -> Int {
 }
 
 spec fn is_in_step(gap: Int, usual: Int) -> Bool { gap * 3 <= usual * 5 and usual * 3 <= gap * 5 }
-
-proof fn appending_keeps_columns(patterns: [Pattern], more: [Pattern]) {
-  require are_separate_columns(patterns) and are_separate_columns(more)
-  require every one in more {
-    every other in patterns { one.shares_no_stroke(other) }
-  }
-
-  claim are_separate_columns(patterns + more)
-}
 
 // Only the nearest likely mark is tried, so that a pattern never skips one.
 fn Pattern.next_mark(self, spare: [Mark], strokes: [Stroke], wobble: Int) -> Mark? {
