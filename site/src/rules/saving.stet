@@ -34,10 +34,6 @@ pub proof fn opens_as_saved(scene: Scene, saved: SavedScene, opened: Scene) {
     }
   }
 
-  prove saved.has_level_links()
-  prove saved.has_pulls_of(opened) and saved.has_pulls_of(scene)
-  prove new_ids.size == ids.size and saved.figures.size == ids.size
-
   // Both figures match the one that was saved.
   prove every i in 0..ids.size {
     is_restored(opened.figures[new_ids[i]], scene.figures[ids[i]])

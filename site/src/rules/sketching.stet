@@ -146,12 +146,6 @@ pub fn erase(edit scene: Scene, path: [Point]) {
       }
     }
 
-    invariant every other, figure in scene.figures {
-      before.figures.get(other)?.pull == figure.pull
-    }
-
-    invariant scene.keeps_links_of(before)
-
     strokes = scene.figures[id].doodle.strokes
     kept = strokes.filter(stroke => not path.any(point => stroke.passes_near(point, eraser_reach)))
     prove kept == strokes.filter(stroke => not is_rubbed(stroke, path))

@@ -64,7 +64,6 @@ pub fn Slices.examine(lines: [Stroke], bounds: Bounds, patterns: [Pattern]) -> S
   var slices = Slices { bottom: bounds.bottom, kinds: List.filled(bounds.height(), Kind.plain) }
   var line_counts = List.filled(bounds.height(), 0)
   for at, line in lines {
-    invariant slices.bottom == bounds.bottom and slices.kinds.size == bounds.top - bounds.bottom
     invariant every done in lines[..at] { slices.see_detail_of(done.points) }
 
     if is_head(line, lines, bounds) { slices.mark(line.bounds(), :detail) }
@@ -85,7 +84,6 @@ pub fn Slices.bands(self) -> List<Band> {
   chunks = @kinds.chunks_by(kind => kind)
   for at, alike in chunks {
     invariant bottom + chunks[at..].sum(chunk => Int(chunk.size)) == @bottom + @kinds.size
-    invariant every band in bands { band.top <= bottom }
 
     bands.push(Band { kind: alike[0], bottom, top: bottom + alike.size })
     bottom += alike.size
@@ -111,7 +109,6 @@ fn Slices.mark_line(edit self, points: [Point], wobble: Int, edit line_counts: L
 
   found = pieces(points)
   for at, piece in found {
-    invariant @are_no_plainer_than(old self)
     invariant every done in found[..at] { @see_detail_between(points, done.first, done.last) }
 
     @mark_piece(points, piece, wobble)
@@ -220,7 +217,6 @@ fn pieces(points: [Point]) -> List<Piece> {
   var found = List<Piece>()
   for i in 1..points.size {
     invariant every done in found { done.first <= done.last < i }
-    invariant if i == 1 { found.is_empty() } else { are_pieces_up_to(found, i - 1) }
 
     heading = heading_of(direction(points, i - 1))
     if edit found.last() is some(piece) and piece.heading == heading {

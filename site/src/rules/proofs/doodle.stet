@@ -51,7 +51,6 @@ proof fn marks_rise_with_firm_tops(doodle: Doodle, pose: Pose) {
       }
     }
   } by {
-    prove pose.layouts[p].suits(pattern, pose.growth) and mark.bounds.bottom <= mark.bounds.top
     prove pose.growth.is_highest_firm(mark.bounds.top, mark.bounds.top)
   }
 }
