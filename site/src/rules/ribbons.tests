@@ -22,3 +22,12 @@ test "a ribbon stays on the button that it's tied to, and that keeps its hole" (
   expect shown == buttons[held * 2..][..2].map(stroke => stroke.moved(0, pull))
   expect shown[0].points.has(from) and to == Point(100, height + pull)
 }
+
+test "hands that meet at one point are tied with just a knot and its bow" {
+  var scene = Scene()
+  ids = [-100, 100].map(x => scene.add([line(:black, [(x, 0), (x, 200), (0, 200)])]))
+  scene.link(ids[0], ids[1])
+  scene.set_pull(ids[0], 300)
+  strokes = ribbon(scene, scene.links[0])
+  expect strokes.size == 3 and strokes[0].points == [Point(0, 500)]
+}

@@ -94,7 +94,8 @@ fn expect_just_these_strokes(scene: Scene, drawn: [Stroke]) {
 
 fn expect_ribbons_on_ink(scene: Scene) {
   for link in scene.links {
-    [from, .., to] = ribbon(scene, link)[0].points else panic("there's no ribbon")
+    cord = ribbon(scene, link)[0].points
+    (from, to) = (cord[0], cord[cord.size - 1])
     expect scene.pose(link.first.figure).strokes.any(stroke => stroke.points.has(from))
     expect scene.pose(link.second.figure).strokes.any(stroke => stroke.points.has(to))
   }
