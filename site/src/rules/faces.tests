@@ -1,0 +1,26 @@
+// A face keeps its shape, however its outline was drawn.
+import ./drawings { Pen, posed }
+import ./shapes { arc }
+import ./stroke { Stroke }
+
+// Two eyes and a smile, for a head of this radius whose chin is at height 400.
+fn features(radius: Int) -> List<Stroke> {
+  y = 400 + radius
+  [-radius / 3, radius / 3].map(x => Pen {}.ring(x, y + radius / 4, 4)).list()
+    + [arc(:red, (0, y - radius / 3), (radius / 3, radius / 5), 0.5, 1.0)]
+}
+
+fn body() -> List<Stroke> {
+  pen = Pen {}
+  [
+    pen.line([(0, 400), (0, 160)]),
+    pen.line([(-50, 0), (0, 160), (50, 0)]),
+    pen.line([(-90, 300), (90, 300)]),
+  ]
+}
+
+test "a face that's drawn as a top half and a bottom half stays round" {
+  face = features(130) + [0.0, 0.5].map(from => arc(:black, (0, 530), (130, 130), from, from + 0.5))
+  expect posed(face + body(), 1200).strokes[..5].map(it => it.bounds())
+    == face.map(it => it.moved(0, 1200).bounds())
+}
