@@ -63,3 +63,17 @@ pub fn by_hand(stroke: Stroke, shake: Int, edit rng: Rng) -> Stroke {
 
   Stroke(stroke.ink, trail)
 }
+
+// The same line as several strokes, in any order and either way round. Each may stop a little short
+// of the next, or run over it.
+pub fn in_pieces(stroke: Stroke, count: Int, edit rng: Rng) -> List<Stroke> {
+  size = stroke.points.size
+  var pieces = List.filled_by(count, i => {
+    end = min(size, (i + 1) * size / count + rng.between(0, 2))
+    points = stroke.points[i * size / count..end]
+    Stroke(stroke.ink, if rng.chance(0.5) { points.reversed() } else { points.list() })
+  })
+
+  rng.shuffle(edit pieces)
+  pieces
+}

@@ -1,5 +1,7 @@
 // A face keeps its shape, however its outline was drawn.
-import ./drawings { Pen, posed }
+import random
+import ./drawings { Pen, by_hand, in_pieces, posed }
+import ./growth { Pull }
 import ./shapes { arc }
 import ./stroke { Stroke }
 
@@ -23,4 +25,30 @@ test "a face that's drawn as a top half and a bottom half stays round" {
   face = features(130) + [0.0, 0.5].map(from => arc(:black, (0, 530), (130, 130), from, from + 0.5))
   expect posed(face + body(), 1200).strokes[..5].map(it => it.bounds())
     == face.map(it => it.moved(0, 1200).bounds())
+}
+
+type Radius = Int where 40 <= it <= 180
+type Pieces = Int where 1 <= it <= 4
+type Shake = Int where 0 <= it <= 3
+
+test "a round, oval or square face rises whole, in however many strokes it's drawn" (
+  radius: Radius,
+  pieces: Pieces,
+  shake: Shake,
+  pull: Pull,
+  seed: u32,
+) {
+  var rng = random.new(seed)
+  start = F64(rng.below(8)) / 8.0
+  outline = match rng.below(3) {
+    0 => arc(:black, (0, 400 + radius), (radius, radius), start, start + 1.0)
+    1 => arc(:black, (0, 400 + radius), (radius * 3 / 4, radius), start, start + 1.0)
+    else => Pen {}.box(radius, 400, 400 + radius * 2)
+  }
+
+  face = (in_pieces(outline, pieces, edit rng) + features(radius)).map(
+    stroke => by_hand(stroke, shake, edit rng)
+  )
+  pulled = posed(face + body(), pull).strokes
+  for i, stroke in face { expect pulled[i] == stroke.moved(0, pull) }
 }
