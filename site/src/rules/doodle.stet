@@ -39,14 +39,14 @@ pub fn Doodle.new(take strokes: List<Stroke>) -> Doodle {
 
   bounds = Bounds.around(strokes.flat_map(stroke => stroke.points))
   patterns = find_patterns(strokes)
-  var lines = List<Stroke>()
+  var lines = List<Stroke>(), repeated = List<Stroke>()
   for i, stroke in strokes {
     invariant every j, done in strokes[..i] { is_repeated(patterns, j) or lines.has(done) }
 
-    if not is_repeated(patterns, i) { lines.push(stroke) }
+    if is_repeated(patterns, i) { repeated.push(stroke) } else { lines.push(stroke) }
   }
 
-  slices = Slices.examine(lines, bounds, patterns)
+  slices = Slices.examine(lines, repeated, bounds, patterns)
   Doodle { strokes, bounds, patterns, slices }
 }
 

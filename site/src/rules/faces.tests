@@ -3,7 +3,6 @@ import random
 import ./drawings { Pen, by_hand, in_pieces, posed }
 import ./growth { Pull }
 import ./shapes { arc }
-import ./stroke { Stroke }
 
 // Two eyes and a smile, for a head of this radius whose chin is at height 400.
 fn features(radius: Int) -> List<Stroke> {
@@ -25,6 +24,21 @@ test "a face that's drawn as a top half and a bottom half stays round" {
   face = features(130) + [0.0, 0.5].map(from => arc(:black, (0, 530), (130, 130), from, from + 0.5))
   expect posed(face + body(), 1200).strokes[..5].map(it => it.bounds())
     == face.map(it => it.moved(0, 1200).bounds())
+}
+
+test "a small face stays round when a piece of its chin is in step with its mouth and an eye" {
+  pen = Pen {}
+  face: List<Stroke> = [
+    pen.line([(-30, 418), (-36, 447), (-33, 466), (-26, 483)]),
+    pen.line([(23, 411), (34, 445), (28, 472)]),
+    pen.line([(22, 481), (12, 491), (-1, 495), (-13, 490), (-24, 480)]),
+    pen.line([(-23, 417), (-13, 406), (-1, 401), (11, 404), (23, 414), (28, 421)]),
+    pen.line([(-15, 467), (-18, 459)]),
+    pen.line([(13, 463), (17, 455), (22, 462)]),
+    pen.line([(-16, 430), (-8, 425), (2, 425), (11, 428), (15, 435)]),
+  ]
+  pose = posed(face + body(), 1200)
+  expect pose.strokes[..7] == face.map(it => it.moved(0, 1200)) and pose.copies.is_empty()
 }
 
 type Radius = Int where 40 <= it <= 180

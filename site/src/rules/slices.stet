@@ -1,4 +1,5 @@
 // Cuts a drawing into horizontal slices, each one unit thick, and says how plain each one is.
+import ./faces { find_faces }
 import ./geometry { Bounds, Point }
 import ./patterns { Pattern }
 import ./stroke { Stroke }
@@ -55,18 +56,24 @@ spec fn Slices.are_no_plainer_than(self, before: Slices) -> Bool {
     and every i, kind in @kinds { kind != :plain or before.kinds[i] == :plain }
 }
 
-// `lines` are the strokes of a figure that fills `bounds`, apart from those in its `patterns`.
-pub fn Slices.examine(lines: [Stroke], bounds: Bounds, patterns: [Pattern]) -> Slices {
+// Of the strokes of a figure that fills `bounds`, those in its `patterns` are `repeated`, and the
+// rest are `lines`.
+pub fn Slices.examine(
+  lines: [Stroke],
+  repeated: [Stroke],
+  bounds: Bounds,
+  patterns: [Pattern],
+) -> Slices {
   claim result.bottom == bounds.bottom and result.kinds.size == bounds.top - bounds.bottom
   claim every line in lines { result.see_detail_of(line.points) }
 
   wobble = wobble_of(lines, bounds)
   var slices = Slices { bottom: bounds.bottom, kinds: List.filled(bounds.height(), Kind.plain) }
   var line_counts = List.filled(bounds.height(), 0)
+  for face in find_faces(lines, repeated, bounds, wobble) { slices.mark(face, :detail) }
   for at, line in lines {
     invariant every done in lines[..at] { slices.see_detail_of(done.points) }
 
-    if is_head(line, lines, bounds) { slices.mark(line.bounds(), :detail) }
     slices.mark_line(line.points, wobble, edit line_counts)
   }
 
@@ -193,15 +200,6 @@ pub fn is_bridged(band: Band, patterns: [Pattern]) -> Bool {
 
 fn is_patterned(y: Int, patterns: [Pattern]) -> Bool {
   patterns.any(pattern => pattern.bounds().bottom <= y < pattern.bounds().top)
-}
-
-// A squat closed shape, high up and with features in it, is a head even if its sides are straight.
-fn is_head(line: Stroke, lines: [Stroke], figure: Bounds) -> Bool {
-  if not line.is_filled { return false }
-  head = line.bounds()
-  head.bottom >= figure.center().y
-    and head.is_squat()
-    and lines.count(other => other.points.all(point => head.padded(-1).has(point))) >= 2
 }
 
 type Heading = up | down | across

@@ -2,7 +2,7 @@ import ./shapes { arc, circle, line }
 
 fn bands_of(kind: Kind, strokes: [Stroke]) -> List<(Int, Int)> {
   bounds = Bounds.around(strokes.flat_map(stroke => stroke.points))
-  bands = Slices.examine(strokes, bounds, []).bands()
+  bands = Slices.examine(strokes, [], bounds, []).bands()
   bands.filter(band => band.kind == kind).map(band => (band.bottom, band.top))
 }
 
