@@ -1,5 +1,9 @@
 // Whoever stands on the ground stays on it when linked, and goes up on stilts.
-import ./drawings { Pen }
+import random
+import ./drawings { Pen, by_hand }
+import ./geometry { Bounds }
+import ./growth { Pull }
+import ./random_people { random_person }
 import ./scene { Scene }
 import ./stroke { Stroke }
 
@@ -15,4 +19,40 @@ test "two people with big feet and short arms both stay on the ground" {
   scene.link(ids[0], ids[1])
   scene.set_pull(ids[0], 600)
   expect ids.map(id => scene.pose(id).strokes[5].bounds().bottom) == [0, 0]
+}
+
+type Neighbor = person | ball | post
+type Percent = Int where 80 <= it <= 250
+
+fn lowest(strokes: [Stroke]) -> Int { Bounds.around(strokes.flat_map(it => it.points)).bottom }
+
+test "a person stays on the ground when linked to anything that stands beside it" (
+  neighbor: Neighbor,
+  percent: Percent,
+  pull: Pull,
+  seed: u32,
+) {
+  var rng = random.new(seed), scene = Scene()
+  other_pen = Pen { percent: rng.between(80, 250) }
+  person = random_person(Pen { percent }, edit rng).strokes()
+  other: List<Stroke> = match neighbor {
+    :person => random_person(other_pen, edit rng).strokes()
+    :ball => [other_pen.ring(0, 20, 20)]
+    :post => [other_pen.line([(0, 0), (0, rng.between(30, 400))])]
+  }
+
+  (dx, dy) = (rng.between(150, 900), rng.between(-15, 15))
+  var drawn = [person, other.map(stroke => stroke.moved(dx, dy))]
+  for edit strokes in drawn {
+    strokes = strokes.map(stroke => by_hand(stroke, 2, edit rng))
+  }
+
+  ids = drawn.map(strokes => scene.add(strokes))
+  first = rng.below(2)
+  scene.link(ids[first], ids[1 - first])
+  scene.set_pull(ids[0], pull)
+  expect lowest(scene.pose(ids[0]).strokes) == lowest(drawn[0])
+  if neighbor == :person {
+    expect lowest(scene.pose(ids[1]).strokes) == lowest(drawn[1])
+  }
 }
