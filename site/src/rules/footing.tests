@@ -1,5 +1,6 @@
 // Whoever stands on the ground stays on it when linked, and goes up on stilts.
 import random
+import ./doodle { Doodle }
 import ./drawings { Pen, by_hand }
 import ./geometry { Bounds }
 import ./growth { Pull }
@@ -26,6 +27,12 @@ type Percent = Int where 80 <= it <= 250
 
 fn lowest(strokes: [Stroke]) -> Int { Bounds.around(strokes.flat_map(it => it.points)).bottom }
 
+// Legs that are all knees and feet can't stretch, and their owner may be lifted whole.
+fn has_plain_shins(strokes: [Stroke]) -> Bool {
+  kinds = Doodle(strokes).slices.kinds
+  kinds[..kinds.size / 4].has(:plain)
+}
+
 test "a person stays on the ground when linked to anything that stands beside it" (
   neighbor: Neighbor,
   percent: Percent,
@@ -51,8 +58,17 @@ test "a person stays on the ground when linked to anything that stands beside it
   first = rng.below(2)
   scene.link(ids[first], ids[1 - first])
   scene.set_pull(ids[0], pull)
-  expect lowest(scene.pose(ids[0]).strokes) == lowest(drawn[0])
-  if neighbor == :person {
-    expect lowest(scene.pose(ids[1]).strokes) == lowest(drawn[1])
+  people = if neighbor == :person { 2 } else { 1 }
+  for i in 0..people {
+    if has_plain_shins(drawn[i]) {
+      expect lowest(scene.pose(ids[i]).strokes) == lowest(drawn[i])
+    }
   }
+}
+
+test "a hand that touches a tall tree holds it there, however low that is on the tree" {
+  var scene = Scene()
+  ids = [scene.add(Pen {}.person()), scene.add([Pen {}.line([(60, 0), (60, 1000)])])]
+  scene.link(ids[0], ids[1])
+  expect (scene.links[0].first.at.y, scene.links[0].second.at.y) == (120, 120)
 }

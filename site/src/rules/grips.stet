@@ -1,6 +1,7 @@
 // Chooses where two figures hold each other.
 import ./doodle { Doodle, has_ink_at }
 import ./geometry { Point, sample }
+import ./growth { plainest }
 
 // A hand that was drawn this close to something was meant to hold it.
 const touching_distance = 40
@@ -13,8 +14,8 @@ const most_samples = 1200
 pub fn find_grips(first: Doodle, second: Doodle) -> (Point, Point) {
   claim are_on_ink(first, result.0, second, result.1)
 
-  others = points_of(second)
-  pairs = points_of(first).filter_map(point => {
+  others = points_to_hold(second, first)
+  pairs = points_to_hold(first, second).filter_map(point => {
     (point, try others.min_by(other => point.squared_distance(other)))
   })
 
@@ -42,9 +43,24 @@ fn is_foot(doodle: Doodle, point: Point) -> Bool {
   (point.y - doodle.bounds.bottom) * 4 < doodle.bounds.height()
 }
 
-fn points_of(doodle: Doodle) -> List<Point> {
+fn points_to_hold(doodle: Doodle, other: Doodle) -> List<Point> {
   claim result.is_empty() == not doodle.has_ink()
   claim every point in result { has_ink_at(doodle.strokes, point) }
 
-  sample(doodle.strokes.flat_map(stroke => stroke.points), most_samples)
+  lowest = lowest_hold(doodle, other)
+  points = doodle.strokes.flat_map(stroke => stroke.points)
+  sample(points.filter(point => point.y >= lowest), most_samples)
+}
+
+// A figure grows only below its grip. So one that stands beside the other is held above its ankles,
+// or it would leave the ground. One that starts higher up may be held by its very end.
+fn lowest_hold(doodle: Doodle, other: Doodle) -> Int {
+  claim result <= doodle.bounds.top
+
+  (bottom, kinds) = (doodle.bounds.bottom, doodle.slices.kinds)
+  knee = doodle.bounds.height() / 4
+  ankle = min(knee, max(other.bounds.height() / 4, touching_distance))
+  if bottom - other.bounds.bottom > ankle { return bottom }
+  shoe = kinds.find(plainest(kinds)) else return bottom
+  bottom + max(ankle, min(shoe + 1, knee))
 }
