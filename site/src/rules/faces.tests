@@ -2,6 +2,7 @@
 import random
 import ./drawings { Pen, by_hand, in_pieces, posed }
 import ./growth { Pull }
+import ./scene { Scene }
 import ./shapes { arc }
 
 // Two eyes and a smile, for a head of this radius whose chin is at height 400.
@@ -65,4 +66,13 @@ test "a round, oval or square face rises whole, in however many strokes it's dra
   )
   pulled = posed(face + body(), pull).strokes
   for i, stroke in face { expect pulled[i] == stroke.moved(0, pull) }
+}
+
+test "a face on the ground stays round when it's linked to someone with legs" {
+  face = Pen { percent: 200 }.face().map(stroke => stroke.moved(220, -380))
+  var scene = Scene()
+  ids = [scene.add(Pen { percent: 200 }.person()), scene.add(face)]
+  scene.link(ids[0], ids[1])
+  scene.set_pull(ids[0], 600)
+  expect scene.pose(ids[1]).strokes[0].bounds().height() == 120
 }
