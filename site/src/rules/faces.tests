@@ -4,6 +4,7 @@ import ./drawings { Pen, by_hand, in_pieces, posed }
 import ./growth { Pull }
 import ./scene { Scene }
 import ./shapes { arc }
+import ./slices { Kind }
 
 // Two eyes and a smile, for a head of this radius whose chin is at height 400.
 fn features(radius: Int) -> List<Stroke> {
@@ -75,4 +76,33 @@ test "a face on the ground stays round when it's linked to someone with legs" {
   scene.link(ids[0], ids[1])
   scene.set_pull(ids[0], 600)
   expect scene.pose(ids[1]).strokes[0].bounds().height() == 120
+}
+
+fn stretches(scene: Scene, id: Int, kind: Kind) -> Bool {
+  (kinds, gives) = (scene.figures[id].doodle.slices.kinds, scene.pose(id).growth.gives)
+  List.filled_by(kinds.size, i => gives[i] and kinds[i] == kind).has(true)
+}
+
+test "detail stretches nowhere in a troupe while a plain slice stretches anywhere in it" (
+  seed: u32,
+) {
+  var rng = random.new(seed), scene = Scene()
+  ids = List.filled_by(rng.between(2, 4), i => {
+    pen = Pen { percent: rng.between(80, 200) }
+    strokes: List<Stroke> = match rng.below(4) {
+      0 => pen.person()
+      1 => pen.face().map(stroke => stroke.moved(0, pen.scaled(-190)))
+      2 => [pen.ring(0, 70, 70), pen.ring(0, 180, 40)]
+      else => [pen.line([(0, 0), (0, 200)])]
+    }
+
+    dy = if rng.chance(0.3) { rng.below(300) } else { 0 }
+    scene.add(strokes.map(stroke => stroke.moved(i * 300, dy)))
+  })
+
+  for i in 1..ids.size { scene.link(ids[i], ids[rng.below(i)]) }
+  scene.set_pull(ids[0], 600)
+  if ids.any(id => stretches(scene, id, :plain)) {
+    expect ids.filter(id => stretches(scene, id, :detail)) == []
+  }
 }
