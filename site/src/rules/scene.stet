@@ -2,7 +2,7 @@
 import ./doodle { Doodle, Pose }
 import ./geometry { Bounds, Point }
 import ./grips { are_on_ink, find_grips }
-import ./growth { Pull }
+import ./growth { Pull, plainest }
 import ./stroke { Stroke }
 
 // A figure `is_apart` if it was begun as a figure of its own, and so mustn't become part of
@@ -263,9 +263,27 @@ pub fn Scene.pose(self, id: Int) -> Pose {
   figure.doodle.pose(@ceiling(id), figure.pull)
 }
 
+// The height below which a figure grows. One that's all detail, such as a face, is carried by any
+// friend who has plain slices to stretch.
+fn Scene.ceiling(self, id: Int) -> Int {
+  claim @has_no_grip_below(id, result)
+  claim result <= @figures[id].doodle.bounds.top
+  claim @links.any(link => link.holds(id)) or result == @figures[id].doodle.bounds.top
+
+  doodle = @figures[id].doodle
+  is_carried = plainest(doodle.slices.kinds) == :detail
+    and @troupe(id).any(member => member != id and @has_plain_to_stretch(member))
+  if is_carried { min(@own_ceiling(id), doodle.bounds.bottom) } else { @own_ceiling(id) }
+}
+
+fn Scene.has_plain_to_stretch(self, id: Int) -> Bool {
+  slices = @figures[id].doodle.slices
+  slices.kinds.find(:plain) is some(lowest) and slices.bottom + lowest < @own_ceiling(id)
+}
+
 // A figure grows only below its lowest grip. One that starts nearer to that grip than to the
 // troupe's feet, as an umbrella does, is being carried, and doesn't grow at all.
-fn Scene.ceiling(self, id: Int) -> Int {
+fn Scene.own_ceiling(self, id: Int) -> Int {
   claim @has_no_grip_below(id, result)
   claim result <= @figures[id].doodle.bounds.top
   claim @links.any(link => link.holds(id)) or result == @figures[id].doodle.bounds.top
