@@ -65,3 +65,19 @@ test "a figure comes back as drawn after it's linked, pulled, drawn on, erased a
   expect lines_of(tab, 1) == lines
   expect shapes(tab, "[data-figure='1']", "polygon", "fill") == tints
 }
+
+// How many of the figures' tints are painted after a line, and so over it. A ribbon's bow may be.
+fn tints_over_lines(tab: BrowserTab) -> Int {
+  tab.count(css("#stage > :has(> polyline) ~ :not(.ribbon) > polygon, #stage polyline ~ polygon"))
+}
+
+test "a house that's drawn round a robot doesn't hide it" {
+  set_time_limit(120s)
+  tab = open_tab("/")
+  choose(tab, "Blank page")
+  draw_robot(tab, 0)
+  tab.click("New figure")
+  drag(tab, [(-200, 0), (-200, 480), (0, 640), (200, 480), (200, 0), (-200, 0)])
+  expect tab.count(css(".figure")) == 2 and tab.count(css("#stage polygon")) == 2
+  expect tints_over_lines(tab) == 0
+}
