@@ -1,9 +1,13 @@
 // The proofs end at the poses and the ribbons, so these follow them into the SVG.
-import test_tabs { BrowserTab, css, open_tab }
+import json
+import random
+import test_tabs { BrowserTab, css, open_blank_tab, open_tab }
 import ../helpers { cat, choose, drag, draw_robot, lines_of, read_points, robot }
 import ../rules/example { example_scene }
 import ../rules/geometry { Point }
 import ../rules/ribbons { ribbon }
+import ../rules/saving { save }
+import ../rules/shapes { circle, line }
 import ../rules/stroke { Stroke }
 
 with test_tabs
@@ -80,4 +84,23 @@ test "a house that's drawn round a robot doesn't hide it" {
   drag(tab, [(-200, 0), (-200, 480), (0, 640), (200, 480), (200, 0), (-200, 0)])
   expect tab.count(css(".figure")) == 2 and tab.count(css("#stage polygon")) == 2
   expect tints_over_lines(tab) == 0
+}
+
+test "no figure's tint is painted over a line, on the stage or in the picture" (seed: u32) {
+  set_time_limit(120s)
+  var rng = random.new(seed), scene = Scene()
+  for _ in 0..rng.between(2, 4) {
+    (x, y) = (rng.between(-200, 200), rng.between(150, 400))
+    scene.add([line(:black, [(x, 0), (x, y)]), circle(:red, (x, y), rng.between(20, 150))])
+  }
+
+  tab = open_blank_tab()
+  tab.store(:local, "parade", json.encode(save(scene)))
+  tab.visit("/")
+  expect tab.count(css("#stage polygon")) == scene.figures.size and tints_over_lines(tab) == 0
+
+  tab.click("Save picture")
+  file = tab.downloads()[0].text()
+  (before_lines, _) = file.cut_text("<polyline")
+  expect before_lines.split_text("<polygon").list().size - 1 == scene.figures.size
 }
