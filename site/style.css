@@ -63,7 +63,7 @@
 
 .tool-draw { cursor: crosshair }
 .tool-erase { cursor: cell }
-.tool-pull .figure, .knob { cursor: grab }
+.tool-pull :is(.figure, .tints), .knob { cursor: grab }
 #stage.pulling, #stage.pulling * { cursor: grabbing }
 
 .knob { outline: none; color: var(--primary) }
@@ -75,14 +75,14 @@
 .knob .symbol { stroke: white; stroke-width: 3 }
 .knob.linking { color: #c2367a; cursor: pointer }
 .knob.linking[aria-pressed="true"] { color: var(--ink) }
-.tool-link .figure { cursor: pointer }
+.tool-link :is(.figure, .tints) { cursor: pointer }
 
 .finding-stretches { --finding: #35d07f66 }
 .finding-firm { --finding: #6a6f9a26 }
 .finding-repeats { --finding: #7db4ff }
 .finding-added { --finding: #ffe45c }
 .xray rect { fill: var(--finding) }
-#stage:has(.xray) .figure polygon { fill: transparent }
+#stage:has(.xray) .tints polygon { fill: transparent }
 
 .legend {
   position: absolute;

@@ -3,6 +3,7 @@ import random { Rng }
 import ./doodle { Doodle, Pose }
 import ./geometry { Point }
 import ./growth { Pull }
+import ./scene { Scene }
 import ./shapes { circle, line }
 import ./stroke { Stroke, follow_pointer }
 
@@ -76,4 +77,15 @@ pub fn in_pieces(stroke: Stroke, count: Int, edit rng: Rng) -> List<Stroke> {
 
   rng.shuffle(edit pieces)
   pieces
+}
+
+// A few figures that may overlap, each with one colored-in shape.
+pub fn balloons(seed: Int) -> Scene {
+  var rng = random.new(seed), scene = Scene()
+  for _ in 0..rng.between(2, 4) {
+    (x, y) = (rng.between(-200, 200), rng.between(150, 400))
+    scene.add([line(:black, [(x, 0), (x, y)]), circle(:red, (x, y), rng.between(20, 150))])
+  }
+
+  scene
 }

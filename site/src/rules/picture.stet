@@ -7,7 +7,7 @@ import ./svg { point_list, view_box }
 
 pub fn picture(scene: Scene) -> Text {
   frame = scene.bounds().padded(100)
-  figures = scene.figures.keys().flat_map(id => shapes(scene.pose(id).all_strokes()))
+  figures = shapes(scene.figures.keys().flat_map(id => scene.pose(id).all_strokes()))
   ribbons = scene.links.flat_map(link => shapes(ribbon(scene, link)))
   file: Html = """
     <svg xmlns="http://www.w3.org/2000/svg" viewBox="{view_box(frame)}">
@@ -21,6 +21,7 @@ pub fn picture(scene: Scene) -> Text {
   file.text()
 }
 
+// The tints go first, so that none of them hides a line.
 fn shapes(strokes: [Stroke]) -> List<Html> {
   var tints = List<Html>(), lines = List<Html>()
   for stroke in strokes {

@@ -1,3 +1,4 @@
+import ./drawings { balloons }
 import ./example { example_scene }
 
 test "the picture has every stroke of the poses and the ribbons, in its colors" {
@@ -11,4 +12,11 @@ test "the picture has every stroke of the poses and the ribbons, in its colors" 
     expect file.contains("<polygon points='{points}' fill='{stroke.ink.tint}'/>")
       == stroke.is_filled
   }
+}
+
+test "no figure's tint is painted over a line" (seed: u32) {
+  scene = balloons(seed)
+  file = picture(scene)
+  (before_lines, _) = file.cut_text("<polyline")
+  expect before_lines.split_text("<polygon").list().size - 1 == scene.figures.size
 }

@@ -2,13 +2,15 @@ import ../rules/geometry { Bounds }
 import ../rules/stroke { Stroke }
 import ../rules/svg { point_list }
 
-// The tints go first, so that none of them hides a line.
-pub view Strokes(strokes: [Stroke]) {
+pub view Tints(strokes: [Stroke]) {
   for i, stroke in strokes key i {
     if stroke.is_filled {
       <polygon points={point_list(stroke.points)} fill={stroke.ink.tint}/>
     }
   }
+}
+
+pub view Lines(strokes: [Stroke]) {
   for i, stroke in strokes key i {
     <polyline class="crayon" points={point_list(stroke.points)} stroke={stroke.ink.color}/>
   }

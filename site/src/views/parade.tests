@@ -13,6 +13,11 @@ test "a troupe marches as one, and picking up a crayon stops the parade" {
   })
 
   expect steps.map(step => step == steps[0]) == [true, true, true, true, false]
+  for id in [umbrella, cat] {
+    expect tab.attribute(css(".marching[data-tints='{id}']"), "style")
+      == tab.attribute(css("[data-figure='{id}']"), "style")
+  }
+
   tab.click("Blue crayon")
   expect tab.count(css(".marching, .confetti")) == 0
 }

@@ -4,7 +4,7 @@ import ../state/commands
 import ../state/controls
 import ../state/gestures
 import ../state/viewport
-import ./figure { Area, Strokes }
+import ./figure { Area, Lines, Tints }
 import ./knobs { LinkKnob, PullKnob }
 import ./parade { Festivities, Marcher }
 import ./scenery { Scenery }
@@ -42,15 +42,25 @@ pub view Stage() {
   </svg>
 }
 
+// Everyone's tints go first, so that none of them hides a line.
 view Figures(scene: Scene) {
-  for id in scene.figures.keys() {
+  posed = scene.figures.keys().map(id => (id, scene.pose(id).all_strokes()))
+
+  for (id, strokes) in posed key id {
+    <Marcher scene={scene} figure={id} class="tints" data-tints={id}>
+      <Tints strokes={strokes}/>
+    </Marcher>
+  }
+  for (id, strokes) in posed key id {
     <Marcher scene={scene} figure={id} class="figure" data-figure={id}>
-      <Strokes strokes={scene.pose(id).all_strokes()}/>
+      <Lines strokes={strokes}/>
     </Marcher>
   }
   for i, link in scene.links key i {
+    strokes = ribbon(scene, link)
     <Marcher scene={scene} figure={link.first.figure} class="ribbon">
-      <Strokes strokes={ribbon(scene, link)}/>
+      <Tints strokes={strokes}/>
+      <Lines strokes={strokes}/>
     </Marcher>
   }
 }

@@ -1,13 +1,12 @@
 // The proofs end at the poses and the ribbons, so these follow them into the SVG.
 import json
-import random
 import test_tabs { BrowserTab, css, open_blank_tab, open_tab }
 import ../helpers { cat, choose, drag, draw_robot, lines_of, read_points, robot }
+import ../rules/drawings { balloons }
 import ../rules/example { example_scene }
 import ../rules/geometry { Point }
 import ../rules/ribbons { ribbon }
 import ../rules/saving { save }
-import ../rules/shapes { circle, line }
 import ../rules/stroke { Stroke }
 
 with test_tabs
@@ -34,7 +33,11 @@ test "the stage shows each pose and ribbon point for point, and in its colors" {
   var scene = example_scene()
   scene.set_pull(cat, 300)
   for id, _ in scene.figures {
-    expect_to_show(tab, "[data-figure='{id}']", scene.pose(id).all_strokes())
+    expect_to_show(
+      tab,
+      ":is([data-figure='{id}'], [data-tints='{id}'])",
+      scene.pose(id).all_strokes(),
+    )
   }
 
   for i, link in scene.links {
@@ -48,7 +51,7 @@ test "a figure comes back as drawn after it's linked, pulled, drawn on, erased a
   choose(tab, "Blank page")
   draw_robot(tab, 0)
   lines = lines_of(tab, robot)
-  tints = shapes(tab, "[data-figure='{robot}']", "polygon", "fill")
+  tints = shapes(tab, "[data-tints='{robot}']", "polygon", "fill")
   expect lines.size == 5 and tints.size == 1
 
   drag(tab, [(300, 0), (300, 160), (160, 160)])
@@ -67,7 +70,7 @@ test "a figure comes back as drawn after it's linked, pulled, drawn on, erased a
   expect tab.count(css(".ribbon")) == 1 and lines_of(tab, 1).size > 5
   tab.press_in("Pull figure 1 and its friends", "home")
   expect lines_of(tab, 1) == lines
-  expect shapes(tab, "[data-figure='1']", "polygon", "fill") == tints
+  expect shapes(tab, "[data-tints='1']", "polygon", "fill") == tints
 }
 
 // How many of the figures' tints are painted after a line, and so over it. A ribbon's bow may be.
@@ -86,21 +89,11 @@ test "a house that's drawn round a robot doesn't hide it" {
   expect tints_over_lines(tab) == 0
 }
 
-test "no figure's tint is painted over a line, on the stage or in the picture" (seed: u32) {
+test "no figure's tint is painted over a line" {
   set_time_limit(120s)
-  var rng = random.new(seed), scene = Scene()
-  for _ in 0..rng.between(2, 4) {
-    (x, y) = (rng.between(-200, 200), rng.between(150, 400))
-    scene.add([line(:black, [(x, 0), (x, y)]), circle(:red, (x, y), rng.between(20, 150))])
-  }
-
+  scene = balloons(each(0..3))
   tab = open_blank_tab()
   tab.store(:local, "parade", json.encode(save(scene)))
   tab.visit("/")
   expect tab.count(css("#stage polygon")) == scene.figures.size and tints_over_lines(tab) == 0
-
-  tab.click("Save picture")
-  file = tab.downloads()[0].text()
-  (before_lines, _) = file.cut_text("<polyline")
-  expect before_lines.split_text("<polygon").list().size - 1 == scene.figures.size
 }
