@@ -72,3 +72,9 @@ test "a stroke that touches two earlier figures goes to the nearer" {
   people = person(0) + person(260) + person(900)
   expect stroke_counts(drawn(people + [circle(:red, (140, 200), 8)])) == [4, 5, 4]
 }
+
+test "eyes that are drawn before their head end up in it" {
+  eyes = [-35, 35].map(x => circle(:black, (x, 420), 6))
+  rest = [circle(:black, (0, 400), 110), line(:black, [(0, 290), (0, 0)])]
+  expect stroke_counts(drawn(eyes.list() + rest)) == [4]
+}
