@@ -1,3 +1,5 @@
+import random
+import ./drawings { Pen, in_pieces }
 import ./shapes { arc, circle, line }
 
 fn person(x: Int) -> List<Stroke> {
@@ -77,4 +79,30 @@ test "eyes that are drawn before their head end up in it" {
   eyes = [-35, 35].map(x => circle(:black, (x, 420), 6))
   rest = [circle(:black, (0, 400), 110), line(:black, [(0, 290), (0, 0)])]
   expect stroke_counts(drawn(eyes.list() + rest)) == [4]
+}
+
+type Size = Int where 60 <= it <= 200
+type Pieces = Int where 1 <= it <= 4
+
+test "a face or a shirt is one figure, whether its outline or what's in it is drawn first" (
+  size: Size,
+  pieces: Pieces,
+  seed: u32,
+) {
+  var rng = random.new(seed)
+  (outline, inside) = if rng.chance(0.5) {
+    eyes = [-size / 2, size / 2].map(x => circle(:black, (x, 340), 4))
+    (circle(:black, (0, 300), size), eyes.list() + [line(:red, [(-10, 260), (10, 260)])])
+  } else {
+    buttons = [230, 300, 370].map(y => circle(:red, (0, y), 8))
+    (Pen {}.box(size, 150, 450), buttons.list())
+  }
+
+  // Each piece adjoins the last, since two larger figures would never merge.
+  sides = in_pieces(outline, pieces, edit rng).sorted_by(it => {
+    outline.points.find(it.points[1]) else panic("a piece is part of its outline")
+  })
+
+  strokes = if rng.chance(0.5) { sides + inside } else { inside + sides }
+  expect stroke_counts(drawn(strokes)) == [strokes.size]
 }
