@@ -1,5 +1,5 @@
 // Drawing and erasing. A child just draws, so this guesses which figure each stroke belongs to.
-import ./geometry { Bounds, Point }
+import ./geometry { Bounds, Point, paper_edge }
 import ./scene { Figure, Scene }
 import ./stroke { Stroke }
 
@@ -65,14 +65,13 @@ fn scraps_near(scene: Scene, stroke: Stroke) -> List<Int> {
       and is_scrap(scene, id)
   }
 
-  scene.figures.keys().filter(id => is_scrap(scene, id) and is_near(scene.figures[id], stroke))
+  neighbors(scene, stroke).filter(id => is_scrap(scene, id))
 }
 
 fn find_host(scene: Scene, stroke: Stroke, current: Int?, is_shelter: Bool) -> Int? {
   claim if result is some(id) { scene.figures.has(id) and not is_scrap(scene, id) }
 
-  var hosts = scene.figures.keys()
-    .filter(id => not is_scrap(scene, id) and is_near(scene.figures[id], stroke))
+  var hosts = neighbors(scene, stroke).filter(id => not is_scrap(scene, id))
   if is_shelter {
     hosts.retain(id => shelters_several(scene, scene.figures[id].doodle.bounds))
   }
@@ -96,9 +95,38 @@ fn remove_all(edit scene: Scene, ids: [Int]) {
   for id in ids { scene.remove(id) }
 }
 
-// A stroke is near a figure if it almost touches it, or is inside one of its closed shapes.
+// The figures that a stroke is near, and any features that it closes in, as a head does its eyes.
+fn neighbors(scene: Scene, stroke: Stroke) -> List<Int> {
+  claim every id in result { scene.figures.has(id) }
+
+  near = scene.figures.keys().filter(id => is_near(scene.figures[id], stroke))
+  fence = near.flat_map(id => scene.figures[id].doodle.strokes)
+  closed_fence = fence + [stroke]
+  scene.figures.keys().filter(id => {
+    doodle = scene.figures[id].doodle
+    is_feature = doodle.strokes.size == 1 or not doodle.slices.kinds.has(:plain)
+    near.has(id)
+      or (is_feature
+        and surround(closed_fence, doodle.bounds)
+        and not surround(fence, doodle.bounds))
+  })
+}
+
+// Whether there's ink to the left of an area, to its right, below it and above it.
+fn surround(strokes: [Stroke], area: Bounds) -> Bool {
+  wide = area.padded(joining_reach)
+  sides = [
+    Bounds { ..wide, left: -paper_edge, right: area.left },
+    Bounds { ..wide, left: area.right, right: paper_edge },
+    Bounds { ..wide, bottom: -paper_edge, top: area.bottom },
+    Bounds { ..wide, bottom: area.top, top: paper_edge },
+  ]
+  sides.all(side => strokes.any(stroke => stroke.points.any(point => side.has(point))))
+}
+
+// A stroke is near a figure if it almost touches it, or is inside it.
 fn is_near(figure: Figure, stroke: Stroke) -> Bool {
-  figure.doodle.strokes.any(own => {
+  surround(figure.doodle.strokes, stroke.bounds()) or figure.doodle.strokes.any(own => {
     area = own.bounds()
     (own.is_filled and stroke.points.all(point => area.has(point)))
       or stroke.points.any(

@@ -106,3 +106,10 @@ test "a face or a shirt is one figure, whether its outline or what's in it is dr
   strokes = if rng.chance(0.5) { sides + inside } else { inside + sides }
   expect stroke_counts(drawn(strokes)) == [strokes.size]
 }
+
+test "an arch doesn't take in a ball that's under it, nor a house the person who's in it" {
+  arch = line(:red, [(-300, 0), (-300, 700), (300, 700), (300, 0)])
+  house = Pen {}.box(300, -70, 700)
+  expect stroke_counts(drawn([circle(:blue, (0, 100), 40), arch])) == [1, 1]
+  expect stroke_counts(drawn(person(0) + [house])) == [4, 1]
+}
