@@ -1,5 +1,6 @@
 import random
 import ./drawings { Pen, in_pieces }
+import ./example { example_scene }
 import ./shapes { arc, circle, line }
 
 fn person(x: Int) -> List<Stroke> {
@@ -112,4 +113,10 @@ test "an arch doesn't take in a ball that's under it, nor a house the person who
   house = Pen {}.box(300, -70, 700)
   expect stroke_counts(drawn([circle(:blue, (0, 100), 40), arch])) == [1, 1]
   expect stroke_counts(drawn(person(0) + [house])) == [4, 1]
+}
+
+test "a hat that's drawn under the umbrella goes to the girl who wears it" {
+  var scene = example_scene()
+  hat = line(:red, [(-620, 496), (-580, 600), (-540, 496)])
+  expect draw(edit scene, hat, none) == 2
 }
