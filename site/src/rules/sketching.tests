@@ -120,3 +120,27 @@ test "a hat that's drawn under the umbrella goes to the girl who wears it" {
   hat = line(:red, [(-620, 496), (-580, 600), (-540, 496)])
   expect draw(edit scene, hat, none) == 2
 }
+
+test "a stroke that touches just one figure joins it, whichever was drawn on last" (seed: u32) {
+  var rng = random.new(seed), scene = Scene()
+  gap = rng.between(250, 330)
+  ids = [
+    scene.add(person(0)),
+    scene.add(person(gap)),
+    scene.add([arc(:red, (150, 560), (300, 100), 0.0, 0.5), line(:red, [(-150, 560), (450, 560)])]),
+  ]
+  wearer = ids[rng.below(3)]
+  ink = scene.figures[wearer].doodle.strokes.flat_map(stroke => stroke.points)
+  from = ink[rng.below(ink.size)]
+  stroke =
+    line(:blue, [(from.x, from.y), (from.x + rng.between(-40, 40), from.y + rng.between(-40, 40))])
+
+  // A rough hand may miss by 20.
+  touched = ids.filter(id => {
+    scene.figures[id].doodle.strokes.any(own => stroke.points.any(it => own.passes_near(it, 20)))
+  })
+
+  if touched == [wearer] {
+    expect draw(edit scene, stroke, ids.get(rng.below(4))) == wearer
+  }
+}
