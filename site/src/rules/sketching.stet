@@ -3,6 +3,7 @@ import ./geometry { Bounds, Point, paper_edge }
 import ./scene { Figure, Scene }
 import ./stroke { Stroke }
 
+const touching_reach = 20
 const joining_reach = 50
 const eraser_reach = 22
 const grabbing_reach = 40
@@ -76,9 +77,12 @@ fn find_host(scene: Scene, stroke: Stroke, current: Int?, is_shelter: Bool) -> I
     hosts.retain(id => shelters_several(scene, scene.figures[id].doodle.bounds))
   }
 
+  // One that it's on comes before one that it only comes close to.
   hosts.min_by(id => {
-    distance = scene.figures[id].doodle.bounds.center().distance(stroke.bounds().center())
-    (id != current, distance)
+    figure = scene.figures[id]
+    is_on = comes_within(touching_reach, figure, stroke)
+      or (id == current and surround(figure.doodle.strokes, stroke.bounds()))
+    (not is_on, id != current, figure.doodle.bounds.center().distance(stroke.bounds().center()))
   })
 }
 
@@ -126,12 +130,16 @@ fn surround(strokes: [Stroke], area: Bounds) -> Bool {
 
 // A stroke is near a figure if it almost touches it, or is inside it.
 fn is_near(figure: Figure, stroke: Stroke) -> Bool {
-  surround(figure.doodle.strokes, stroke.bounds()) or figure.doodle.strokes.any(own => {
-    area = own.bounds()
-    (own.is_filled and stroke.points.all(point => area.has(point)))
-      or stroke.points.any(
-        point => area.padded(joining_reach).has(point) and own.passes_near(point, joining_reach)
-      )
+  (strokes, area) = (figure.doodle.strokes, stroke.bounds())
+  strokes.any(own => own.is_filled and own.bounds().encloses(area))
+    or surround(strokes, area)
+    or comes_within(joining_reach, figure, stroke)
+}
+
+fn comes_within(reach: Int, figure: Figure, stroke: Stroke) -> Bool {
+  figure.doodle.strokes.any(own => {
+    area = own.bounds().padded(reach)
+    stroke.points.any(point => area.has(point) and own.passes_near(point, reach))
   })
 }
 

@@ -144,3 +144,10 @@ test "a stroke that touches just one figure joins it, whichever was drawn on las
     expect draw(edit scene, stroke, ids.get(rng.below(4))) == wearer
   }
 }
+
+test "an eye goes to the face that's being drawn, though a pole runs behind it" {
+  var scene = Scene()
+  scene.add([line(:red, [(40, 0), (40, 700)]), line(:red, [(40, 700), (200, 700)])])
+  head = scene.add([circle(:black, (0, 400), 100)], is_apart: true)
+  expect draw(edit scene, circle(:black, (40, 420), 5), head) == head
+}
