@@ -151,3 +151,11 @@ test "an eye goes to the face that's being drawn, though a pole runs behind it" 
   head = scene.add([circle(:black, (0, 400), 100)], is_apart: true)
   expect draw(edit scene, circle(:black, (40, 420), 5), head) == head
 }
+
+test "a press on a very long leg grabs its owner, and not a neighbor" {
+  var scene = Scene()
+  table_top = scene.add([line(:black, [(-150, 0), (-150, 120), (150, 120), (150, 0)])])
+  lamp = scene.add([line(:black, [(60, 0), (60, 300), (130, 300)])])
+  for id in [table_top, lamp] { scene.set_pull(id, 2400) }
+  expect figure_at(scene, Point(150, 1260)) == table_top
+}
