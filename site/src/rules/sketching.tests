@@ -1,6 +1,7 @@
 import random
 import ./drawings { Pen, in_pieces }
 import ./example { example_scene }
+import ./growth { Pull }
 import ./shapes { arc, circle, line }
 
 fn person(x: Int) -> List<Stroke> {
@@ -158,4 +159,14 @@ test "a press on a very long leg grabs its owner, and not a neighbor" {
   lamp = scene.add([line(:black, [(60, 0), (60, 300), (130, 300)])])
   for id in [table_top, lamp] { scene.set_pull(id, 2400) }
   expect figure_at(scene, Point(150, 1260)) == table_top
+}
+
+test "a press anywhere along a line grabs its figure, at any pull" (pull: Pull, seed: u32) {
+  var rng = random.new(seed), scene = Scene()
+  height = rng.between(60, 300)
+  wide = scene.add([line(:black, [(-150, 0), (-150, height), (150, height), (150, 0)])])
+  narrow = scene.add([line(:black, [(60, 0), (60, 400), (130, 400)])])
+  for id in [wide, narrow] { scene.set_pull(id, pull) }
+  y = rng.below(height + pull - 50)
+  expect figure_at(scene, Point(150, y)) == wide and figure_at(scene, Point(60, y)) == narrow
 }
