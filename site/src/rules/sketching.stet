@@ -204,7 +204,9 @@ pub fn figure_at(scene: Scene, point: Point) -> Int? {
   around =
     scene.figures.keys().filter(id => scene.figures[id].bounds().padded(grabbing_reach).has(point))
   around.min_by(id => {
-    has_ink = scene.pose(id).all_strokes().any(stroke => stroke.passes_near(point, grabbing_reach))
+    has_ink = scene.pose(id)
+      .all_strokes()
+      .any(stroke => stroke.respaced().passes_near(point, grabbing_reach))
     (not has_ink, scene.figures[id].doodle.bounds.width())
   })
 }

@@ -61,6 +61,9 @@ pub fn follow_pointer(edit points: List<Point>, pointer: Point) {
 
 pub fn Stroke.bounds(self) -> Bounds { Bounds.around(@points) }
 
+// The same line, with points all along the parts that a pull has stretched.
+pub fn Stroke.respaced(self) -> Stroke { Stroke.through(@ink, @points) }
+
 pub fn Stroke.passes_near(self, point: Point, reach: Int) -> Bool {
   @points.any(own => own.squared_distance(point) <= reach * reach)
 }

@@ -20,7 +20,7 @@ pub fn highlights(doodle: Doodle, pose: Pose) -> List<Highlight> {
 
 // A band is only as wide as its ink, so that an umbrella's pole doesn't color the people under it.
 fn bands(doodle: Doodle, pose: Pose) -> List<Highlight> {
-  points = pose.all_strokes().flat_map(stroke => stroke.points)
+  points = pose.all_strokes().flat_map(stroke => stroke.respaced().points)
   var found = List<Highlight>(), y = doodle.bounds.bottom
   for alike in pose.growth.gives.chunks_by(gives => gives) {
     bottom = y + pose.growth.lift(y)
