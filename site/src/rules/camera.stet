@@ -35,9 +35,10 @@ pub fn Camera.visible(self) -> Bounds {
 // Lines are drawn thicker from far away, so that they don't fade to hairs.
 pub fn Camera.line_width(self) -> F64 { (@scale * 2.2).clamp(9.0, 12.0) }
 
-test "the camera shows all that it's asked to" (left: u16, right: u16, top: u16) {
-  bounds = Bounds { left: -Int(left), right, bottom: 0, top }
-  stage = each(Camera {}, Camera { width: 390.0, height: 560.0 })
+test "the camera shows all that it's asked to" (left: u16, right: u16, bottom: u16, top: u16) {
+  bounds = Bounds { left: -Int(left), right, bottom: -Int(bottom), top }
+  stage =
+    each(Camera {}, Camera { width: 390.0, height: 560.0 }, Camera { width: 800.0, height: 250.0 })
   visible = Camera { ..stage, scale: stage.scale_to_show(bounds) }.visible()
   expect visible.joined(bounds) == visible
 }
