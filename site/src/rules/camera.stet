@@ -18,7 +18,9 @@ fn Camera.headroom(self) -> F64 { (@height / 7.0).clamp(64.0, 92.0) }
 pub fn Camera.scale_to_show(self, bounds: Bounds) -> F64 {
   shown = bounds.joined(smallest_view)
   across = F64(max(-shown.left, shown.right)) / max(@width / 2.0 - side_margin, 60.0)
-  max(across, F64(shown.top) / max(@height - @ground_depth() - @headroom(), 60.0))
+  above = F64(shown.top) / max(@height - @ground_depth() - @headroom(), 60.0)
+  below = F64(-shown.bottom) / max(@ground_depth(), 10.0)
+  max(across, max(above, below))
 }
 
 // The point that's x and y pixels from the stage's top left corner, or the nearest one on the

@@ -47,6 +47,9 @@ pub fn follow_stage_size() {
   await page.watch_rect("#stage", found => {
     rect = found else return
     @camera = Camera { width: rect.width, height: rect.height }
+
+    // The camera holds still for drawing, so the newest strokes may be outside its frame.
+    @framed = @framed.joined(sketchbook.scene.lowered(0).bounds())
     settle()
   })
 }
