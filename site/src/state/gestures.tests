@@ -96,3 +96,14 @@ test "a second finger is ignored, and an interrupted touch changes nothing" {
   tab.cancel_touch()
   expect pull_of(tab, "Pull figure 6") == 0
 }
+
+test "the up arrow makes a figure taller while it's getting back on its stilts" {
+  tab = open_tab("/")
+  for _ in 0..4 { tab.press_in("Pull figure 6", "pageup") }
+  helpers.choose(tab, "Draw")
+  tab.press("p")
+  wait(150ms)
+  tab.press_in("Pull figure 6", "up")
+  wait(1s)
+  expect pull_of(tab, "Pull figure 6") == 1260
+}
