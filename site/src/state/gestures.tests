@@ -107,3 +107,38 @@ test "the up arrow makes a figure taller while it's getting back on its stilts" 
   wait(1s)
   expect pull_of(tab, "Pull figure 6") == 1260
 }
+
+type Touch = up | down | tap_to_pull | tap_to_link
+
+test "a key or a tap does the same while the stage is moving as when it's still" {
+  set_time_limit(120s)
+  (touch, delay) = (each(Touch.all), each(50ms, 200ms))
+  tab = open_tab("/")
+  for _ in 0..4 { tab.press_in("Pull figure 6", "pageup") }
+  helpers.choose(tab, "Draw")
+  tab.press(if touch == :tap_to_link { "l" } else { "p" })
+  wait(delay)
+  match touch {
+    :up | :down => tab.press_in("Pull figure 6", touch.name)
+    :tap_to_pull | :tap_to_link => {
+      tab.hover(css("[aria-label$='figure 6']"))
+      tab.pointer_down()
+      wait(150ms)
+      tab.pointer_up()
+    }
+  }
+
+  if touch == :tap_to_link {
+    expect hint(tab) == "Now tap the other one."
+    tab.press("p")
+  }
+
+  wait(1s)
+  step = match touch {
+    :up => 60
+    :down => -60
+    else => 0
+  }
+
+  expect pull_of(tab, "Pull figure 6") == 1200 + step
+}
