@@ -18,7 +18,7 @@ type Gesture =
   | pulling(figure: Int, offset: Int)
   | drawing
   | erasing(last: Point)
-  | linking(from: Int)
+  | linking(from: Int, start: Pointer)
 
 // x and y are in pixels, since the world may move under a pointer that's held still.
 type Pointer { id: Int, x: F64, y: F64 }
@@ -54,20 +54,24 @@ fn start_marking() {
   advance()
 }
 
+// The camera is brought to rest, or its gliding would count as a pull.
 fn start_pull() {
-  point = pointed_at()
-  id = pressed_figure(point) else return
+  id = pressed_figure(pointed_at()) else return
+  viewport.settle()
   controls.choose_figure(id)
-  @gesture = :pulling(id, sketchbook.scene.figures[id].pull - point.y)
+  @gesture = :pulling(id, sketchbook.scene.figures[id].pull - pointed_at().y)
 }
 
 fn start_link() {
   id = pressed_figure(pointed_at()) else return controls.choose_figure(none)
-  @gesture = :linking(id)
+  @gesture = :linking(id, @pointer)
 }
 
-// A tap picks one figure, and a drag from one to another picks both.
-fn end_link(from: Int) {
+// A tap picks one figure, and a drag from one to another picks both. A figure may glide away from
+// under a tap, so that's told by the pointer alone.
+fn end_link(from: Int, start: Pointer) {
+  is_tap = (@pointer.x - start.x).hypot(@pointer.y - start.y) < snap_distance
+  if is_tap { return controls.pick_for_link(from) }
   to = pressed_figure(pointed_at()) else return
   if to != from { controls.choose_figure(from) }
   controls.pick_for_link(to)
@@ -82,7 +86,7 @@ pub fn move(event: PointerEvent) {
 pub fn release(event: PointerEvent) {
   if event.id != @pointer.id or @gesture == :idle { return }
   if @gesture == :drawing { controls.draft_stroke(Stroke(controls.ink, @trail)) }
-  if @gesture is :linking(from) { end_link(from) }
+  if @gesture is :linking(from, start) { end_link(from, start) }
   sketchbook.keep_draft()
   finish()
 }
@@ -104,9 +108,9 @@ fn finish() {
 }
 
 // A whole pull in one step, for the keyboard.
-pub fn pull_to(id: Int, pull: Int) {
+pub fn pull_by(id: Int, step: Int) {
   if @gesture != :idle { return }
-  controls.draft_pull(id, pull)
+  controls.draft_pull(id, sketchbook.scene.figures[id].pull + step)
   sketchbook.keep_draft()
   controls.reframe()
 }
@@ -123,7 +127,7 @@ task pull_while_held {
 
 fn advance() {
   match @gesture {
-    :idle | :linking(_) => {}
+    :idle | :linking(_, _) => {}
     :pulling(id, offset) => controls.draft_pull(id, snapped(pointed_at().y + offset))
     :drawing => follow_pointer(edit @trail, pointed_at().on_paper())
     :erasing(last) => rub_from(last)

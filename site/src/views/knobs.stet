@@ -37,7 +37,7 @@ pub view PullKnob(handle: Handle) {
     on.keydown={
       step = pull_for_key(event.key) else return
       event.prevent_default()
-      gestures.pull_to(handle.figure, handle.pull + step)
+      gestures.pull_by(handle.figure, step)
     }
   >
     <Knob handle={handle} symbol="M-7 -4l7-7 7 7M-7 4l7 7 7-7"/>
