@@ -65,3 +65,9 @@ test "copies follow a ladder that leans" {
     Placement { source: 1, gap: 1, dx: 10, dy: 100 },
   ]
 }
+
+test "marks aren't squeezed below two thirds of their spacing to fit in more colors" {
+  ladder = rungs([Ink.red, :blue, :green, :red])
+  expect heights(ladder, 80, detail: (0, 101)) == [0, 50, 100, 230]
+  expect heights(ladder, 90, detail: (0, 101)) == [0, 50, 100, 135, 170, 205, 240]
+}

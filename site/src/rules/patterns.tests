@@ -158,3 +158,14 @@ test "a top mark isn't an eye if the shape is tall, or its twin is outside it or
   )
   expect found(dots + [outline, twin]) == [[-40, 0, 40]]
 }
+
+test "tall strokes that mostly overlap are shading, and not a column of marks" {
+  shading = [0, 1, 2, 3].map(i => line(:red, [(i * 12, i * 20), (i * 12, i * 20 + 110)]))
+  expect find_patterns(shading).is_empty()
+}
+
+test "the smallest shirt that can hold three stripes doesn't take them in" {
+  shirt = line(:blue, [(-14, 0), (-14, 28), (14, 28), (14, 0)])
+  stripes = [2, 14, 26].map(y => line(:red, [(-14, y), (14, y)]))
+  expect find_patterns(stripes + [shirt]).map(pattern => pattern.marks.size) == [3]
+}

@@ -89,3 +89,10 @@ test "a person who stands a little higher than a friend isn't taken to be carrie
   scene.set_pull(1, 500)
   expect scene.pose(2).strokes[2].points.all(point => point.y == 30)
 }
+
+test "two posts that are as close all the way up are tied at the lowest point that will do" {
+  var scene = Scene()
+  ids = [0, 30].map(x => scene.add([line(:black, [(x, 320), (x, 0)])]))
+  scene.link(ids[0], ids[1])
+  expect (scene.links[0].first.at, scene.links[0].second.at) == (Point(0, 80), Point(30, 80))
+}
