@@ -69,6 +69,12 @@ test "a round, oval or square face rises whole, in however many strokes it's dra
   for i, stroke in face { expect pulled[i] == stroke.moved(0, pull) }
 }
 
+test "a face that's only a chin under a wide hat stays round" {
+  chin = arc(:black, (0, 530), (130, 130), 0.5, 1.0)
+  brim = Pen {}.line([(-190, 530), (190, 530)])
+  expect posed([chin, brim].list() + body(), 1200).strokes[0].bounds().height() == 130
+}
+
 test "a face on the ground stays round when it's linked to someone with legs" {
   face = Pen { percent: 200 }.face().map(stroke => stroke.moved(220, -380))
   var scene = Scene()
