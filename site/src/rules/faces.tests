@@ -75,6 +75,20 @@ test "a face that's only a chin under a wide hat stays round" {
   expect posed([chin, brim].list() + body(), 1200).strokes[0].bounds().height() == 130
 }
 
+test "half of a circle or an oval keeps its shape, either way up" (
+  radius: Radius,
+  shake: Shake,
+  pull: Pull,
+  seed: u32,
+) {
+  var rng = random.new(seed)
+  (from, y) = if rng.chance(0.5) { (0.5, 400 + radius) } else { (0.0, 400) }
+  (early, late) = (F64(rng.between(-4, 4)) / 100.0, F64(rng.between(-4, 4)) / 100.0)
+  radii = (radius * rng.between(75, 125) / 100, radius)
+  half = by_hand(arc(:black, (0, y), radii, from - early, from + 0.5 + late), shake, edit rng)
+  expect posed([half].list() + body(), pull).strokes[0] == half.moved(0, pull)
+}
+
 test "a face on the ground stays round when it's linked to someone with legs" {
   face = Pen { percent: 200 }.face().map(stroke => stroke.moved(220, -380))
   var scene = Scene()
