@@ -1,4 +1,4 @@
-// Finds the closed shapes that may be faces. A child may draw one in a single stroke, or in a few.
+// Finds the shapes that may be faces. A child may draw one in a single stroke, or in a few.
 import ./geometry { Bounds, Point }
 import ./stroke { Stroke }
 
@@ -7,8 +7,8 @@ const most_pieces = 4
 // An open stroke, taken one way round.
 type Side { stroke: Int, from: Point, to: Point }
 
-// The boxes around a figure's ovals and heads. `repeated` strokes aren't faces or features, but one
-// may close an outline, since a piece of a chin can pass for a mark.
+// The boxes around a figure's ovals, half ovals and heads. `repeated` strokes aren't faces or
+// features, but one may close an outline, since a piece of a chin can pass for a mark.
 pub fn find_faces(
   lines: [Stroke],
   repeated: [Stroke],
@@ -16,7 +16,7 @@ pub fn find_faces(
   wobble: Int,
 ) -> List<Bounds> {
   strokes = lines + repeated
-  var faces = List<Bounds>()
+  var faces = lines.filter(is_half_oval).map(line => line.bounds())
   for outline in find_outlines(strokes, wobble) {
     if outline.all(i => i >= lines.size) { continue }
     points = outline.flat_map(i => strokes[i].points)
@@ -70,6 +70,13 @@ fn is_oval(points: [Point], area: Bounds) -> Bool {
     (across, up) = (F64(point.x - center.x) / F64(width), F64(point.y - center.y) / F64(height))
     0.42 <= across.hypot(up) <= 0.58
   })
+}
+
+// A chin under a hat is the lower half of an oval, and a dome is the upper half.
+fn is_half_oval(line: Stroke) -> Bool {
+  area = line.bounds()
+  is_oval(line.points, Bounds { ..area, top: area.top + area.height() })
+    or is_oval(line.points, Bounds { ..area, bottom: area.bottom - area.height() })
 }
 
 // A squat closed shape, high up and with features in it, is a head even if its sides are straight.
