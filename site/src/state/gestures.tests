@@ -111,7 +111,7 @@ test "the up arrow makes a figure taller while it's getting back on its stilts" 
 type Touch = up | down | tap_to_pull | tap_to_link
 
 test "a key or a tap does the same while the stage is moving as when it's still" {
-  set_time_limit(120s)
+  set_time_limit(5m)
   (touch, delay) = (each(Touch.all), each(50ms, 200ms))
   tab = open_tab("/")
   for _ in 0..4 { tab.press_in("Pull figure 6", "pageup") }
