@@ -1,6 +1,7 @@
 // Steps and questions for the page tests. They take the world's coordinates, where y runs up.
 import test_tabs { BrowserTab, css, wait }
-import ./rules/geometry { Bounds, Point }
+import ./rules/geometry { Bounds, Point, sample }
+import ./rules/stroke { Stroke }
 
 // The ids of the example's figures.
 pub const child = 1
@@ -22,6 +23,15 @@ pub fn start_drag(tab: BrowserTab, path: [(Int, Int)]) {
 pub fn drag(tab: BrowserTab, path: [(Int, Int)]) {
   start_drag(tab, path)
   tab.pointer_up()
+}
+
+// The pointer skips most of a long stroke's points, since each move takes a while.
+pub fn draw_figure(tab: BrowserTab, strokes: [Stroke], x: Int) {
+  tab.click("New figure")
+  for stroke in strokes {
+    path = sample(stroke.points, 12) + stroke.points.last_items(1)
+    drag(tab, path.map(point => (point.x + x, point.y)))
+  }
 }
 
 // Presses a button, and waits for the camera to come to rest.

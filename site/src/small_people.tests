@@ -1,20 +1,9 @@
 // Small people, drawn with the pointer and read back from the page.
-import test_tabs { BrowserTab, css, open_tab }
-import ./helpers { choose, drag, lines_of, raised }
+import test_tabs { css, open_tab }
+import ./helpers { choose, draw_figure, lines_of, raised }
 import ./rules/drawings { Pen }
-import ./rules/geometry { sample }
-import ./rules/stroke { Stroke }
 
 with test_tabs
-
-// The pointer skips most of a long stroke's points, since each move takes a while.
-fn draw_figure(tab: BrowserTab, strokes: [Stroke], x: Int) {
-  tab.click("New figure")
-  for stroke in strokes {
-    path = sample(stroke.points, 12) + stroke.points.last_items(1)
-    drag(tab, path.map(point => (point.x + x, point.y)))
-  }
-}
 
 test "two small people who hold an umbrella grow below their hands, and gain nothing" {
   set_time_limit(120s)
