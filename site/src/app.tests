@@ -1,4 +1,4 @@
-import test_tabs { css, open_tab }
+import test_tabs { css, open_blank_tab, open_tab }
 
 with test_tabs
 
@@ -15,6 +15,27 @@ test "the page fits a phone, either way up" {
   button = tab.bounding_box("Parade!")
   expect button.y + button.height <= F64(height)
   expect tab.bounding_box(css("#stage")).height > F64(height) / 2.0
+}
+
+test "every button at the top is wholly in view, and none covers another" {
+  set_time_limit(120s)
+  tab = open_blank_tab()
+  if each(false, true) { tab.add_touch_screen() }
+  tab.visit("/")
+  buttons = ["Undo", "Redo", "Save picture", "Help", "Last drawing", "Example", "Blank page"]
+  expect tab.count(css("header button")) == buttons.size
+  for width in [320, 360, 448, 704, 832] {
+    tab.resize(width, 640)
+    title = tab.bounding_box(css("h1"))
+    var edge = title.x + title.width
+    for button in buttons {
+      box = tab.bounding_box(button)
+      expect box.x >= edge and box.y >= 0.0 and box.width >= 28.0
+      edge = box.x + box.width
+    }
+
+    expect edge <= F64(width)
+  }
 }
 
 test "a child who presses everything breaks nothing" {

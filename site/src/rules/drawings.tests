@@ -49,6 +49,17 @@ pub fn Pen.person(self) -> List<Stroke> {
   ]
 }
 
+// Its legs are too slanted to be plain, and its hands hang almost to its hips.
+pub fn Pen.wide_person(self) -> List<Stroke> {
+  @face() + [
+    @line([(0, 190), (0, 90)]),
+    @line([(0, 90), (-85, 0)]),
+    @line([(0, 90), (85, 0)]),
+    @line([(0, 175), (-60, 100)]),
+    @line([(0, 175), (60, 100)]),
+  ]
+}
+
 // What the page would get from a hand that strays from the stroke by up to `shake` each way.
 pub fn by_hand(stroke: Stroke, shake: Int, edit rng: Rng) -> Stroke {
   steady_for = 6

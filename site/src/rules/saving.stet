@@ -10,8 +10,8 @@ part proofs/saving
 
 type Coordinate = Int where -paper_edge <= it <= paper_edge
 
-data SavedStroke is Json { ink: Ink, points: List<(Coordinate, Coordinate)> }
-data SavedFigure is Json { strokes: List<SavedStroke>, pull: Pull, is_apart: Bool }
+pub data SavedStroke is Json { ink: Ink, points: List<(Coordinate, Coordinate)> }
+pub data SavedFigure is Json { strokes: List<SavedStroke>, pull: Pull, is_apart: Bool }
 
 // Each link has the positions of two figures.
 pub data SavedScene is Json { figures: List<SavedFigure> = [], links: List<(Int, Int)> = [] }

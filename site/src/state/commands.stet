@@ -16,6 +16,7 @@ pub type Action =
   | pick_for_link(Int)
   | blank_page
   | example
+  | last_drawing
   | undo
   | redo
   | xray
@@ -53,8 +54,9 @@ pub fn run(action: Action) {
     :crayon(ink) => controls.choose_ink(ink)
     :new_figure => controls.toggle_new_figure()
     :pick_for_link(id) => controls.pick_for_link(id)
-    :blank_page => start_over(Scene(), :draw)
-    :example => start_over(example_scene(), :pull)
+    :blank_page => change_drawing(:draw, () => sketchbook.start_over(Scene()))
+    :example => change_drawing(:pull, () => sketchbook.start_over(example_scene()))
+    :last_drawing => change_drawing(:pull, () => sketchbook.bring_back())
     :undo => travel(() => sketchbook.step_back())
     :redo => travel(() => sketchbook.step_forward())
     :reopen => follow_other_tab()
@@ -66,9 +68,8 @@ pub fn run(action: Action) {
   }
 }
 
-fn start_over(fresh: Scene, tool: Tool) {
-  sketchbook.draft(scene => scene = fresh)
-  sketchbook.keep_draft()
+fn change_drawing(tool: Tool, change: fn()) {
+  change()
   controls.choose_figure(none)
   controls.choose_tool(tool)
 }

@@ -41,7 +41,7 @@ test "undoing a pull while drawing shows what was undone" {
 test "the help opens and closes" {
   tab = open_tab("/")
   tab.click("Help")
-  expect tab.is_visible(role(:dialog))
+  expect tab.is_visible(role(:dialog)) and tab.has_text(role(:dialog), "Last drawing")
   tab.click("Got it")
   expect not tab.is_visible(role(:dialog))
 }

@@ -19,6 +19,7 @@ pub view Help() {
       <li><b>"Link "</b>"each person to an umbrella, and they'll all keep hold of it."</li>
       <li><b>"X-ray "</b>"shows which slices will stretch, and which marks will repeat."</li>
     </ol>
+    <p>"Example and Blank page put your drawing away. " <b>"Last drawing "</b> "brings it back."</p>
     <details>
       <summary>"Keys"</summary>
       <p>"Tab to a knob, and pull it with the arrow keys."</p>

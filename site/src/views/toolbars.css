@@ -57,15 +57,25 @@ footer {
 .tools button[aria-pressed="true"] { background: var(--ink); color: white }
 .switches button[aria-pressed="true"] { background: #ffe08a; color: var(--ink) }
 
+@media (width < 52rem) {
+  header button { padding-inline: 0.55rem }
+  header button span { position: absolute; width: 1px; overflow: hidden; clip-path: inset(50%) }
+}
+
 @media (width < 44rem) {
   header { gap: 0; padding-inline: 0.6rem }
   h1 { font-size: 1.05rem }
-  header button { padding-inline: 0.55rem }
-  header button span { position: absolute; width: 1px; overflow: hidden; clip-path: inset(50%) }
   footer { gap: 0 0.2rem; padding-inline: 0.25rem }
   .crayons { flex-basis: 100%; justify-content: center; border-bottom: 2px solid #ecdfc4 }
   .tools { flex: auto; gap: 0.2rem }
   .tools button { flex: auto }
+}
+
+/* The title takes two lines, to leave room for the buttons. */
+@media (width < 28rem) {
+  header { padding: 0.2rem 0.4rem }
+  header button { padding-inline: 0.45rem }
+  h1 { padding-top: 0; font-size: 0.85rem; line-height: 1.35; white-space: normal; width: 4.6em }
 }
 
 @media (width < 62rem) or (height < 32rem) {

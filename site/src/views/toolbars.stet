@@ -17,6 +17,9 @@ pub view TopBar() {
       <Icon name={icons.download}/>
     </IconButton>
     <IconButton label="Help" action={:help}><Icon name={icons.circle_question_mark}/></IconButton>
+    <button class="ghost" disabled={not sketchbook.has_last_drawing} on.click={run(:last_drawing)}>
+      <Icon name={icons.folder_open}/><span>"Last drawing"</span>
+    </button>
     <button class="ghost" on.click={run(:example)}>
       <Icon name={icons.umbrella}/><span>"Example"</span>
     </button>
