@@ -5,6 +5,7 @@ import ./drawings { Pen, by_hand }
 import ./geometry { Bounds }
 import ./growth { Pull }
 import ./random_people { random_person }
+import ./ribbons { ribbon }
 import ./scene { Scene }
 import ./stroke { Stroke }
 
@@ -71,4 +72,24 @@ test "a hand that touches a tall tree holds it there, however low that is on the
   ids = [scene.add(Pen {}.person()), scene.add([Pen {}.line([(60, 0), (60, 1000)])])]
   scene.link(ids[0], ids[1])
   expect (scene.links[0].first.at.y, scene.links[0].second.at.y) == (120, 120)
+}
+
+test "someone with slanted legs and low hands grows long legs beside a friend" {
+  var scene = Scene()
+  wide = Pen {}.wide_person().map(stroke => stroke.moved(-150, 0))
+  friend = Pen {}.person().map(stroke => stroke.moved(150, 0))
+  ids = [scene.add(wide), scene.add(friend, is_apart: true)]
+  scene.link(ids[0], ids[1])
+  scene.set_pull(ids[0], 600)
+  for i, drawn in [wide, friend] {
+    shown = scene.pose(ids[i]).all_strokes()
+    expect [5, 6].map(leg => shown[leg].bounds().bottom) == [0, 0]
+    expect shown[..4] == drawn[..4].map(stroke => stroke.moved(0, 600))
+    expect scene.lowered(0).pose(ids[i]).all_strokes() == drawn
+  }
+
+  [from, .., to] = ribbon(scene, scene.links[0])[0].points else panic("there's no ribbon")
+  for i, end in [from, to] {
+    expect scene.pose(ids[i]).strokes.any(it => it.points.has(end))
+  }
 }
