@@ -5,7 +5,7 @@ import ./growth { Growth, Pull, has_plain_between }
 import ./layout { Layout, Placement, arrange }
 import ./marks { Mark, has_stroke, share_no_stroke }
 import ./patterns { Pattern, are_patterns_of, find_patterns }
-import ./slices { Band, Slices, is_bridged }
+import ./slices { Band, Kind, Slices, is_bridged }
 import ./stroke { Stroke }
 
 part proofs/doodle
@@ -199,6 +199,21 @@ pub spec fn has_ink_at(strokes: [Stroke], point: Point) -> Bool {
 // Only a save that's been tampered with has a figure without any.
 pub spec fn Doodle.has_ink(self) -> Bool {
   any stroke in @strokes { not stroke.points.is_empty() }
+}
+
+// Whether there's a slice below `ceiling` that's no busier than this, and that no mark ties to what
+// is above the ceiling.
+pub spec fn Doodle.has_free_slice(self, busiest: Kind, ceiling: Int) -> Bool {
+  any i, kind in @slices.kinds {
+    y = @slices.bottom + i
+    Int(kind) <= Int(busiest) and y < ceiling and not @has_mark_across(y, ceiling)
+  }
+}
+
+spec fn Doodle.has_mark_across(self, low: Int, high: Int) -> Bool {
+  any pattern in @patterns {
+    any mark in pattern.marks { mark.bounds.bottom < low and mark.bounds.top >= high }
+  }
 }
 
 // The doodle made taller by `pull`, all of which is added below the height `ceiling`.

@@ -60,6 +60,14 @@ pub fn Pen.wide_person(self) -> List<Stroke> {
   ]
 }
 
+// A closed dome and a pole, which is held up off the ground.
+pub fn Pen.umbrella(self) -> List<Stroke> {
+  [
+    @line([(-180, 330), (-100, 395), (0, 410), (100, 395), (180, 330), (-180, 330)]),
+    @line([(0, 330), (0, 90)]),
+  ]
+}
+
 // What the page would get from a hand that strays from the stroke by up to `shake` each way.
 pub fn by_hand(stroke: Stroke, shake: Int, edit rng: Rng) -> Stroke {
   steady_for = 6

@@ -1,12 +1,11 @@
 // Whoever stands on the ground stays on it when linked, and goes up on stilts.
-import random
-import ./doodle { Doodle }
+import random { Rng }
 import ./drawings { Pen, by_hand }
 import ./geometry { Bounds }
 import ./growth { Pull }
 import ./random_people { random_person }
 import ./ribbons { ribbon }
-import ./scene { Scene }
+import ./scene { Link, Scene }
 import ./stroke { Stroke }
 
 test "two people with big feet and short arms both stay on the ground" {
@@ -29,9 +28,11 @@ type Percent = Int where 80 <= it <= 250
 fn lowest(strokes: [Stroke]) -> Int { Bounds.around(strokes.flat_map(it => it.points)).bottom }
 
 // Legs that are all knees and feet can't stretch, and their owner may be lifted whole.
-fn has_plain_shins(strokes: [Stroke]) -> Bool {
-  kinds = Doodle(strokes).slices.kinds
-  kinds[..kinds.size / 4].has(:plain)
+fn has_only_detail_below_grip(scene: Scene, id: Int) -> Bool {
+  Link { first, second } = scene.links[0]
+  grip = if first.figure == id { first } else { second }
+  slices = scene.figures[id].doodle.slices
+  slices.kinds[..grip.at.y - slices.bottom].all(kind => kind == :detail)
 }
 
 test "a person stays on the ground when linked to anything that stands beside it" (
@@ -61,7 +62,7 @@ test "a person stays on the ground when linked to anything that stands beside it
   scene.set_pull(ids[0], pull)
   people = if neighbor == :person { 2 } else { 1 }
   for i in 0..people {
-    if has_plain_shins(drawn[i]) {
+    if not has_only_detail_below_grip(scene, ids[i]) {
       expect lowest(scene.pose(ids[i]).strokes) == lowest(drawn[i])
     }
   }
@@ -92,4 +93,50 @@ test "someone with slanted legs and low hands grows long legs beside a friend" {
   for i, end in [from, to] {
     expect scene.pose(ids[i]).strokes.any(it => it.points.has(end))
   }
+}
+
+// A person whose legs are spread by 40 to 50 degrees, and whose hands hang low.
+fn straddler(pen: Pen, edit rng: Rng) -> List<Stroke> {
+  (foot, reach, hand) = (rng.between(76, 107), rng.between(40, 110), rng.between(60, 130))
+  pen.face() + [pen.line([(0, 190), (0, 90)])] + [-1, 1].flat_map(side => {
+    [pen.line([(0, 90), (side * foot, 0)]), pen.line([(0, 175), (side * reach, hand)])]
+  })
+}
+
+// A bird with short legs and a very long neck. Either may be upright or slanted.
+fn goose(pen: Pen, edit rng: Rng) -> List<Stroke> {
+  (foot, head) = (rng.between(10, 70), -rng.below(420))
+  pen.face().map(stroke => stroke.moved(pen.scaled(head), pen.scaled(390))) + [
+    pen.line([(0, 220), (head, 580)]),
+    pen.ring(0, 140, 80),
+    pen.line([(0, 60), (-foot, 0)]),
+    pen.line([(0, 60), (foot, 0)]),
+  ]
+}
+
+test "whoever has plain or slanted legs keeps their feet down, their face and their hold" (
+  percent: Percent,
+  pull: Pull,
+  seed: u32,
+) {
+  var rng = random.new(seed), scene = Scene()
+  pen = Pen { percent }
+  meant = if rng.chance(0.5) { straddler(pen, edit rng) } else { goose(pen, edit rng) }
+  drawn = meant.map(stroke => by_hand(stroke, 2, edit rng))
+  other: List<Stroke> = match rng.below(3) {
+    0 => pen.person()
+    1 => pen.umbrella()
+    else => [pen.ring(0, 40, 40)]
+  }
+
+  dx = pen.scaled(rng.between(100, 300))
+  ids = [scene.add(drawn), scene.add(other.map(stroke => stroke.moved(dx, 0)))]
+  scene.link(ids[0], ids[1])
+  scene.set_pull(ids[0], pull)
+
+  shown = scene.pose(ids[0]).all_strokes()
+  expect lowest(shown) == lowest(drawn) and shown.size == drawn.size
+  expect shown[..4] == drawn[..4].map(stroke => stroke.moved(0, pull))
+  hand = ribbon(scene, scene.links[0])[0].points[0]
+  expect shown.any(stroke => stroke.points.has(hand))
 }

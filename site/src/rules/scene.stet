@@ -259,6 +259,11 @@ pub fn Scene.pose(self, id: Int) -> Pose {
     result.growth.lift(drawn.bounds.bottom) == 0
   }
 
+  // So does that of one who stands with its friends, and has more than detail below its grips.
+  claim if @stands(id) and drawn.has_free_slice(:light_detail, @lowest_grip(id)) {
+    result.growth.lift(drawn.bounds.bottom) == 0
+  }
+
   figure = @figures[id]
   figure.doodle.pose(@ceiling(id), figure.pull)
 }
@@ -293,6 +298,15 @@ fn Scene.own_ceiling(self, id: Int) -> Int {
   feet = @troupe(id).map(member => @figures[member].doodle.bounds.bottom).min() else bounds.bottom
   is_carried = bounds.bottom - feet > grip - bounds.bottom
   if is_carried { min(grip, bounds.bottom) } else { grip }
+}
+
+// Whether it starts no farther above any friend's feet than it does below its own grips.
+spec fn Scene.stands(self, id: Int) -> Bool {
+  @figures.get(id) is some(figure) and every member in @troupe(id) {
+    bottom = figure.doodle.bounds.bottom
+    @figures.get(member) is some(friend)
+      and bottom - friend.doodle.bounds.bottom <= @lowest_grip(id) - bottom
+  }
 }
 
 // This is the figure's top if it holds nothing.
