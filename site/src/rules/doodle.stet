@@ -1,7 +1,7 @@
 // A doodle is the strokes of one figure as they were drawn, and what was found in them. Pulling
 // never changes it. Each pose is worked out afresh from those same strokes.
 import ./geometry { Bounds, Point }
-import ./growth { Growth, Pull, has_plain_between }
+import ./growth { Growth, Pull, busiest_to_stretch, has_slice_between, plainest }
 import ./layout { Layout, Placement, arrange }
 import ./marks { Mark, has_stroke, share_no_stroke }
 import ./patterns { Pattern, are_patterns_of, find_patterns }
@@ -83,8 +83,7 @@ pub fn Pose.all_strokes(self) -> List<Stroke> {
 // The rules for every pose: the strokes follow its growth, the marks its layouts, and the copies
 // are just those that the layouts ask for.
 pub spec fn Doodle.is_shown_by(self, pose: Pose) -> Bool {
-  (if @slices.kinds.has(:plain) { pose.growth.spares_detail(@slices) })
-    and pose.layouts.size == @patterns.size
+  pose.layouts.size == @patterns.size
     and (every p, pattern in @patterns { pose.layouts[p].suits(pattern, pose.growth) })
     and @are_raised(pose.strokes, pose.growth, pose.layouts)
     and @are_copied(pose.copies, pose.layouts)
@@ -158,12 +157,13 @@ pub spec fn Doodle.raises(self, pose: Pose, point: Point, lift: Int) -> Bool {
   }
 }
 
-// Whether all that was drawn in a band with no plain slice rises as one piece, marks and all. The
-// exception is a mark that reaches out of the band, since it may not bend.
-pub spec fn Doodle.keeps_detail_in(self, pose: Pose) -> Bool {
-  every low: Int {
+// Whether all that was drawn in a band of slices busier than `busiest` rises as one piece, marks
+// and all. The exception is a mark that reaches out of the band, since it may not bend.
+pub spec fn Doodle.stretches_only(self, busiest: Kind, pose: Pose) -> Bool {
+  pose.growth.stretches_only(busiest, @slices) and every low: Int {
     every high: Int {
-      has_plain_between(@slices, low, high) or @raises_band(pose, low, high, pose.growth.lift(low))
+      has_slice_between(@slices, busiest, low, high)
+        or @raises_band(pose, low, high, pose.growth.lift(low))
     }
   }
 }
@@ -206,7 +206,7 @@ pub spec fn Doodle.has_ink(self) -> Bool {
 pub spec fn Doodle.has_free_slice(self, busiest: Kind, ceiling: Int) -> Bool {
   any i, kind in @slices.kinds {
     y = @slices.bottom + i
-    Int(kind) <= Int(busiest) and y < ceiling and not @has_mark_across(y, ceiling)
+    kind.is_as_plain_as(busiest) and y < ceiling and not @has_mark_across(y, ceiling)
   }
 }
 
@@ -214,6 +214,13 @@ spec fn Doodle.has_mark_across(self, low: Int, high: Int) -> Bool {
   any pattern in @patterns {
     any mark in pattern.marks { mark.bounds.bottom < low and mark.bounds.top >= high }
   }
+}
+
+// Whether there are slanted or crowded slices below `ceiling`, and no plain one that's free.
+pub spec fn Doodle.has_only_slants_below(self, ceiling: Int) -> Bool {
+  ceiling < @bounds.top
+    and has_slice_between(@slices, :sliver, @bounds.bottom, ceiling)
+    and not @has_free_slice(:plain, ceiling)
 }
 
 // The doodle made taller by `pull`, all of which is added below the height `ceiling`.
@@ -227,17 +234,31 @@ pub fn Doodle.pose(self, ceiling: Int, pull: Pull) -> Pose {
     if point.y >= ceiling { @raises(result, point, pull) }
   }
 
-  claim if @slices.kinds.has(:plain) { @keeps_detail_in(result) }
+  claim if @slices.kinds.has(:plain) and not @has_only_slants_below(ceiling) {
+    @stretches_only(:plain, result)
+  }
+
+  claim if plainest(@slices.kinds) != :detail { @stretches_only(:sliver, result) }
+  claim if @has_free_slice(:sliver, ceiling) { result.growth.lift(@bounds.bottom) == 0 }
   claim if ceiling >= @bounds.top > @bounds.bottom { result.growth.lift(@bounds.bottom) == 0 }
   claim if pull == 0 { result.strokes == @strokes and result.copies.is_empty() }
 
-  growth = Growth(@slices, @usable_ceiling(ceiling), pull)
+  usable = @usable_ceiling(ceiling)
+  growth = Growth(@slices, usable, pull)
   proof patterns.patterns_are_spaced_out(@patterns, @strokes)
   layouts = @patterns.map(pattern => arrange(pattern, growth))
   strokes = @raised_strokes(growth, layouts)
   copies = @copied_marks(layouts)
   pose = Pose { growth, layouts, strokes, copies }
-  prove if @slices.kinds.has(:plain) { @keeps_detail_in(pose) } by { detail_is_kept(self, pose) }
+  spec busiest = busiest_to_stretch(@slices, usable)
+  prove if busiest == :plain { @stretches_only(:plain, pose) } by {
+    detail_is_kept(self, :plain, pose)
+  }
+
+  prove if busiest != :detail { @stretches_only(:sliver, pose) } by {
+    detail_is_kept(self, :sliver, pose)
+  }
+
   prove every point: Point {
     if point.y >= ceiling { @raises(pose, point, pull) }
   } by {
@@ -294,6 +315,7 @@ fn Doodle.copied_marks(self, layouts: [Layout]) -> List<MarkCopy> {
 fn Doodle.usable_ceiling(self, ceiling: Int) -> Int {
   claim result <= ceiling
   claim if ceiling >= @bounds.top { result == ceiling }
+  claim result == ceiling or @has_mark_across(result, ceiling)
 
   for band in @slices.bands() {
     if band.bottom < ceiling < band.top and is_bridged(Band { ..band, top: ceiling }, @patterns) {

@@ -1,12 +1,13 @@
 // Whoever stands on the ground stays on it when linked, and goes up on stilts.
 import random { Rng }
-import ./drawings { Pen, by_hand }
-import ./geometry { Bounds }
+import ./drawings { Pen, by_hand, posed }
+import ./geometry { Bounds, Point }
 import ./growth { Pull }
 import ./random_people { random_person }
 import ./ribbons { ribbon }
 import ./scene { Link, Scene }
 import ./stroke { Stroke }
+import ./xray { highlights }
 
 test "two people with big feet and short arms both stay on the ground" {
   pen = Pen {}
@@ -139,4 +140,56 @@ test "whoever has plain or slanted legs keeps their feet down, their face and th
   expect shown[..4] == drawn[..4].map(stroke => stroke.moved(0, pull))
   hand = ribbon(scene, scene.links[0])[0].points[0]
   expect shown.any(stroke => stroke.points.has(hand))
+}
+
+test "someone with slanted legs holds an umbrella up, and only the legs stretch" {
+  var scene = Scene()
+  wide = Pen {}.wide_person().map(stroke => stroke.moved(-60, 0))
+  ids = [scene.add(wide), scene.add(Pen {}.umbrella(), is_apart: true)]
+  scene.link(ids[0], ids[1])
+  scene.set_pull(ids[0], 600)
+  shown = scene.pose(ids[0]).all_strokes()
+  expect shown.size == 9 and shown[8].points.last() == Point(0, 700)
+  for i in [0, 1, 2, 3, 4, 7, 8] { expect shown[i] == wide[i].moved(0, 600) }
+  for leg in [5, 6] {
+    expect shown[leg].points.first() == shown[4].points.last()
+    expect shown[leg].points.last() == wide[leg].points.last()
+  }
+
+  expect scene.pose(ids[1]).all_strokes() == Pen {}.umbrella().map(stroke => stroke.moved(0, 600))
+  expect scene.lowered(0).pose(ids[0]).all_strokes() == wide
+
+  // The hips are at 690 now, and the hands at 700.
+  found = highlights(scene.figures[ids[0]].doodle.value, scene.pose(ids[0]))
+  expect found.filter(it => it.finding == :stretches).map(it => (it.area.bottom, it.area.top))
+    == [(6, 684)]
+}
+
+test "with no link, someone with slanted legs grows only in the body" {
+  wide = Pen {}.wide_person()
+  shown = posed(wide, 600).strokes
+  expect shown[5..7] == wide[5..7]
+    and (shown[4].bounds().bottom, shown[4].bounds().top) == (90, 790)
+}
+
+test "a ball that's linked to a person is lifted whole" {
+  var scene = Scene()
+  ball = Pen {}.ring(200, 40, 40)
+  ids = [scene.add(Pen {}.person()), scene.add([ball], is_apart: true)]
+  scene.link(ids[0], ids[1])
+  scene.set_pull(ids[0], 600)
+  expect lowest(scene.pose(ids[0]).strokes) == 0
+  expect scene.pose(ids[1]).all_strokes() == [ball.moved(0, 600)]
+}
+
+test "legs that are only a sliver beside a long neck stretch, if they're all that's below the grip" {
+  pen = Pen {}
+  bird = [pen.line([(0, 0), (0, 36)]), pen.ring(0, 116, 80), pen.line([(0, 196), (-400, 560)])]
+  var scene = Scene()
+  ids = [scene.add(bird), scene.add(pen.person().map(stroke => stroke.moved(200, 0)))]
+  scene.link(ids[0], ids[1])
+  scene.set_pull(ids[0], 600)
+  shown = scene.pose(ids[0]).strokes
+  expect lowest(shown) == 0 and shown[1..] == bird[1..].map(stroke => stroke.moved(0, 600))
+  expect posed(bird, 600).strokes[..2] == bird[..2]
 }

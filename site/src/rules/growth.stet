@@ -23,26 +23,41 @@ pub type Growth {
   // The feet stay on the ground, unless there's nothing to stretch.
   claim if @gives.has(true) { @lifts[0] == 0 }
 
-// Only the plainest kind of slice that the figure has will stretch, and only below `ceiling`. If
-// there are none of those, the figure is lifted whole.
+// Only the plainest slices below `ceiling` stretch. If there are none that may, the figure is
+// lifted whole.
 pub fn Growth.new(slices: Slices, ceiling: Int, pull: Pull) -> Growth {
   claim result.pull == pull and result.bottom == slices.bottom
   claim result.gives.size == slices.kinds.size
-  claim every i in 0..slices.kinds.size {
-    result.gives[i] == (slices.kinds[i] == plainest(slices.kinds) and slices.bottom + i < ceiling)
+  claim every i, kind in slices.kinds {
+    result.gives[i]
+      == (kind.is_as_plain_as(busiest_to_stretch(slices, ceiling)) and slices.bottom + i < ceiling)
   }
 
-  claim if slices.kinds.has(:plain) { result.spares_detail(slices) }
+  claim result.stretches_only(busiest_to_stretch(slices, ceiling), slices)
   claim every y: Int {
     if y >= ceiling { result.lift(y) == pull }
   }
 
-  kind = plainest(slices.kinds)
-  gives =
-    List.filled_by(slices.kinds.size, i => slices.kinds[i] == kind and slices.bottom + i < ceiling)
+  busiest = busiest_to_stretch(slices, ceiling)
+  gives = List.filled_by(slices.kinds.size, i => {
+    slices.kinds[i].is_as_plain_as(busiest) and slices.bottom + i < ceiling
+  })
+
   Growth { pull, bottom: slices.bottom, lifts: share_out(pull, gives), gives }
 }
 
+// A plainer slice above the ceiling can't stretch, so it doesn't count. But it does spare detail.
+pub fn busiest_to_stretch(slices: Slices, ceiling: Int) -> Kind {
+  claim (result == :detail) == (plainest(slices.kinds) == :detail)
+  claim if ceiling >= slices.bottom + slices.kinds.size { result == plainest(slices.kinds) }
+
+  below = slices.kinds[..ceiling.saturating_sub(slices.bottom).clamp(0, slices.kinds.size)]
+  own = plainest(slices.kinds)
+  if own == :detail or below.all(kind => kind == :detail) { return own }
+  if plainest(below) == :detail { :sliver } else { plainest(below) }
+}
+
+// Slivers count as detail here.
 pub fn plainest(kinds: [Kind]) -> Kind {
   if kinds.has(:plain) {
     :plain
@@ -104,18 +119,21 @@ pub spec fn Growth.is_all_below(self, height: Int) -> Bool {
   }
 }
 
-// Whether any two heights with no plain slice between them rise by the same amount, so that
+// Whether any two heights with only busier slices between them rise by the same amount, so that
 // whatever is drawn there keeps its shape.
-pub spec fn Growth.spares_detail(self, slices: Slices) -> Bool {
+pub spec fn Growth.stretches_only(self, busiest: Kind, slices: Slices) -> Bool {
   every low: Int {
     every high: Int {
-      if low <= high and not has_plain_between(slices, low, high) { @lift(low) == @lift(high) }
+      if low <= high and not has_slice_between(slices, busiest, low, high) {
+        @lift(low) == @lift(high)
+      }
     }
   }
 }
 
-pub spec fn has_plain_between(slices: Slices, low: Int, high: Int) -> Bool {
+// Whether there's a slice between these heights that's no busier than `busiest`.
+pub spec fn has_slice_between(slices: Slices, busiest: Kind, low: Int, high: Int) -> Bool {
   any i in 0..slices.kinds.size {
-    low <= slices.bottom + i < high and slices.kinds[i] == :plain
+    low <= slices.bottom + i < high and slices.kinds[i].is_as_plain_as(busiest)
   }
 }

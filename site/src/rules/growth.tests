@@ -15,7 +15,12 @@ test "nothing stretches above the ceiling" {
   expect lifts([:plain, :plain, :plain], 30, ceiling: 102) == [0, 15, 30, 30]
 }
 
-test "a figure is lifted whole if its plain slices are all above the ceiling" {
+test "with no plain slice below the ceiling, the plainest that are there stretch" {
+  expect lifts([:sliver, :light_detail, :plain], 30, ceiling: 102) == [0, 0, 30, 30]
+  expect lifts([:detail, :sliver, :light_detail], 30, ceiling: 102) == [0, 0, 30, 30]
+}
+
+test "a figure is lifted whole if there's only detail below the ceiling" {
   expect lifts([:detail, :plain], 30, ceiling: 101) == [30, 30, 30]
   expect lifts([], 30) == [30]
 }

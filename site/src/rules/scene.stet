@@ -230,11 +230,15 @@ pub fn Scene.pose(self, id: Int) -> Pose {
   spec drawn = @figures[id].doodle.value
   claim drawn.is_shown_by(result) and result.growth.pull == pull
 
-  // Detail keeps its shape, marks are added whole, and the first height restores the strokes.
-  claim if drawn.slices.kinds.has(:plain) {
-    result.growth.spares_detail(drawn.slices) and drawn.keeps_detail_in(result)
+  // Only plain slices stretch, unless it has to stand on slanted ones. Detail keeps its shape.
+  claim if drawn.slices.kinds.has(:plain)
+      and not (@stands(id) and drawn.has_only_slants_below(@lowest_grip(id))) {
+    drawn.stretches_only(:plain, result)
   }
 
+  claim if plainest(drawn.slices.kinds) != :detail { drawn.stretches_only(:sliver, result) }
+
+  // Marks are added whole, and the first height restores the strokes.
   claim every added in result.copies { drawn.is_whole_copy(added) }
   claim if pull == 0 { result.strokes == drawn.strokes and result.copies.is_empty() }
 
@@ -260,7 +264,9 @@ pub fn Scene.pose(self, id: Int) -> Pose {
   }
 
   // So does that of one who stands with its friends, and has more than detail below its grips.
-  claim if @stands(id) and drawn.has_free_slice(:light_detail, @lowest_grip(id)) {
+  claim if @stands(id)
+      and plainest(drawn.slices.kinds) != :detail
+      and drawn.has_free_slice(:sliver, @lowest_grip(id)) {
     result.growth.lift(drawn.bounds.bottom) == 0
   }
 

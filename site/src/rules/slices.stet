@@ -8,8 +8,11 @@ import ./wobble { wobble_of }
 const most_plain_lines = 8
 
 // From plainest to busiest. In a plain slice there are a few lines, all nearly upright. Light
-// detail is lines that slant, or too many of them.
-pub type Kind = plain | light_detail | detail
+// detail is lines that slant, or too many of them. A sliver is a short band of either. It counts as
+// detail, unless it's all that a linked figure has to stand on.
+pub type Kind = plain | light_detail | sliver | detail
+
+pub fn Kind.is_as_plain_as(self, other: Kind) -> Bool { Int(self) <= Int(other) }
 
 // Neighboring slices of one kind.
 pub data Band { kind: Kind, bottom: Int, top: Int }
@@ -80,7 +83,7 @@ pub fn Slices.examine(
   slices.mark_by_count(line_counts, patterns)
   for pattern in patterns { slices.mark_margins(pattern, patterns, wobble) }
   slices.drop_slivers(:plain, :light_detail, patterns, wobble)
-  slices.drop_slivers(:light_detail, :detail, patterns, wobble)
+  slices.drop_slivers(:light_detail, :sliver, patterns, wobble)
   slices
 }
 
@@ -185,8 +188,11 @@ fn Slices.drop_slivers(edit self, kind: Kind, busier: Kind, patterns: [Pattern],
   shortest = if kind == :light_detail { min(wobble, tallest) } else { wobble }
   for band in bands {
     is_minor = band.height() * 5 < tallest and not is_patterned(band.bottom, patterns)
-    if is_minor or band.height() < shortest or is_bridged(band, patterns) {
-      @kinds[band.bottom - @bottom..band.top - @bottom].fill(busier)
+    is_held = is_bridged(band, patterns)
+    if is_minor or band.height() < shortest or is_held {
+      // A band that a mark holds together can't stretch even as a last resort.
+      becomes: Kind = if is_held and busier == :sliver { :detail } else { busier }
+      @kinds[band.bottom - @bottom..band.top - @bottom].fill(becomes)
     }
   }
 }

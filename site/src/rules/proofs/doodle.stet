@@ -8,17 +8,17 @@ proof fn rises_above_the_stretch(doodle: Doodle, pose: Pose, point: Point) {
   marks_rise_with_firm_tops(doodle, pose)
 }
 
-proof fn detail_is_kept(doodle: Doodle, pose: Pose) {
-  require doodle.is_shown_by(pose) and pose.growth.spares_detail(doodle.slices)
+proof fn detail_is_kept(doodle: Doodle, busiest: Kind, pose: Pose) {
+  require doodle.is_shown_by(pose) and pose.growth.stretches_only(busiest, doodle.slices)
   require every y: Int {
-    pose.growth.is_firm(y) or has_plain_between(doodle.slices, y, y + 1)
+    pose.growth.is_firm(y) or has_slice_between(doodle.slices, busiest, y, y + 1)
   }
 
-  claim doodle.keeps_detail_in(pose)
+  claim doodle.stretches_only(busiest, pose)
 
   prove every low: Int {
     every high: Int {
-      if not has_plain_between(doodle.slices, low, high) {
+      if not has_slice_between(doodle.slices, busiest, low, high) {
         doodle.raises_band(pose, low, high, pose.growth.lift(low))
       }
     }
