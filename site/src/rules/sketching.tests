@@ -170,3 +170,23 @@ test "a press anywhere along a line grabs its figure, at any pull" (pull: Pull, 
   y = rng.below(height + pull - 50)
   expect figure_at(scene, Point(150, y)) == wide and figure_at(scene, Point(60, y)) == narrow
 }
+
+fn eye(x: Int, y: Int, radius: Int) -> List<Stroke> {
+  [circle(:black, (x, y), radius), line(:black, [(x, y)])]
+}
+
+test "two eyes with pupils that are drawn before their head both end up in it" {
+  y = each(420, 370)
+  eyes = eye(-60, y, 25) + eye(60, y, 25)
+  face = eyes + [circle(:black, (0, 380), 160), line(:black, [(-50, 320), (0, 290), (50, 320)])]
+  legs = [-40, 40].map(x => line(:black, [(x, 225), (x, 0)]))
+  var scene = drawn(face + legs)
+  expect stroke_counts(drawn(eyes)) == [2, 2] and stroke_counts(scene) == [8]
+
+  id = scene.figures.keys()[0]
+  scene.set_pull(id, 600)
+  shown = scene.pose(id).all_strokes()
+  expect shown[..6] == face.map(stroke => stroke.moved(0, 600))
+  expect shown[6..].map(leg => leg.bounds().bottom) == [0, 0]
+  expect scene.lowered(0).pose(id).all_strokes() == face + legs
+}
