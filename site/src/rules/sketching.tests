@@ -190,3 +190,76 @@ test "two eyes with pupils that are drawn before their head both end up in it" {
   expect shown[6..].map(leg => leg.bounds().bottom) == [0, 0]
   expect scene.lowered(0).pose(id).all_strokes() == face + legs
 }
+
+type Radius = Int where 130 <= it <= 260
+
+// The eyes may be far from the outline or close to it. A brow over both is taken for a shelter.
+test "a face is one figure, however many strokes its features have when the head comes" (
+  radius: Radius,
+  is_in_halves: Bool,
+  seed: u32,
+) {
+  var rng = random.new(seed)
+  (x, y) = (rng.between(45, radius / 2), 400 + rng.between(-10, radius / 4))
+  var features = [-x, x]
+    .map(at => {
+      rings = List.filled_by(rng.below(3), i => circle(:blue, (at, y), 6 + i * 5))
+      eye(at, y, rng.between(12, 18)) + rings
+    })
+    .list()
+
+  if rng.chance(0.5) { features.push(eye(0, 400 - radius * 2 / 3, 15)) }
+  rng.shuffle(edit features)
+  if y + 80 < 400 + radius * 3 / 4 and rng.chance(0.5) {
+    features.push([line(:black, [(-x - 5, y + 80), (x + 5, y + 80)])])
+  }
+
+  from = F64(rng.below(8)) / 8.0
+  head: List<Stroke> = if is_in_halves {
+    [from, from + 0.5].map(start => arc(:black, (0, 400), (radius, radius), start, start + 0.5))
+  } else {
+    [arc(:black, (0, 400), (radius, radius), from, from + 1.0)]
+  }
+
+  strokes = features.flat_map(it => it) + head
+  scene = drawn(strokes)
+  expect stroke_counts(scene) == [strokes.size]
+  expect strokes.all(stroke => scene.figures.values()[0].doodle.strokes.has(stroke))
+}
+
+type Reason = linked | pulled | begun_apart | has_plain_slice
+
+test "an outline leaves out a figure that's linked, pulled, begun apart or partly plain" {
+  (reason, is_newest) = (each(Reason.all), each(false, true))
+  var scene = Scene()
+  stalk: List<Stroke> = if reason == :has_plain_slice {
+    [line(:red, [(60, 395), (60, 300)])]
+  } else {
+    []
+  }
+
+  free = scene.add(eye(-60, 420, 25))
+  spared = scene.add(eye(60, 420, 25) + stalk, is_apart: reason == :begun_apart)
+  if reason == :linked { scene.link(spared, scene.add(person(900))) }
+  if reason == :pulled { scene.set_pull(spared, 60) }
+  was = scene.figures[spared]
+
+  outline = circle(:black, (0, 380), each(130, 200))
+  head = draw(edit scene, outline, if is_newest { spared } else { free })
+  expect scene.figures[head].doodle.strokes == eye(-60, 420, 25) + [outline]
+  expect scene.figures[spared] == was
+}
+
+test "a line through two figures isn't an outline, whichever way it runs" (seed: u32) {
+  var rng = random.new(seed)
+  (dx, dy) = (rng.between(-150, 150), rng.between(120, 150))
+  eyes = eye(0, 400, 25) + eye(dx, 400 + dy, 25)
+  scene = drawn(eyes + [line(:red, [(-dx, 400 - dy), (dx * 2, 400 + dy * 2)])])
+  expect stroke_counts(scene) == [2, 3]
+}
+
+test "a house that's drawn round two people takes in neither" {
+  people = [-120, 120].flat_map(x => Pen {}.person().map(stroke => stroke.moved(x, 0)))
+  house = line(:black, [(-300, 0), (300, 0), (300, 400), (-300, 400), (-300, 0)])
+  expect stroke_counts(drawn(people + [house])) == [9, 9, 1]
+}
