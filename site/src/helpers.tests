@@ -25,9 +25,13 @@ pub fn drag(tab: BrowserTab, path: [(Int, Int)]) {
   tab.pointer_up()
 }
 
-// The pointer skips most of a long stroke's points, since each move takes a while.
 pub fn draw_figure(tab: BrowserTab, strokes: [Stroke], x: Int) {
   tab.click("New figure")
+  draw_strokes(tab, strokes, x)
+}
+
+// The pointer skips most of a long stroke's points, since each move takes a while.
+pub fn draw_strokes(tab: BrowserTab, strokes: [Stroke], x: Int) {
   for stroke in strokes {
     path = sample(stroke.points, 12) + stroke.points.last_items(1)
     drag(tab, path.map(point => (point.x + x, point.y)))

@@ -1,6 +1,6 @@
 // Small people, drawn with the pointer and read back from the page.
 import test_tabs { css, open_tab }
-import ./helpers { choose, draw_figure, lines_of, raised }
+import ./helpers { choose, draw_figure, draw_strokes, lines_of, raised }
 import ./rules/drawings { Pen }
 
 with test_tabs
@@ -33,4 +33,16 @@ test "two small people who hold an umbrella grow below their hands, and gain not
   tab.reload()
   tab.press_in(css(".knob"), "home")
   expect [1, 2, 3].map(id => lines_of(tab, id)) == drawn
+}
+
+test "a head takes in two eyes with pupils, and Undo lets them out again" {
+  set_time_limit(120s)
+  tab = open_tab("/")
+  choose(tab, "Blank page")
+  pen = Pen {}
+  eyes = [-60, 60].flat_map(x => [pen.ring(x, 420, 25), pen.line([(x, 420)])])
+  draw_strokes(tab, eyes + [pen.ring(0, 380, 160)], 0)
+  expect tab.count(css(".figure")) == 1 and tab.count(css(".figure > polyline")) == 5
+  choose(tab, "Undo")
+  expect tab.count(css(".figure")) == 2 and tab.count(css(".figure > polyline")) == 4
 }

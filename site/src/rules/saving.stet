@@ -11,7 +11,13 @@ part proofs/saving
 type Coordinate = Int where -paper_edge <= it <= paper_edge
 
 pub data SavedStroke is Json { ink: Ink, points: List<(Coordinate, Coordinate)> }
-pub data SavedFigure is Json { strokes: List<SavedStroke>, pull: Pull, is_apart: Bool }
+
+pub data SavedFigure is Json {
+  strokes: List<SavedStroke>,
+  pull: Pull,
+  is_apart: Bool,
+  is_shelter: Bool = false,
+}
 
 // Each link has the positions of two figures.
 pub data SavedScene is Json { figures: List<SavedFigure> = [], links: List<(Int, Int)> = [] }
@@ -55,6 +61,7 @@ spec fn is_restored(figure: Figure, was: Figure) -> Bool {
   (strokes, drawn) = (figure.doodle.strokes, was.doodle.strokes)
   figure.pull == was.pull
     and figure.is_apart == was.is_apart
+    and figure.is_shelter == was.is_shelter
     and strokes.size == drawn.size
     and every i in 0..drawn.size {
       strokes[i].ink == drawn[i].ink
@@ -87,7 +94,12 @@ fn save_figure(figure: Figure) -> SavedFigure {
   claim result.has_drawing_of(figure) and result.pull == figure.pull
 
   strokes = figure.doodle.strokes.map(save_stroke)
-  SavedFigure { strokes, pull: figure.pull, is_apart: figure.is_apart }
+  SavedFigure {
+    strokes,
+    pull: figure.pull,
+    is_apart: figure.is_apart,
+    is_shelter: figure.is_shelter,
+  }
 }
 
 fn save_stroke(stroke: Stroke) -> SavedStroke {
@@ -128,7 +140,11 @@ fn SavedScene.open_figures(self) -> Scene {
 
     invariant is_colored_in(scene)
 
-    id = scene.add(figure.strokes.map(open_stroke), is_apart: figure.is_apart)
+    id = scene.add(
+      figure.strokes.map(open_stroke),
+      is_apart: figure.is_apart,
+      is_shelter: figure.is_shelter,
+    )
     scene.set_pull(id, figure.pull)
   }
 
@@ -149,6 +165,7 @@ spec fn SavedStroke.has_line_of(self, stroke: Stroke) -> Bool {
 
 spec fn SavedFigure.has_drawing_of(self, figure: Figure) -> Bool {
   @is_apart == figure.is_apart
+    and @is_shelter == figure.is_shelter
     and @strokes.size == figure.doodle.strokes.size
     and every i, stroke in figure.doodle.strokes { @strokes[i].has_line_of(stroke) }
 }

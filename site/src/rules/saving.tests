@@ -12,7 +12,9 @@ test "the example opens just as it was saved" {
 
 test "links find their figures again after an earlier figure was removed" {
   var scene = Scene()
-  ids = [0, 100, 200, 300].map(x => scene.add([circle(:red, (x, 50), 50)], is_apart: x == 100))
+  ids = [0, 100, 200, 300].map(
+    x => scene.add([circle(:red, (x, 50), 50)], is_apart: x == 100, is_shelter: x == 200)
+  )
   scene.link(ids[3], ids[2])
   scene.set_pull(ids[2], 70)
   scene.remove(ids[0])

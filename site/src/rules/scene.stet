@@ -6,8 +6,8 @@ import ./growth { Pull, plainest }
 import ./stroke { Stroke }
 
 // A figure `is_apart` if it was begun as a figure of its own, and so mustn't become part of
-// another.
-pub data Figure { doodle: Frozen<Doodle>, pull: Pull = 0, is_apart: Bool = false }
+// another. It `is_shelter` if it was begun over several others, as an umbrella is.
+pub data Figure { doodle: Frozen<Doodle>, pull: Pull = 0, is_apart: Bool = false, is_shelter: Bool = false }
 
 // The space from where it was drawn up to the top that it's been pulled to.
 pub fn Figure.bounds(self) -> Bounds {
@@ -59,6 +59,7 @@ pub spec fn Scene.has_drawings_of(self, before: Scene) -> Bool {
     @figures.get(id) is some(figure)
       and identical(figure.doodle, was.doodle)
       and figure.is_apart == was.is_apart
+      and figure.is_shelter == was.is_shelter
   }
 }
 
@@ -78,15 +79,16 @@ pub spec fn Scene.keeps_links_of(self, before: Scene) -> Bool {
 }
 
 // Returns the new figure's id.
-pub fn Scene.add(edit self, take strokes: List<Stroke>, is_apart: Bool = false) -> ignorable Int {
+pub fn Scene.add(edit self, take strokes: List<Stroke>, is_apart: Bool = false, is_shelter: Bool = false) -> ignorable Int {
   claim not (old @figures).has(result) and @figures.keys() == (old @figures).keys() + [result]
   claim @figures.get(result) is some(added)
     and added.doodle.strokes == old strokes
     and added.pull == 0
     and added.is_apart == is_apart
+    and added.is_shelter == is_shelter
   claim @differs_only_in(result, old self) and @links == old @links
 
-  figure = Figure { doodle: Frozen.of(Doodle(strokes)), is_apart }
+  figure = Figure { doodle: Frozen.of(Doodle(strokes)), is_apart, is_shelter }
   @figures[@next_id] = figure
   @next_id += 1
   @next_id - 1
@@ -109,6 +111,7 @@ pub fn Scene.redraw(edit self, id: Int, take strokes: List<Stroke>) {
       and (old @figures).get(id) is some(was)
       and figure.pull == was.pull
       and figure.is_apart == was.is_apart
+      and figure.is_shelter == was.is_shelter
   }
 
   claim every link in @links { (old self).has_link(link.first.figure, link.second.figure) }

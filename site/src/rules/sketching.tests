@@ -263,3 +263,18 @@ test "a house that's drawn round two people takes in neither" {
   house = line(:black, [(-300, 0), (300, 0), (300, 400), (-300, 400), (-300, 0)])
   expect stroke_counts(drawn(people + [house])) == [9, 9, 1]
 }
+
+test "arms that reach to a neighbor and an umbrella go to the face that's between them" {
+  var scene = Scene()
+  scene.add(Pen {}.person().map(stroke => stroke.moved(-240, 0)))
+  scene.add(Pen {}.umbrella())
+  face = scene.add(Pen {}.face().map(stroke => stroke.moved(-100, 0)))
+  expect draw(edit scene, line(:black, [(-180, 180), (0, 180)]), face) == face
+  expect stroke_counts(scene) == [9, 2, 5]
+}
+
+test "a head in two halves takes in a nose that the first half almost closed in" {
+  features = eye(62, 425, 13) + eye(0, 314, 15) + eye(-62, 425, 18)
+  head = [0.375, 0.875].map(from => arc(:black, (0, 400), (130, 130), from, from + 0.5))
+  expect stroke_counts(drawn(features + head)) == [8]
+}
