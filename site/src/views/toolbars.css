@@ -76,6 +76,7 @@ footer {
   header { padding: 0.2rem 0.4rem }
   header button { padding-inline: 0.45rem }
   h1 { padding-top: 0; font-size: 0.85rem; line-height: 1.35; white-space: normal; width: 4.6em }
+  h1 span { scale: 1 1.3 }
 }
 
 @media (width < 62rem) or (height < 32rem) {
