@@ -7,7 +7,12 @@ import ./stroke { Stroke }
 
 // A figure `is_apart` if it was begun as a figure of its own, and so mustn't become part of
 // another. It `is_shelter` if it was begun over several others, as an umbrella is.
-pub data Figure { doodle: Frozen<Doodle>, pull: Pull = 0, is_apart: Bool = false, is_shelter: Bool = false }
+pub data Figure {
+  doodle: Frozen<Doodle>,
+  pull: Pull = 0,
+  is_apart: Bool = false,
+  is_shelter: Bool = false,
+}
 
 // The space from where it was drawn up to the top that it's been pulled to.
 pub fn Figure.bounds(self) -> Bounds {
@@ -79,7 +84,12 @@ pub spec fn Scene.keeps_links_of(self, before: Scene) -> Bool {
 }
 
 // Returns the new figure's id.
-pub fn Scene.add(edit self, take strokes: List<Stroke>, is_apart: Bool = false, is_shelter: Bool = false) -> ignorable Int {
+pub fn Scene.add(
+  edit self,
+  take strokes: List<Stroke>,
+  is_apart: Bool = false,
+  is_shelter: Bool = false,
+) -> ignorable Int {
   claim not (old @figures).has(result) and @figures.keys() == (old @figures).keys() + [result]
   claim @figures.get(result) is some(added)
     and added.doodle.strokes == old strokes
@@ -321,6 +331,9 @@ spec fn Scene.stands(self, id: Int) -> Bool {
 // This is the figure's top if it holds nothing.
 fn Scene.lowest_grip(self, id: Int) -> Int {
   claim @has_no_grip_below(id, result)
+  claim result == @figures[id].doodle.bounds.top or any link in @links {
+    any grip in [link.first, link.second] { grip.figure == id and grip.at.y == result }
+  }
 
   var lowest = @figures[id].doodle.bounds.top
   for link in @links {
