@@ -140,6 +140,9 @@ test "whoever has plain or slanted legs keeps their feet down, their face and th
   expect shown[..4] == drawn[..4].map(stroke => stroke.moved(0, pull))
   hand = ribbon(scene, scene.links[0])[0].points[0]
   expect shown.any(stroke => stroke.points.has(hand))
+  if other is [ball] {
+    expect scene.pose(ids[1]).all_strokes() == [ball.moved(dx, pull)]
+  }
 }
 
 test "someone with slanted legs holds an umbrella up, and only the legs stretch" {
@@ -180,6 +183,28 @@ test "a ball that's linked to a person is lifted whole" {
   scene.set_pull(ids[0], 600)
   expect lowest(scene.pose(ids[0]).strokes) == 0
   expect scene.pose(ids[1]).all_strokes() == [ball.moved(0, 600)]
+}
+
+test "a ball that's linked to someone with slanted legs is lifted whole" {
+  var scene = Scene()
+  (wide, ball) = (Pen {}.wide_person(), Pen {}.ring(200, 40, 40))
+  ids = [scene.add(wide), scene.add([ball], is_apart: true)]
+  scene.link(ids[0], ids[1])
+  scene.set_pull(ids[0], 600)
+  expect [5, 6].map(leg => scene.pose(ids[0]).strokes[leg].bounds().bottom) == [0, 0]
+  expect scene.pose(ids[1]).all_strokes() == [ball.moved(0, 600)]
+  expect scene.lowered(0).pose(ids[1]).all_strokes() == [ball]
+}
+
+test "two balls that are linked only to each other stretch" {
+  var scene = Scene()
+  ids = [0, 200].map(x => scene.add([Pen {}.ring(x, 40, 40)]))
+  scene.link(ids[0], ids[1])
+  scene.set_pull(ids[0], 600)
+  for id in ids {
+    shown = scene.pose(id).strokes[0].bounds()
+    expect (shown.bottom, shown.top) == (0, 680)
+  }
 }
 
 test "legs that are only a sliver beside a long neck stretch, if they're all that's below the grip" {

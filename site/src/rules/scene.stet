@@ -283,12 +283,22 @@ pub fn Scene.pose(self, id: Int) -> Pose {
     result.growth.lift(drawn.bounds.bottom) == 0
   }
 
+  // One that's all detail is lifted whole by any such friend.
+  claim if plainest(drawn.slices.kinds) == :detail and any friend in @troupe(id) {
+    legs = @figures[friend].doodle.value
+    @stands(friend)
+      and plainest(legs.slices.kinds) != :detail
+      and legs.has_free_slice(:sliver, @lowest_grip(friend))
+  } {
+    every point: Point { drawn.raises(result, point, pull) }
+  }
+
   figure = @figures[id]
   figure.doodle.pose(@ceiling(id), figure.pull)
 }
 
 // The height below which a figure grows. One that's all detail, such as a face, is carried by any
-// friend who has plain slices to stretch.
+// friend who has more than detail to stretch.
 fn Scene.ceiling(self, id: Int) -> Int {
   claim @has_no_grip_below(id, result)
   claim result <= @figures[id].doodle.bounds.top
@@ -296,13 +306,16 @@ fn Scene.ceiling(self, id: Int) -> Int {
 
   doodle = @figures[id].doodle
   is_carried = plainest(doodle.slices.kinds) == :detail
-    and @troupe(id).any(member => member != id and @has_plain_to_stretch(member))
+    and @troupe(id).any(member => member != id and @has_more_than_detail_to_stretch(member))
   if is_carried { min(@own_ceiling(id), doodle.bounds.bottom) } else { @own_ceiling(id) }
 }
 
-fn Scene.has_plain_to_stretch(self, id: Int) -> Bool {
+// Slivers alone don't count, or two figures could each wait to be carried by the other.
+fn Scene.has_more_than_detail_to_stretch(self, id: Int) -> Bool {
   slices = @figures[id].doodle.slices
-  slices.kinds.find(:plain) is some(lowest) and slices.bottom + lowest < @own_ceiling(id)
+  plainest(slices.kinds) != :detail
+    and slices.kinds.find_where(kind => kind != :detail) is some(lowest)
+    and slices.bottom + lowest < @own_ceiling(id)
 }
 
 // A figure grows only below its lowest grip. One that starts nearer to that grip than to the
