@@ -60,6 +60,13 @@ pub fn Pen.wide_person(self) -> List<Stroke> {
   ]
 }
 
+// A face, a shirt, two legs, and stripes at heights 100, 130 and 160.
+pub fn Pen.striped_person(self) -> List<Stroke> {
+  legs = [-20, 20].map(x => @line([(x, 70), (x, 0)]))
+  stripes = [100, 130, 160].map(y => @line([(-50, y), (50, y)]))
+  @face() + [@box(50, 70, 190)] + legs + stripes
+}
+
 // A closed dome and a pole, which is held up off the ground.
 pub fn Pen.umbrella(self) -> List<Stroke> {
   [

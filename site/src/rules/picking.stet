@@ -1,0 +1,105 @@
+// Which strokes a press or a loop picks, for Move to work on.
+import ./geometry { Bounds, Point }
+import ./scene { Scene }
+import ./stroke { Stroke }
+
+// A press this close to the middle of a line is on its ink.
+const ink_reach = 6
+
+// Each place is a figure's id, and a position among its strokes. So a pick is only good for the
+// scene that it was made in, and for that scene with the pick moved.
+pub data Pick { places: Set<(Int, Int)> = Set() }
+
+pub fn Pick.whole(scene: Scene, id: Int) -> Pick {
+  Pick { places: Set.of(List.filled_by(scene.figures[id].doodle.strokes.size, i => (id, i))) }
+}
+
+pub fn Pick.has(self, id: Int, position: Int) -> Bool { @places.has((id, position)) }
+pub fn Pick.is_empty(self) -> Bool { @places.is_empty() }
+
+// Those of a figure's strokes that are picked, in their order.
+pub fn Pick.among(self, id: Int, strokes: [Stroke]) -> List<Stroke> {
+  List.filled_by(strokes.size, i => i).filter(i => @has(id, i)).map(i => strokes[i])
+}
+
+// What a press picks, or none if it's on bare paper. It may miss a line by `reach`.
+pub fn Pick.after_press(self, scene: Scene, point: Point, reach: Int) -> Pick? {
+  (id, position) = try @stroke_at(scene, point, reach)
+  if @has(id, position) { self } else { Pick.whole(scene, id) }
+}
+
+// Lines come before tints, as they're painted over them. Where lines cross, or a press misses
+// several, a picked one comes first.
+fn Pick.stroke_at(self, scene: Scene, point: Point, reach: Int) -> (Int, Int)? {
+  var lines = List<((Int, Int), Int)>(), top_tint: (Int, Int)? = none
+  for id, _ in scene.figures {
+    for position, stroke in scene.pose(id).all_strokes() {
+      if not stroke.bounds().padded(reach).has(point) { continue }
+      gap = all_along(stroke).map(own => own.distance(point)).min() else continue
+      if gap <= reach { lines.push(((id, position), gap)) }
+      if stroke.is_filled and winds_round(sides_of(stroke.points), point) {
+        top_tint = (id, position)
+      }
+    }
+  }
+
+  if lines.min_by(((place, gap)) => (gap > ink_reach, not @places.has(place), gap)) is some(line) {
+    line.0
+  } else {
+    top_tint
+  }
+}
+
+// Every stroke that's wholly inside a loop, which is closed by a straight line.
+pub fn Pick.looped(scene: Scene, corners: [Point]) -> Pick {
+  sides = sides_of(corners)
+  var pick = Pick {}
+  for id, figure in scene.figures {
+    for position, stroke in figure.doodle.strokes {
+      if is_inside(stroke, sides) { pick.places.add((id, position)) }
+    }
+  }
+
+  pick
+}
+
+fn is_inside(stroke: Stroke, sides: [Side]) -> Bool {
+  area = stroke.bounds()
+  level = sides.filter(side => {
+    min(side.from.y, side.to.y) <= area.top and max(side.from.y, side.to.y) >= area.bottom
+  })
+
+  not stroke.points.is_empty() and all_along(stroke).all(point => winds_round(level, point))
+}
+
+// A stroke's points and all that's between them, since a narrow part of a loop could slip through.
+fn all_along(stroke: Stroke) -> List<Point> {
+  var points = stroke.points.first_items(1).list()
+  for i in 1..stroke.points.size {
+    (from, to) = (stroke.points[i - 1], stroke.points[i])
+    steps = from.distance(to)
+    for step in 1..=steps { points.push(from.toward(to, step, steps)) }
+  }
+
+  points
+}
+
+type Side { from: Point, to: Point }
+
+fn sides_of(corners: [Point]) -> List<Side> {
+  List.filled_by(corners.size, i => Side { from: corners[i], to: corners[(i + 1) % corners.size] })
+}
+
+// This is how SVG fills a shape, so what a loop goes round twice is still inside it.
+fn winds_round(sides: [Side], point: Point) -> Bool {
+  var turns = 0
+  for side in sides {
+    (from, to) = (side.from, side.to)
+    if (from.y <= point.y) == (to.y <= point.y) { continue }
+    leftward = (to.x - from.x) * (point.y - from.y) - (to.y - from.y) * (point.x - from.x)
+    if to.y > from.y and leftward > 0 { turns += 1 }
+    if to.y < from.y and leftward < 0 { turns -= 1 }
+  }
+
+  turns != 0
+}
