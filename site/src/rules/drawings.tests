@@ -4,7 +4,7 @@ import ./doodle { Doodle, Pose }
 import ./geometry { Point }
 import ./growth { Pull }
 import ./scene { Scene }
-import ./shapes { circle, line }
+import ./shapes { arc, circle, line }
 import ./stroke { Stroke, follow_pointer }
 
 pub fn posed(strokes: [Stroke], pull: Pull) -> Pose {
@@ -73,6 +73,18 @@ pub fn Pen.umbrella(self) -> List<Stroke> {
     @line([(-180, 330), (-100, 395), (0, 410), (100, 395), (180, 330), (-180, 330)]),
     @line([(0, 330), (0, 90)]),
   ]
+}
+
+// A closed half oval, with its rim at 330 and its top at 410.
+pub fn Pen.dome(self) -> Stroke {
+  top = arc(:black, (0, @scaled(330)), (@scaled(180), @scaled(80)), 0.0, 0.5).points
+  Stroke.through(:black, top + [top[0]])
+}
+
+pub fn Pen.pole(self) -> Stroke { @line([(0, 330), (0, 110)]) }
+
+pub fn moved(strokes: [Stroke], dx: Int, dy: Int) -> List<Stroke> {
+  strokes.map(stroke => stroke.moved(dx, dy))
 }
 
 // What the page would get from a hand that strays from the stroke by up to `shake` each way.

@@ -22,6 +22,14 @@ pub fn Pick.among(self, id: Int, strokes: [Stroke]) -> List<Stroke> {
   List.filled_by(strokes.size, i => i).filter(i => @has(id, i)).map(i => strokes[i])
 }
 
+pub fn Pick.strokes(self, scene: Scene) -> List<Stroke> {
+  scene.figures.keys().flat_map(id => @among(id, scene.figures[id].doodle.strokes))
+}
+
+pub fn Pick.bounds(self, scene: Scene) -> Bounds {
+  Bounds.around(@strokes(scene).flat_map(stroke => stroke.points))
+}
+
 // What a press picks, or none if it's on bare paper. It may miss a line by `reach`.
 pub fn Pick.after_press(self, scene: Scene, point: Point, reach: Int) -> Pick? {
   (id, position) = try @stroke_at(scene, point, reach)
