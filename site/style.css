@@ -61,8 +61,21 @@
 
 .outline.current { stroke: #27466bb0 }
 
-.tool-draw { cursor: crosshair }
+.glow-edge { stroke: #1583e9 }
+.glow { stroke: white }
+
+#loop {
+  fill: #1583e91f;
+  stroke: #1583e9;
+  stroke-width: 2.5;
+  stroke-dasharray: 7 6;
+  stroke-linejoin: round;
+  vector-effect: non-scaling-stroke;
+}
+
+.tool-draw, .tool-move { cursor: crosshair }
 .tool-erase { cursor: cell }
+.tool-move :is(.figure, .tints, .glow, .glow-edge) { cursor: move }
 .tool-pull :is(.figure, .tints), .knob { cursor: grab }
 #stage.pulling, #stage.pulling * { cursor: grabbing }
 

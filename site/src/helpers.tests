@@ -1,6 +1,9 @@
 // Steps and questions for the page tests. They take the world's coordinates, where y runs up.
-import test_tabs { BrowserTab, css, wait }
+import json
+import test_tabs { BrowserTab, css, open_blank_tab, wait }
 import ./rules/geometry { Bounds, Point, sample }
+import ./rules/saving { save }
+import ./rules/scene { Scene }
 import ./rules/stroke { Stroke }
 
 // The ids of the example's figures.
@@ -10,6 +13,14 @@ pub const ringmaster = 3
 pub const umbrella = 4
 pub const giraffe = 5
 pub const cat = 6
+
+// Opens the page with a scene in its save. The figures' ids count up from 1.
+pub fn open_scene(scene: Scene) -> BrowserTab {
+  tab = open_blank_tab()
+  tab.store(:local, "parade", json.encode(save(scene)))
+  tab.visit("/")
+  tab
+}
 
 pub fn point_at(tab: BrowserTab, x: Int, y: Int) { tab.point_at(css("#stage"), F64(x), F64(-y)) }
 
@@ -69,6 +80,14 @@ pub fn lines_of(tab: BrowserTab, figure: Int) -> List<List<Point>> {
     i => line_of(tab, figure, i),
   )
 }
+
+// The lines that these strokes should read back as. A dot is written twice.
+pub fn as_written(strokes: [Stroke]) -> List<List<Point>> {
+  strokes.map(stroke => stroke.points.repeat(if stroke.points.size == 1 { 2 } else { 1 }))
+}
+
+// How many strokes are shown as picked.
+pub fn glowing(tab: BrowserTab) -> Int { tab.count(css(".glow > polyline")) }
 
 pub fn bounds_of(tab: BrowserTab, figure: Int, line: Int) -> Bounds {
   Bounds.around(line_of(tab, figure, line))

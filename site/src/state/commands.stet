@@ -2,6 +2,7 @@
 import browser
 import widgets/shortcuts { Command }
 import ../rules/example { example_scene }
+import ../rules/picking { Pick }
 import ../rules/picture { picture }
 import ../rules/scene { Scene }
 import ../rules/stroke { Ink }
@@ -28,6 +29,7 @@ pub type Action =
 pub const keys: List<Command<Action>> = [
   Command { id: :tool(:draw), label: "Draw", keys: "d" },
   Command { id: :tool(:erase), label: "Erase", keys: "e" },
+  Command { id: :tool(:move), label: "Move", keys: "v" },
   Command { id: :tool(:pull), label: "Pull", keys: "p" },
   Command { id: :tool(:link), label: "Link", keys: "l" },
   Command { id: :new_figure, label: "New figure", keys: "n" },
@@ -47,8 +49,13 @@ pub fn close_help() { @shows_help = false }
 pub fn run(action: Action) {
   gestures.cancel()
 
-  // A figure that came back during a parade would be out of step with its troupe.
-  if action is :undo | :redo | :reopen { controls.stop_parade() }
+  // A figure that came back during a parade would be out of step with its troupe, and a pick could
+  // come to mean other strokes.
+  if action is :undo | :redo | :reopen {
+    controls.stop_parade()
+    controls.choose_strokes(Pick {})
+  }
+
   match action {
     :tool(tool) => controls.choose_tool(tool)
     :crayon(ink) => controls.choose_ink(ink)

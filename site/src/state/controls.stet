@@ -1,5 +1,8 @@
 // The tool and the crayon that are in hand, and what using them does to the scene.
+import ../rules/geometry { Point }
 import ../rules/growth { max_pull }
+import ../rules/moving { move_picked }
+import ../rules/picking { Pick }
 import ../rules/sketching
 import ../rules/stroke { Ink, Stroke }
 import ./sketchbook
@@ -10,6 +13,7 @@ import ./viewport
 pub table Tool | label: Str | changes_strokes: Bool {
   draw         | "Draw"     | true
   erase        | "Erase"    | true
+  move         | "Move"     | true
   pull         | "Pull"     | false
   link         | "Link"     | false
 }
@@ -18,6 +22,7 @@ pub var tool = Tool.pull
 pub var ink = Ink.black
 pub var is_starting_figure = false
 pub var is_parading = false
+pub var pick = Pick {}
 var chosen: Int? = none
 
 // The figure that was last worked on, if it's still there.
@@ -28,9 +33,11 @@ pub live current: Int? = if @chosen is some(id) and sketchbook.scene.figures.has
 }
 
 pub fn choose_figure(id: Int?) { @chosen = id }
+pub fn choose_strokes(take picked: Pick) { @pick = picked }
 
 pub fn choose_tool(picked: Tool) {
   if not (picked.changes_strokes and @tool.changes_strokes) { @chosen = none }
+  if picked != :move { @pick = Pick {} }
   @tool = picked
   @is_starting_figure = false
   @is_parading = false
@@ -78,6 +85,12 @@ pub fn draft_stroke(stroke: Stroke) {
 
   @chosen = id
   @is_starting_figure = false
+}
+
+// A drag is measured from where it began, so each draft replaces the last.
+pub fn draft_move(step: Point) {
+  sketchbook.drop_draft()
+  sketchbook.draft(scene => move_picked(edit scene, @pick, step))
 }
 
 // The first figure that's picked waits for a second. Those two are then tied together, or untied.

@@ -1,23 +1,29 @@
 // Turns presses and drags on the stage into changes. One pointer has the stage at a time.
 import ../rules/geometry { Point }
 import ../rules/handles { Handle, figure_handles, troupe_handles }
+import ../rules/picking { Pick }
 import ../rules/sketching { erase, figure_at }
 import ../rules/stroke { Stroke, extend_line, follow_pointer }
 import ./controls
 import ./sketchbook
 import ./viewport
 
-// These three are in pixels.
+// These four are in pixels.
 pub const knob_height = 42.0
 const knob_reach = 28.0
+const line_reach = 12.0
 const snap_distance = 6.0
 
-// In a pull, the figure's pull is the pointer's height plus `offset`.
+// In a pull, the figure's pull is the pointer's height plus `offset`. A pick is only held
+// until the pointer has gone too far for a tap.
 type Gesture =
   | idle
   | pulling(figure: Int, offset: Int)
   | drawing
   | erasing(last: Point)
+  | looping
+  | holding(from: Point, start: Pointer)
+  | moving(from: Point)
   | linking(from: Int, start: Pointer)
 
 // x and y are in pixels, since the world may move under a pointer that's held still.
@@ -26,7 +32,7 @@ type Pointer { id: Int, x: F64, y: F64 }
 var gesture = Gesture.idle
 var pointer = Pointer { id: 0, x: 0.0, y: 0.0 }
 
-// The points of the stroke that's being drawn.
+// The points of the stroke or the loop that's being drawn.
 pub var trail = List<Point>()
 
 pub live handles = if controls.tool == :link {
@@ -42,6 +48,7 @@ pub fn press(event: PointerEvent) {
   @pointer = Pointer { id: event.id, x: event.x, y: event.y }
   match controls.tool {
     :draw | :erase => start_marking()
+    :move => start_move()
     :pull => start_pull()
     :link => start_link()
   }
@@ -51,6 +58,16 @@ pub fn press(event: PointerEvent) {
 fn start_marking() {
   viewport.settle()
   @gesture = if controls.tool == :draw { :drawing } else { :erasing(pointed_at()) }
+  advance()
+}
+
+// A press picks what's shown under it, and only then is the paper brought to rest.
+fn start_move() {
+  reach = (line_reach * viewport.camera.scale).to_int_clamped()
+  pressed = controls.pick.after_press(viewport.shown, pointed_at(), reach)
+  viewport.settle()
+  if pressed is some(pick) { controls.choose_strokes(pick) }
+  @gesture = if pressed is none { :looping } else { :holding(pointed_at(), @pointer) }
   advance()
 }
 
@@ -70,11 +87,14 @@ fn start_link() {
 // A tap picks one figure, and a drag from one to another picks both. A figure may glide away from
 // under a tap, so that's told by the pointer alone.
 fn end_link(from: Int, start: Pointer) {
-  is_tap = (@pointer.x - start.x).hypot(@pointer.y - start.y) < snap_distance
-  if is_tap { return controls.pick_for_link(from) }
+  if is_tap(start) { return controls.pick_for_link(from) }
   to = pressed_figure(pointed_at()) else return
   if to != from { controls.choose_figure(from) }
   controls.pick_for_link(to)
+}
+
+fn is_tap(start: Pointer) -> Bool {
+  (@pointer.x - start.x).hypot(@pointer.y - start.y) < snap_distance
 }
 
 pub fn move(event: PointerEvent) {
@@ -86,6 +106,7 @@ pub fn move(event: PointerEvent) {
 pub fn release(event: PointerEvent) {
   if event.id != @pointer.id or @gesture == :idle { return }
   if @gesture == :drawing { controls.draft_stroke(Stroke(controls.ink, @trail)) }
+  if @gesture == :looping { controls.choose_strokes(Pick.looped(sketchbook.scene, @trail)) }
   if @gesture is :linking(from, start) { end_link(from, start) }
   sketchbook.keep_draft()
   finish()
@@ -102,7 +123,7 @@ pub fn cancel() {
 }
 
 fn finish() {
-  if @is_pulling { controls.reframe() }
+  if @gesture is :pulling(_, _) | :moving(_) { controls.reframe() }
   @gesture = :idle
   @trail = []
 }
@@ -131,6 +152,9 @@ fn advance() {
     :pulling(id, offset) => controls.draft_pull(id, snapped(pointed_at().y + offset))
     :drawing => follow_pointer(edit @trail, pointed_at().on_paper())
     :erasing(last) => rub_from(last)
+    :looping => follow_pointer(edit @trail, pointed_at())
+    :holding(from, start) => if not is_tap(start) { drag_from(from) }
+    :moving(from) => drag_from(from)
   }
 }
 
@@ -144,6 +168,12 @@ fn rub_from(last: Point) {
   extend_line(edit path, pointed_at())
   sketchbook.draft(scene => erase(edit scene, path))
   @gesture = :erasing(pointed_at())
+}
+
+fn drag_from(from: Point) {
+  to = pointed_at()
+  controls.draft_move(Point(to.x - from.x, to.y - from.y))
+  @gesture = :moving(from)
 }
 
 fn pointed_at() -> Point { viewport.camera.point_at(@pointer.x, @pointer.y) }

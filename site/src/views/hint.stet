@@ -14,6 +14,7 @@ fn hint() -> Text {
     :draw if controls.is_starting_figure => "Your next line starts a figure of its own."
     :draw => "Add three or more stripes or buttons, then choose Pull."
     :erase => "Rub over a line to take it away."
+    :move => move_hint()
     :pull => pull_hint()
     :link if sketchbook.scene.figures.size == 1 =>
       "Draw a second figure, and you can tie them together."
@@ -28,6 +29,11 @@ fn empty_hint() -> Text {
   } else {
     "There's nobody here yet. Pick a crayon and draw."
   }
+}
+
+fn move_hint() -> Text {
+  if controls.pick.is_empty() { return "Drag a figure to move it, or draw a loop round some lines." }
+  "Drag what's picked to move it."
 }
 
 fn pull_hint() -> Text {

@@ -1,4 +1,5 @@
 import ../rules/ribbons { ribbon }
+import ../rules/stroke { Stroke }
 import ../rules/svg { point_list, view_box }
 import ../state/commands
 import ../state/controls
@@ -36,6 +37,7 @@ pub view Stage() {
     match controls.tool {
       :draw => <Sketching/>
       :erase => {}
+      :move => <Arranging/>
       :pull => for handle in gestures.handles { <PullKnob handle={handle}/> }
       :link => for handle in gestures.handles { <LinkKnob handle={handle}/> }
     }
@@ -45,12 +47,15 @@ pub view Stage() {
 // Everyone's tints go first, so that none of them hides a line.
 view Figures(scene: Scene) {
   posed = scene.figures.keys().map(id => (id, scene.pose(id).all_strokes()))
+  picked = posed.flat_map(((id, strokes)) => controls.pick.among(id, strokes))
 
   for (id, strokes) in posed key id {
     <Marcher scene={scene} figure={id} class="tints" data-tints={id}>
       <Tints strokes={strokes}/>
     </Marcher>
   }
+  <Glow class="glow-edge" strokes={picked} pixels={13.0}/>
+  <Glow class="glow" strokes={picked} pixels={8.0}/>
   for (id, strokes) in posed key id {
     <Marcher scene={scene} figure={id} class="figure" data-figure={id}>
       <Lines strokes={strokes}/>
@@ -65,20 +70,38 @@ view Figures(scene: Scene) {
   }
 }
 
+// A picked stroke glows white with a dark edge, which shows round any crayon and over any tint.
+view Glow(strokes: [Stroke], pixels: F64, ...g) {
+  <g stroke-width={viewport.camera.line_width() + pixels * viewport.camera.scale} ...>
+    for i, stroke in strokes key i {
+      <polyline class="crayon" points={point_list(stroke.points)}/>
+    }
+  </g>
+}
+
 // The boxes show which strokes have been taken as one figure.
-view Sketching() {
+view Outlines(current: Int?) {
   for id, figure in viewport.shown.figures {
     <Area
       class="outline"
-      class.current={id == controls.current and not controls.is_starting_figure}
+      class.current={id == current}
       bounds={figure.bounds().padded(20)}
       rx="24"
     />
   }
+}
+
+view Sketching() {
+  <Outlines current={if controls.is_starting_figure { none } else { controls.current }}/>
   <polyline
     id="trail"
     class="crayon"
     points={point_list(gestures.trail)}
     stroke={controls.ink.color}
   />
+}
+
+view Arranging() {
+  <Outlines current={none}/>
+  <polygon id="loop" points={point_list(gestures.trail)}/>
 }

@@ -83,5 +83,5 @@ footer {
   .crayons { height: 3.4rem; align-self: end }
   .crayons svg { translate: 0 1.3rem }
   .tools { padding-block: 0.3rem }
-  .tools button { min-width: 2.7rem; height: 3.1rem; padding: 0 0.15rem; font-size: 0.68rem }
+  .tools button { min-width: 2.35rem; height: 3.1rem; padding: 0 0.15rem; font-size: 0.68rem }
 }

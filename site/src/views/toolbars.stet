@@ -35,6 +35,7 @@ pub view ToolBar() {
     <div class="tools" role="group" aria-label="Tools">
       <ToolButton tool={:draw}><Icon name={icons.pencil}/></ToolButton>
       <ToolButton tool={:erase}><Icon name={icons.eraser}/></ToolButton>
+      <ToolButton tool={:move}><Icon name={icons.move}/></ToolButton>
       <ToolButton tool={:pull}><Icon name={icons.move_vertical}/></ToolButton>
       <ToolButton tool={:link}><Icon name={icons.link}/></ToolButton>
     </div>
