@@ -1,11 +1,12 @@
 import widgets/shortcuts
 import widgets/tooltips
 import ./state/commands
+import ./state/controls
 import ./state/gestures
 import ./views/help { Help }
 import ./views/hint { Hint }
 import ./views/stage { Stage }
-import ./views/toolbars { ToolBar, TopBar }
+import ./views/toolbars { PickBar, ToolBar, TopBar }
 import ./views/xray { Legend }
 
 var listener = shortcuts.Listener()
@@ -21,6 +22,7 @@ view Page() {
     <main>
       <Hint/>
       <Stage/>
+      if controls.tool == :move { <PickBar/> }
       if commands.shows_xray { <Legend/> }
     </main>
     <ToolBar/>

@@ -87,6 +87,18 @@ pub fn moved(strokes: [Stroke], dx: Int, dy: Int) -> List<Stroke> {
   strokes.map(stroke => stroke.moved(dx, dy))
 }
 
+// The people 1 and 2 hold the umbrella 3, and all are pulled by 600.
+pub fn under_umbrella() -> Scene {
+  var scene = Scene()
+  people = [-60, 60].map(x => scene.add(moved(Pen {}.person(), x, 0)))
+  umbrella = scene.add([Pen {}.pole(), Pen {}.dome()])
+  for person in people { scene.link(person, umbrella) }
+  scene.set_pull(umbrella, 600)
+  scene
+}
+
+pub fn pulls(scene: Scene) -> List<Int> { scene.figures.values().map(figure => Int(figure.pull)) }
+
 // What the page would get from a hand that strays from the stroke by up to `shake` each way.
 pub fn by_hand(stroke: Stroke, shake: Int, edit rng: Rng) -> Stroke {
   steady_for = 6

@@ -22,6 +22,11 @@ pub fn Pick.among(self, id: Int, strokes: [Stroke]) -> List<Stroke> {
   List.filled_by(strokes.size, i => i).filter(i => @has(id, i)).map(i => strokes[i])
 }
 
+// Those that aren't picked.
+pub fn Pick.rest_of(self, id: Int, strokes: [Stroke]) -> List<Stroke> {
+  List.filled_by(strokes.size, i => i).filter(i => not @has(id, i)).map(i => strokes[i])
+}
+
 pub fn Pick.strokes(self, scene: Scene) -> List<Stroke> {
   scene.figures.keys().flat_map(id => @among(id, scene.figures[id].doodle.strokes))
 }

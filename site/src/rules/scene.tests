@@ -1,3 +1,4 @@
+import ./drawings { pulls }
 import ./shapes { arc, circle, line }
 
 // Its hands are at height 200, and its feet stick out farther than they do.
@@ -21,8 +22,6 @@ fn parade() -> Scene {
   scene.link(3, 2)
   scene
 }
-
-fn pulls(scene: Scene) -> List<Int> { scene.figures.values().map(figure => Int(figure.pull)) }
 
 test "pulling any of a troupe pulls them all, and nobody else" {
   var scene = parade()

@@ -15,6 +15,7 @@ pub type Action =
   | crayon(Ink)
   | new_figure
   | pick_for_link(Int)
+  | remove
   | blank_page
   | example
   | last_drawing
@@ -61,6 +62,7 @@ pub fn run(action: Action) {
     :crayon(ink) => controls.choose_ink(ink)
     :new_figure => controls.toggle_new_figure()
     :pick_for_link(id) => controls.pick_for_link(id)
+    :remove => controls.remove_pick()
     :blank_page => change_drawing(:draw, () => sketchbook.start_over(Scene()))
     :example => change_drawing(:pull, () => sketchbook.start_over(example_scene()))
     :last_drawing => change_drawing(:pull, () => sketchbook.bring_back())

@@ -3,6 +3,8 @@ import ../rules/geometry { Point }
 import ../rules/growth { max_pull }
 import ../rules/moving { move_picked }
 import ../rules/picking { Pick }
+import ../rules/regrouping { remove_picked }
+import ../rules/scene { Scene }
 import ../rules/sketching
 import ../rules/stroke { Ink, Stroke }
 import ./sketchbook
@@ -91,6 +93,22 @@ pub fn draft_stroke(stroke: Stroke) {
 pub fn draft_move(step: Point) {
   sketchbook.drop_draft()
   sketchbook.draft(scene => move_picked(edit scene, @pick, step))
+}
+
+pub fn remove_pick() {
+  change_picked((scene, picked) => {
+    remove_picked(edit scene, picked)
+    Pick {}
+  })
+}
+
+// Makes a change as one step. It returns what's picked afterward.
+fn change_picked(change: fn(edit Scene, Pick) -> Pick) {
+  var picked = @pick
+  sketchbook.draft(scene => { picked = change(edit scene, picked) })
+  @pick = picked
+  sketchbook.keep_draft()
+  reframe()
 }
 
 // The first figure that's picked waits for a second. Those two are then tied together, or untied.

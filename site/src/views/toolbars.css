@@ -57,6 +57,23 @@ footer {
 .tools button[aria-pressed="true"] { background: var(--ink); color: white }
 .switches button[aria-pressed="true"] { background: #ffe08a; color: var(--ink) }
 
+.pick-bar {
+  position: absolute;
+  grid-row: 2;
+  justify-self: center;
+  display: flex;
+  gap: 0.4rem;
+  pointer-events: none;
+}
+
+.pick-bar button {
+  min-height: 2.6rem;
+  border: 1px solid #27466b40;
+  background: white;
+  white-space: nowrap;
+  pointer-events: auto;
+}
+
 @media (width < 52rem) {
   header button { padding-inline: 0.55rem }
   header button span { position: absolute; width: 1px; overflow: hidden; clip-path: inset(50%) }
@@ -77,6 +94,7 @@ footer {
   header button { padding-inline: 0.45rem }
   h1 { padding-top: 0; font-size: 0.85rem; line-height: 1.35; white-space: normal; width: 4.6em }
   h1 span { scale: 1 1.3 }
+  .pick-bar button { gap: 0.25rem; padding-inline: 0.45rem; font-size: 0.75rem }
 }
 
 @media (width < 62rem) or (height < 32rem) {

@@ -53,6 +53,15 @@ pub view ToolBar() {
   </footer>
 }
 
+// These float over the sky, so that the paper doesn't shift when Move is chosen.
+pub view PickBar() {
+  <div class="pick-bar" role="group" aria-label="What's picked">
+    <button disabled={controls.pick.is_empty()} on.click={run(:remove)}>
+      <Icon name={icons.trash_2}/>"Remove"
+    </button>
+  </div>
+}
+
 view IconButton(label: Str, action: Action, children: view(), ...button) {
   <button class="ghost icon" aria-label={label} data-tip={label} on.click={run(action)} ...>
     children()
