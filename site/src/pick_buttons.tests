@@ -1,7 +1,8 @@
 // The buttons that act on what's picked.
 import test_tabs { BrowserTab, css }
-import ./helpers { choose, drag, glowing, lines_of, open_scene, pull_of }
-import ./rules/drawings { under_umbrella }
+import ./helpers { as_written, choose, drag, glowing, hint, lines_of, open_scene, pull_of }
+import ./rules/drawings { Pen, moved, under_umbrella }
+import ./rules/scene { Scene }
 
 with test_tabs
 
@@ -25,4 +26,56 @@ test "Remove takes the umbrella away, and one Undo brings it back with both link
   choose(tab, "Redo")
   tab.reload()
   expect figures_and_links(tab) == (2, 0)
+}
+
+test "a copied parade has its own links, is what's picked, and is one step that's saved" {
+  set_time_limit(120s)
+  tab = open_scene(under_umbrella())
+  choose(tab, "Move")
+  expect tab.is_disabled("Copy")
+  drag(tab, [(-260, 480), (260, 480), (260, -40), (-260, -40)])
+  choose(tab, "Copy")
+  expect figures_and_links(tab) == (6, 4) and glowing(tab) == 20
+  expect lines_of(tab, 4) == as_written(moved(Pen {}.person(), 330, 0))
+  choose(tab, "Remove")
+  expect lines_of(tab, 1).size == 9 and figures_and_links(tab) == (3, 2)
+  for button in ["Undo", "Undo"] { choose(tab, button) }
+  expect figures_and_links(tab) == (3, 2) and tab.is_disabled("Undo")
+
+  choose(tab, "Redo")
+  tab.reload()
+  knobs = [2, 5].map(n => "Pull figure {n} and its friends")
+  expect figures_and_links(tab) == (6, 4) and knobs.map(it => pull_of(tab, it)) == [600, 600]
+  tab.press_in(knobs[1], "home")
+  expect knobs.map(it => pull_of(tab, it)) == [600, 0]
+}
+
+test "Copy makes 30 people and no more, and they're all in view" {
+  set_time_limit(5m)
+  var scene = Scene()
+  scene.add(Pen {}.person())
+  tab = open_scene(scene)
+  tab.set_frame_rate(4)
+  choose(tab, "Move")
+  drag(tab, [(0, 240)])
+  for _ in 0..29 { choose(tab, "Copy") }
+  expect figures_and_links(tab) == (30, 0) and tab.is_disabled("Copy")
+  expect hint(tab) == "No room to copy that: there would be over 30 figures."
+  expect lines_of(tab, 30) == as_written(moved(Pen {}.person(), 29 * 150, 0))
+  last = tab.bounding_box(css("[data-figure='30']"))
+  expect last.x + last.width <= 1280.0
+}
+
+test "the hint says when there are too many lines to copy, or no more paper" {
+  set_time_limit(120s)
+  (count, right, reason) = each(
+    (301, 100, "there would be over 600 lines."),
+    (1, 10_000, "it would go off the edge of the paper."),
+  )
+  var scene = Scene()
+  scene.add(List.filled(count, Pen {}.line([(0, 100), (right, 100)])))
+  tab = open_scene(scene)
+  choose(tab, "Move")
+  drag(tab, [(50, 100)])
+  expect tab.is_disabled("Copy") and hint(tab) == "No room to copy that: {reason}"
 }

@@ -11,7 +11,14 @@ const ink_reach = 6
 pub data Pick { places: Set<(Int, Int)> = Set() }
 
 pub fn Pick.whole(scene: Scene, id: Int) -> Pick {
-  Pick { places: Set.of(List.filled_by(scene.figures[id].doodle.strokes.size, i => (id, i))) }
+  var pick = Pick {}
+  pick.add(id, 0, scene.figures[id].doodle.strokes.size)
+  pick
+}
+
+// Picks `count` more of a figure's strokes, starting at position `first`.
+pub fn Pick.add(edit self, id: Int, first: Int, count: Int) {
+  for position in first..first + count { @places.add((id, position)) }
 }
 
 pub fn Pick.has(self, id: Int, position: Int) -> Bool { @places.has((id, position)) }
@@ -29,6 +36,14 @@ pub fn Pick.rest_of(self, id: Int, strokes: [Stroke]) -> List<Stroke> {
 
 pub fn Pick.strokes(self, scene: Scene) -> List<Stroke> {
   scene.figures.keys().flat_map(id => @among(id, scene.figures[id].doodle.strokes))
+}
+
+// The figures that have all of their strokes picked.
+pub fn Pick.whole_figures(self, scene: Scene) -> List<Int> {
+  scene.figures.keys().filter(id => {
+    strokes = scene.figures[id].doodle.strokes
+    not strokes.is_empty() and @rest_of(id, strokes).is_empty()
+  })
 }
 
 pub fn Pick.bounds(self, scene: Scene) -> Bounds {

@@ -15,6 +15,7 @@ pub type Action =
   | crayon(Ink)
   | new_figure
   | pick_for_link(Int)
+  | duplicate
   | remove
   | blank_page
   | example
@@ -62,6 +63,7 @@ pub fn run(action: Action) {
     :crayon(ink) => controls.choose_ink(ink)
     :new_figure => controls.toggle_new_figure()
     :pick_for_link(id) => controls.pick_for_link(id)
+    :duplicate => controls.copy_pick()
     :remove => controls.remove_pick()
     :blank_page => change_drawing(:draw, () => sketchbook.start_over(Scene()))
     :example => change_drawing(:pull, () => sketchbook.start_over(example_scene()))

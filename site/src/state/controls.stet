@@ -1,4 +1,5 @@
 // The tool and the crayon that are in hand, and what using them does to the scene.
+import ../rules/copying { Obstacle, copy_picked, find_obstacle }
 import ../rules/geometry { Point }
 import ../rules/growth { max_pull }
 import ../rules/moving { move_picked }
@@ -33,6 +34,8 @@ pub live current: Int? = if @chosen is some(id) and sketchbook.scene.figures.has
 } else {
   none
 }
+
+pub live copy_obstacle: Obstacle? = find_obstacle(sketchbook.scene, @pick)
 
 pub fn choose_figure(id: Int?) { @chosen = id }
 pub fn choose_strokes(take picked: Pick) { @pick = picked }
@@ -94,6 +97,8 @@ pub fn draft_move(step: Point) {
   sketchbook.drop_draft()
   sketchbook.draft(scene => move_picked(edit scene, @pick, step))
 }
+
+pub fn copy_pick() { change_picked((scene, picked) => copy_picked(edit scene, picked)) }
 
 pub fn remove_pick() {
   change_picked((scene, picked) => {

@@ -1,4 +1,5 @@
 import ../rules/caption { describe_troupe }
+import ../rules/copying { most_figures, most_strokes }
 import ../state/controls
 import ../state/gestures
 import ../state/sketchbook
@@ -33,7 +34,12 @@ fn empty_hint() -> Text {
 
 fn move_hint() -> Text {
   if controls.pick.is_empty() { return "Drag a figure to move it, or draw a loop round some lines." }
-  "Drag what's picked to move it."
+  match controls.copy_obstacle {
+    none => "Drag what's picked to move it."
+    some(:too_many_figures) => "No room to copy that: there would be over {most_figures} figures."
+    some(:too_many_strokes) => "No room to copy that: there would be over {most_strokes} lines."
+    some(:off_the_paper) => "No room to copy that: it would go off the edge of the paper."
+  }
 }
 
 fn pull_hint() -> Text {

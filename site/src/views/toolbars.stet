@@ -56,6 +56,12 @@ pub view ToolBar() {
 // These float over the sky, so that the paper doesn't shift when Move is chosen.
 pub view PickBar() {
   <div class="pick-bar" role="group" aria-label="What's picked">
+    <button
+      disabled={controls.pick.is_empty() or controls.copy_obstacle is not none}
+      on.click={run(:duplicate)}
+    >
+      <Icon name={icons.copy_icon}/>"Copy"
+    </button>
     <button disabled={controls.pick.is_empty()} on.click={run(:remove)}>
       <Icon name={icons.trash_2}/>"Remove"
     </button>
