@@ -1,4 +1,5 @@
 import test_tabs { css, open_blank_tab, open_tab }
+import ./helpers { choose, drag, glowing }
 
 with test_tabs
 
@@ -35,6 +36,27 @@ test "every button at the top is wholly in view, and none covers another" {
     }
 
     expect edge <= F64(width)
+  }
+}
+
+test "with something picked, every tool and button is wholly in view, and none covers another" {
+  set_time_limit(120s)
+  tab = open_blank_tab()
+  if each(false, true) { tab.add_touch_screen() }
+  tab.visit("/")
+  choose(tab, "Move")
+  drag(tab, [(290, 550)])
+  for (width, height) in [(360, 640), (320, 568), (800, 390), (1280, 800)] {
+    tab.resize(width, height)
+    boxes = tab.bounding_boxes(css("button"))
+    expect boxes.size == 27 and glowing(tab) > 0
+    for i, box in boxes {
+      expect box.x >= 0.0 and box.x + box.width <= F64(width) and box.width >= 28.0
+      expect box.y >= 0.0 and box.y + box.height <= F64(height)
+      expect not boxes[..i].any(other => other.overlaps(box))
+    }
+
+    expect not tab.overflows_horizontally(css("html, .tools button, .pick-bar button"))
   }
 }
 

@@ -1,6 +1,8 @@
 // The buttons that act on what's picked.
-import test_tabs { BrowserTab, css }
-import ./helpers { as_written, choose, drag, glowing, hint, lines_of, open_scene, pull_of }
+import test_tabs { BrowserTab, css, open_tab }
+import ./helpers {
+  as_written, choose, drag, draw_figure, draw_strokes, glowing, hint, lines_of, open_scene, pull_of,
+}
 import ./rules/drawings { Pen, moved, under_umbrella }
 import ./rules/scene { Scene }
 
@@ -78,4 +80,48 @@ test "the hint says when there are too many lines to copy, or no more paper" {
   choose(tab, "Move")
   drag(tab, [(50, 100)])
   expect tab.is_disabled("Copy") and hint(tab) == "No room to copy that: {reason}"
+}
+
+test "a pole and a dome that were drawn over two people are looped and made one figure" {
+  set_time_limit(5m)
+  tab = open_tab("/")
+  choose(tab, "Blank page")
+  draw_strokes(tab, Pen {}.person(), -60)
+  draw_figure(tab, Pen {}.person(), 60)
+  draw_strokes(tab, [Pen {}.pole(), Pen {}.dome()], 0)
+  drawn = [2, 3, 4].map(id => lines_of(tab, id))
+  expect drawn.map(lines => Int(lines.size)) == [9, 10, 1]
+
+  choose(tab, "Move")
+  expect tab.is_disabled("Make one figure")
+  right: List<(Int, Int)> = [(260, 480), (260, 310), (15, 310), (15, 95)]
+  drag(
+    tab,
+    right[..1].map(((x, y)) => (-x, y)) + right + right[1..].reversed().map(((x, y)) => (-x, y)),
+  )
+  expect hint(tab) == "Drag these lines, copy them, or make them one figure."
+  choose(tab, "Make one figure")
+  expect glowing(tab) == 2 and tab.is_disabled("Make one figure")
+  tab.reload()
+  expect [1, 2, 3].map(id => lines_of(tab, id))
+    == [drawn[0], drawn[1][..9].list(), drawn[1][9..] + drawn[2]]
+}
+
+test "one Undo takes back Make one figure, with the pulls that it changed" {
+  set_time_limit(120s)
+  var scene = Scene()
+  for x in [-400, -150, 150, 400] { scene.add(moved(Pen {}.person(), x, 0)) }
+  for (first, second, pull) in [(1, 2, 600), (3, 4, 300)] {
+    scene.link(first, second)
+    scene.set_pull(first, pull)
+  }
+
+  tab = open_scene(scene)
+  choose(tab, "Move")
+  drag(tab, [(-280, 300), (280, 300), (280, -40), (-280, -40)])
+  for button in ["Make one figure", "Pull"] { choose(tab, button) }
+  expect figures_and_links(tab) == (3, 2) and pull_of(tab, css(".knob")) == 600
+  choose(tab, "Undo")
+  expect figures_and_links(tab) == (4, 2) and tab.is_disabled("Undo")
+  expect [2, 4].map(n => pull_of(tab, "Pull figure {n} and its friends")) == [600, 300]
 }

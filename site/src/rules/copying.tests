@@ -1,11 +1,7 @@
-import ./drawings { Pen, moved, pulls, under_umbrella }
+import ./drawings { Pen, linked_pairs, moved, pulls, under_umbrella }
 import ./geometry { Point }
 import ./moving { move_picked }
 import ./picking { looped, picked }
-
-fn linked_pairs(scene: Scene) -> List<(Int, Int)> {
-  scene.links.map(link => (link.first.figure, link.second.figure)).sorted()
-}
 
 test "a copy of a whole troupe has the same pull and links, and is pulled by itself" {
   var scene = under_umbrella()

@@ -97,6 +97,16 @@ pub fn under_umbrella() -> Scene {
   scene
 }
 
+pub fn stroke_counts(scene: Scene) -> List<Int> {
+  scene.figures.values().map(figure => Int(figure.doodle.strokes.size))
+}
+
+// The ids at the ends of each link, with the smaller first.
+pub fn linked_pairs(scene: Scene) -> List<(Int, Int)> {
+  ends = scene.links.map(link => (link.first.figure, link.second.figure))
+  ends.map(((one, other)) => (min(one, other), max(one, other))).sorted()
+}
+
 pub fn pulls(scene: Scene) -> List<Int> { scene.figures.values().map(figure => Int(figure.pull)) }
 
 // What the page would get from a hand that strays from the stroke by up to `shake` each way.

@@ -7,13 +7,11 @@ import ./scene { Scene }
 pub fn move_picked(edit scene: Scene, pick: Pick, wanted: Point) {
   step = allowed_step(pick.bounds(scene), wanted)
   if step == Point(0, 0) { return }
-  for id in scene.figures.keys() {
+  for id in pick.figures(scene) {
     strokes = scene.figures[id].doodle.strokes
-    if not pick.among(id, strokes).is_empty() {
-      scene.redraw(id, List.filled_by(strokes.size, i => {
-        if pick.has(id, i) { strokes[i].moved(step.x, step.y) } else { strokes[i] }
-      }))
-    }
+    scene.redraw(id, List.filled_by(strokes.size, i => {
+      if pick.has(id, i) { strokes[i].moved(step.x, step.y) } else { strokes[i] }
+    }))
   }
 }
 

@@ -38,12 +38,14 @@ pub fn Pick.strokes(self, scene: Scene) -> List<Stroke> {
   scene.figures.keys().flat_map(id => @among(id, scene.figures[id].doodle.strokes))
 }
 
+// The figures that have any of their strokes picked.
+pub fn Pick.figures(self, scene: Scene) -> List<Int> {
+  scene.figures.keys().filter(id => not @among(id, scene.figures[id].doodle.strokes).is_empty())
+}
+
 // The figures that have all of their strokes picked.
 pub fn Pick.whole_figures(self, scene: Scene) -> List<Int> {
-  scene.figures.keys().filter(id => {
-    strokes = scene.figures[id].doodle.strokes
-    not strokes.is_empty() and @rest_of(id, strokes).is_empty()
-  })
+  @figures(scene).filter(id => @rest_of(id, scene.figures[id].doodle.strokes).is_empty())
 }
 
 pub fn Pick.bounds(self, scene: Scene) -> Bounds {

@@ -16,6 +16,7 @@ pub type Action =
   | new_figure
   | pick_for_link(Int)
   | duplicate
+  | regroup
   | remove
   | blank_page
   | example
@@ -64,6 +65,7 @@ pub fn run(action: Action) {
     :new_figure => controls.toggle_new_figure()
     :pick_for_link(id) => controls.pick_for_link(id)
     :duplicate => controls.copy_pick()
+    :regroup => controls.regroup_pick()
     :remove => controls.remove_pick()
     :blank_page => change_drawing(:draw, () => sketchbook.start_over(Scene()))
     :example => change_drawing(:pull, () => sketchbook.start_over(example_scene()))

@@ -4,7 +4,7 @@ import ../rules/geometry { Point }
 import ../rules/growth { max_pull }
 import ../rules/moving { move_picked }
 import ../rules/picking { Pick }
-import ../rules/regrouping { remove_picked }
+import ../rules/regrouping { can_regroup, regroup, remove_picked }
 import ../rules/scene { Scene }
 import ../rules/sketching
 import ../rules/stroke { Ink, Stroke }
@@ -36,6 +36,7 @@ pub live current: Int? = if @chosen is some(id) and sketchbook.scene.figures.has
 }
 
 pub live copy_obstacle: Obstacle? = find_obstacle(sketchbook.scene, @pick)
+pub live can_regroup_pick = can_regroup(sketchbook.scene, @pick)
 
 pub fn choose_figure(id: Int?) { @chosen = id }
 pub fn choose_strokes(take picked: Pick) { @pick = picked }
@@ -99,6 +100,14 @@ pub fn draft_move(step: Point) {
 }
 
 pub fn copy_pick() { change_picked((scene, picked) => copy_picked(edit scene, picked)) }
+
+pub fn regroup_pick() {
+  if not @can_regroup_pick { return }
+  change_picked((scene, picked) => {
+    made = regroup(edit scene, picked)
+    Pick.whole(scene, made)
+  })
+}
 
 pub fn remove_pick() {
   change_picked((scene, picked) => {

@@ -35,7 +35,8 @@ fn empty_hint() -> Text {
 fn move_hint() -> Text {
   if controls.pick.is_empty() { return "Drag a figure to move it, or draw a loop round some lines." }
   match controls.copy_obstacle {
-    none => "Drag what's picked to move it."
+    none if controls.can_regroup_pick => "Drag these lines, copy them, or make them one figure."
+    none => "Drag this figure or use the arrow keys. You can copy or remove it too."
     some(:too_many_figures) => "No room to copy that: there would be over {most_figures} figures."
     some(:too_many_strokes) => "No room to copy that: there would be over {most_strokes} lines."
     some(:off_the_paper) => "No room to copy that: it would go off the edge of the paper."

@@ -23,12 +23,12 @@ footer {
   display: flex;
   flex-wrap: wrap;
   justify-content: center;
-  gap: 0 1.5rem;
+  gap: 0 min(1.5rem, 1.6vw);
   padding-inline: 0.5rem;
 }
 
-.crayons { display: flex; height: 5rem; overflow: clip }
-.crayons button { width: 2.4rem; padding: 0 0.25rem; outline-offset: -3px }
+.crayons { display: flex; min-width: 0; height: 5rem; overflow: clip }
+.crayons button { flex-shrink: 1; width: 2.4rem; padding: 0 0.25rem; outline-offset: -3px }
 .crayons svg { width: 100%; height: 5.2rem; translate: 0 1.9rem; transition: translate 0.15s }
 .crayons button:hover svg { translate: 0 1.4rem }
 .crayons button[aria-pressed="true"] svg { translate: 0 0.4rem }
@@ -95,9 +95,10 @@ footer {
   h1 { padding-top: 0; font-size: 0.85rem; line-height: 1.35; white-space: normal; width: 4.6em }
   h1 span { scale: 1 1.3 }
   .pick-bar button { gap: 0.25rem; padding-inline: 0.45rem; font-size: 0.75rem }
+  .tools button { width: min-content }
 }
 
-@media (width < 62rem) or (height < 32rem) {
+@media (width < 67rem) or (height < 32rem) {
   .crayons { height: 3.4rem; align-self: end }
   .crayons svg { translate: 0 1.3rem }
   .tools { padding-block: 0.3rem }

@@ -62,6 +62,9 @@ pub view PickBar() {
     >
       <Icon name={icons.copy_icon}/>"Copy"
     </button>
+    <button disabled={not controls.can_regroup_pick} on.click={run(:regroup)}>
+      <Icon name={icons.group}/>"Make one figure"
+    </button>
     <button disabled={controls.pick.is_empty()} on.click={run(:remove)}>
       <Icon name={icons.trash_2}/>"Remove"
     </button>
