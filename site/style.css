@@ -88,6 +88,9 @@
 .knob .symbol { stroke: white; stroke-width: 3 }
 .knob.linking { color: #c2367a; cursor: pointer }
 .knob.linking[aria-pressed="true"] { color: var(--ink) }
+.knob.picking { color: #1583e9; opacity: 0; pointer-events: none }
+.knob.picking:focus-visible { opacity: 1 }
+.knob.picking[aria-pressed="true"] { color: var(--ink) }
 .tool-link :is(.figure, .tints) { cursor: pointer }
 
 .finding-stretches { --finding: #35d07f66 }

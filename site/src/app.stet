@@ -13,7 +13,7 @@ var listener = shortcuts.Listener()
 
 fn press_key(event: KeyEvent) {
   if event.key == "Escape" { gestures.cancel() }
-  if @listener.press(event, commands.keys) is some(action) { commands.run(action) }
+  if @listener.press(event, commands.active_keys) is some(action) { commands.run(action) }
 }
 
 view Page() {

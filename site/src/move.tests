@@ -164,3 +164,34 @@ test "the example is put away once it's been moved, and its picture has no glow"
   tab.click("Save picture")
   expect tab.downloads()[0].text() == tab.downloads()[1].text()
 }
+
+test "a keyboard alone picks a figure, moves it by 10 cm a key, copies it and removes it" {
+  tab = open_pulled_shirt()
+  drawn = as_written(Pen {}.striped_person())
+  tab.focus("Blank page")
+  for key in ["v", "right", "c", "delete", "tab", each("enter", "space")] { tab.press(key) }
+  wait(1s)
+  expect tab.attribute("Pick figure 1", "aria-pressed") == "true" and tab.is_disabled("Undo")
+  for key in ["right", "right", "up", "down", "down"] { tab.press(key) }
+  expect lines_of(tab, 1) == shifted(drawn, 60, 0)
+
+  for key in ["c", "left"] { tab.press(key) }
+  expect lines_of(tab, 2) == shifted(drawn, 160, 0) and lines_of(tab, 1) == shifted(drawn, 60, 0)
+  for key in ["enter", each("delete", "backspace")] { tab.press(key) }
+  expect lines_of(tab, 1).is_empty() and tab.count(css(".figure")) == 1
+
+  // The second Down moved nothing, so it was no step.
+  for _ in 0..4 { tab.press("ctrl+z") }
+  expect lines_of(tab, 1) == shifted(drawn, 60, 30)
+}
+
+test "the arrow keys go on moving a figure after it passes another" {
+  var scene = Scene()
+  for x in [0, 70] { scene.add(moved(Pen {}.person(), x, 0)) }
+  tab = open_scene(scene)
+  tab.press("v")
+  tab.press_in("Pick figure 1", "enter")
+  for _ in 0..5 { tab.press("right") }
+  expect lines_of(tab, 1) == as_written(moved(Pen {}.person(), 150, 0))
+  expect tab.is_focused("Pick figure 2")
+}

@@ -2,6 +2,7 @@
 import browser
 import widgets/shortcuts { Command }
 import ../rules/example { example_scene }
+import ../rules/geometry { Point }
 import ../rules/picking { Pick }
 import ../rules/picture { picture }
 import ../rules/scene { Scene }
@@ -15,6 +16,8 @@ pub type Action =
   | crayon(Ink)
   | new_figure
   | pick_for_link(Int)
+  | pick_figure(Int)
+  | nudge(Point)
   | duplicate
   | regroup
   | remove
@@ -43,6 +46,22 @@ pub const keys: List<Command<Action>> = [
   Command { id: :help, label: "Help", keys: "?" },
 ]
 
+// An arrow key moves the pick by 10 cm.
+const arrow_step = 30
+
+// These only work with Move, since a knob has its own use for the arrows.
+pub const pick_keys: List<Command<Action>> = [
+  Command { id: :nudge(Point(-arrow_step, 0)), label: "Move left", keys: "left" },
+  Command { id: :nudge(Point(arrow_step, 0)), label: "Move right", keys: "right" },
+  Command { id: :nudge(Point(0, arrow_step)), label: "Move up", keys: "up" },
+  Command { id: :nudge(Point(0, -arrow_step)), label: "Move down", keys: "down" },
+  Command { id: :duplicate, label: "Copy", keys: "c" },
+  Command { id: :remove, label: "Remove", keys: "delete" },
+  Command { id: :remove, label: "Remove", keys: "backspace" },
+]
+
+pub live active_keys = if controls.tool == :move { keys + pick_keys } else { keys }
+
 pub var shows_xray = false
 pub var shows_help = false
 
@@ -64,6 +83,8 @@ pub fn run(action: Action) {
     :crayon(ink) => controls.choose_ink(ink)
     :new_figure => controls.toggle_new_figure()
     :pick_for_link(id) => controls.pick_for_link(id)
+    :pick_figure(id) => controls.choose_strokes(Pick.whole(sketchbook.scene, id))
+    :nudge(step) => controls.nudge_pick(step)
     :duplicate => controls.copy_pick()
     :regroup => controls.regroup_pick()
     :remove => controls.remove_pick()

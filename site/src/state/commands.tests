@@ -42,6 +42,7 @@ test "the help opens and closes" {
   tab = open_tab("/")
   tab.click("Help")
   expect tab.is_visible(role(:dialog)) and tab.has_text(role(:dialog), "Last drawing")
+  expect tab.has_text(role(:dialog), "Make one figure")
   tab.click("Got it")
   expect not tab.is_visible(role(:dialog))
 }

@@ -35,6 +35,7 @@ pub live current: Int? = if @chosen is some(id) and sketchbook.scene.figures.has
   none
 }
 
+pub live whole_figures = @pick.whole_figures(sketchbook.scene)
 pub live copy_obstacle: Obstacle? = find_obstacle(sketchbook.scene, @pick)
 pub live can_regroup_pick = can_regroup(sketchbook.scene, @pick)
 
@@ -97,6 +98,13 @@ pub fn draft_stroke(stroke: Stroke) {
 pub fn draft_move(step: Point) {
   sketchbook.drop_draft()
   sketchbook.draft(scene => move_picked(edit scene, @pick, step))
+}
+
+pub fn nudge_pick(step: Point) {
+  change_picked((scene, picked) => {
+    move_picked(edit scene, picked, step)
+    picked
+  })
 }
 
 pub fn copy_pick() { change_picked((scene, picked) => copy_picked(edit scene, picked)) }

@@ -35,7 +35,7 @@ var pointer = Pointer { id: 0, x: 0.0, y: 0.0 }
 // The points of the stroke or the loop that's being drawn.
 pub var trail = List<Point>()
 
-pub live handles = if controls.tool == :link {
+pub live handles = if controls.tool is :link | :move {
   figure_handles(viewport.shown)
 } else {
   troupe_handles(viewport.shown)

@@ -12,6 +12,11 @@ pub view Help() {
         "A line joins the figure that it touches. To keep one apart, press New figure."
       </li>
       <li>
+        <b>"Move "</b>
+        "a figure by dragging it, or draw a loop round some lines and drag those. "
+        "You can Copy what's picked, Remove it, or Make one figure of it."
+      </li>
+      <li>
         <b>"Pull "</b>
         "them upward. The plain parts grow, and the marks multiply. "
         "Push them down again to get your drawing back."
@@ -24,6 +29,8 @@ pub view Help() {
       <summary>"Keys"</summary>
       <p>"Tab to a knob, and pull it with the arrow keys."</p>
       <shortcuts.Sheet commands={commands.keys}/>
+      <p>"With Move, Tab to a figure and press Enter to pick it. Then these keys work."</p>
+      <shortcuts.Sheet commands={commands.pick_keys}/>
     </details>
     <button class="primary" on.click={commands.close_help()}>"Got it"</button>
   </dialog.Dialog>

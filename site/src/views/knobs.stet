@@ -4,6 +4,7 @@ import ../rules/handles { Handle }
 import ../state/commands { run }
 import ../state/controls
 import ../state/gestures { knob_height }
+import ../state/sketchbook
 import ../state/viewport
 
 // A pointer's presses on a knob are heard by the stage, so the knobs only handle keys.
@@ -55,6 +56,22 @@ pub view LinkKnob(handle: Handle) {
     on.keydown.space.prevent={run(:pick_for_link(handle.figure))}
   >
     <Knob handle={handle} symbol="M-9 -6L9 6V-6L-9 6z"/>
+  </g>
+}
+
+// This one only shows while it has the focus, so that it never covers a line or takes a press.
+pub view PickKnob(handle: Handle) {
+  <g
+    class="knob picking"
+    role="button"
+    tabindex="0"
+    aria-label="Pick figure {handle.number}"
+    aria-pressed={controls.whole_figures.has(handle.figure)}
+    on.click={run(:pick_figure(handle.figure))}
+    on.keydown.enter={run(:pick_figure(handle.figure))}
+    on.keydown.space.prevent={run(:pick_figure(handle.figure))}
+  >
+    <Knob handle={handle} symbol="M-9 0H9M0 -9V9"/>
   </g>
 }
 

@@ -6,7 +6,7 @@ import ../state/controls
 import ../state/gestures
 import ../state/viewport
 import ./figure { Area, Lines, Tints }
-import ./knobs { LinkKnob, PullKnob }
+import ./knobs { LinkKnob, PickKnob, PullKnob }
 import ./parade { Festivities, Marcher }
 import ./scenery { Scenery }
 import ./xray { XRay }
@@ -104,4 +104,5 @@ view Sketching() {
 view Arranging() {
   <Outlines current={none}/>
   <polygon id="loop" points={point_list(gestures.trail)}/>
+  for handle in gestures.handles { <PickKnob handle={handle}/> }
 }
