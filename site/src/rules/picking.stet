@@ -58,26 +58,23 @@ pub fn Pick.after_press(self, scene: Scene, point: Point, reach: Int) -> Pick? {
   if @has(id, position) { self } else { Pick.whole(scene, id) }
 }
 
-// Lines come before tints, as they're painted over them. Where lines cross, or a press misses
-// several, a picked one comes first.
+// A line that's right under the press comes first, as lines are painted over tints. After that, or
+// where lines cross, what's picked comes first, and then the nearest line.
 fn Pick.stroke_at(self, scene: Scene, point: Point, reach: Int) -> (Int, Int)? {
-  var lines = List<((Int, Int), Int)>(), top_tint: (Int, Int)? = none
+  var near = List<((Int, Int), Int)>(), top_tint: (Int, Int)? = none
   for id, _ in scene.figures {
     for position, stroke in scene.pose(id).all_strokes() {
       if not stroke.bounds().padded(reach).has(point) { continue }
       gap = all_along(stroke).map(own => own.distance(point)).min() else continue
-      if gap <= reach { lines.push(((id, position), gap)) }
+      if gap <= reach { near.push(((id, position), gap)) }
       if stroke.is_filled and winds_round(sides_of(stroke.points), point) {
         top_tint = (id, position)
       }
     }
   }
 
-  if lines.min_by(((place, gap)) => (gap > ink_reach, not @places.has(place), gap)) is some(line) {
-    line.0
-  } else {
-    top_tint
-  }
+  if top_tint is some(place) { near.push((place, max(reach, ink_reach) + 1)) }
+  near.min_by(((place, gap)) => (gap > ink_reach, not @places.has(place), gap))?.0
 }
 
 // Every stroke that's wholly inside a loop, which is closed by a straight line.

@@ -36,6 +36,7 @@ test "a press on a picked line or tint keeps the pick, and one on another line d
 
   expect stripe.after_press(scene, Point(0, 100), 40) == all
   expect shirt.after_press(scene, Point(0, 115), 10) == shirt
+  expect shirt.after_press(scene, Point(0, 115), 30) == shirt
   expect shirt.after_press(scene, Point(0, 130), 10) == all
 }
 
