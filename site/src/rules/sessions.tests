@@ -49,7 +49,7 @@ fn Session.draw_something(edit self, edit rng: Rng) {
 }
 
 // A person, a ladder, a post with crosses on it, or a lone ring.
-fn some_drawing(edit rng: Rng) -> List<Stroke> {
+pub fn some_drawing(edit rng: Rng) -> List<Stroke> {
   pen = Pen { percent: rng.between(70, 130) }
   match rng.below(4) {
     0 => pen.person()
@@ -67,13 +67,17 @@ fn Session.rub(edit self, at: Point) {
   })
 }
 
-// Grips aren't saved, so this also checks that they're found again in the same places.
 fn Session.reload(edit self) {
-  saved = json.try_decode<SavedScene>(json.encode(save(@scene))) else panic("it can't be read")
-  reopened = saved.open()
-  expect all_that_shows(reopened) == all_that_shows(@scene)
-  @scene = reopened
+  @scene = reloaded(@scene)
   @current = none
+}
+
+// Grips aren't saved, so this also checks that they're found again in the same places.
+pub fn reloaded(scene: Scene) -> Scene {
+  saved = json.try_decode<SavedScene>(json.encode(save(scene))) else panic("it can't be read")
+  reopened = saved.open()
+  expect all_that_shows(reopened) == all_that_shows(scene)
+  reopened
 }
 
 fn all_that_shows(scene: Scene) -> List<Stroke> {
@@ -92,7 +96,7 @@ fn expect_just_these_strokes(scene: Scene, drawn: [Stroke]) {
   }
 }
 
-fn expect_ribbons_on_ink(scene: Scene) {
+pub fn expect_ribbons_on_ink(scene: Scene) {
   for link in scene.links {
     cord = ribbon(scene, link)[0].points
     (from, to) = (cord[0], cord[cord.size - 1])
