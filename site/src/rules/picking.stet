@@ -26,29 +26,80 @@ pub fn Pick.is_empty(self) -> Bool { @places.is_empty() }
 
 // Those of a figure's strokes that are picked, in their order.
 pub fn Pick.among(self, id: Int, strokes: [Stroke]) -> List<Stroke> {
-  List.filled_by(strokes.size, i => i).filter(i => @has(id, i)).map(i => strokes[i])
+  claim result.size == positions(strokes).count(i => @has(id, i))
+  claim every stroke: Stroke {
+    result.has(stroke) == any i, own in strokes { @has(id, i) and own == stroke }
+  }
+
+  positions(strokes).filter(i => @has(id, i)).map(i => strokes[i])
 }
 
 // Those that aren't picked.
 pub fn Pick.rest_of(self, id: Int, strokes: [Stroke]) -> List<Stroke> {
-  List.filled_by(strokes.size, i => i).filter(i => not @has(id, i)).map(i => strokes[i])
+  claim every stroke: Stroke {
+    result.has(stroke) == any i, own in strokes { not @has(id, i) and own == stroke }
+  }
+
+  claim result.is_empty() == every i in 0..strokes.size { @has(id, i) }
+  claim is_permutation(result + @among(id, strokes), strokes)
+
+  spec all = positions(strokes)
+  spec left = all.filter(i => not @has(id, i))
+  spec taken = all.filter(i => @has(id, i))
+  proof permutation_partition(all, i => not @has(id, i), i => @has(id, i))
+  proof permutation_map(left + taken, all, i => strokes[i])
+  prove all.map(i => strokes[i]) == strokes
+  prove (left + taken).map(i => strokes[i])
+    == left.map(i => strokes[i]) + taken.map(i => strokes[i])
+  positions(strokes).filter(i => not @has(id, i)).map(i => strokes[i])
 }
 
+fn positions(strokes: [Stroke]) -> List<Int> { List.filled_by(strokes.size, i => i) }
+
 pub fn Pick.strokes(self, scene: Scene) -> List<Stroke> {
+  claim result.size
+    == scene.figures.keys().sum(id => Int(@among(id, scene.figures[id].doodle.strokes).size))
+  claim every id, figure in scene.figures {
+    every i, stroke in figure.doodle.strokes { not @has(id, i) or result.has(stroke) }
+  }
+
+  claim every stroke in result {
+    any id, figure in scene.figures { @among(id, figure.doodle.strokes).has(stroke) }
+  }
+
   scene.figures.keys().flat_map(id => @among(id, scene.figures[id].doodle.strokes))
 }
 
 // The figures that have any of their strokes picked.
 pub fn Pick.figures(self, scene: Scene) -> List<Int> {
+  claim every id: Int {
+    result.has(id) == any i in 0..scene.strokes_of(id).size { @has(id, i) }
+  }
+
+  claim every at, id in result { not result[..at].has(id) }
+
   scene.figures.keys().filter(id => not @among(id, scene.figures[id].doodle.strokes).is_empty())
 }
 
 // The figures that have all of their strokes picked.
 pub fn Pick.whole_figures(self, scene: Scene) -> List<Int> {
-  @figures(scene).filter(id => @rest_of(id, scene.figures[id].doodle.strokes).is_empty())
+  claim every id: Int {
+    count = scene.strokes_of(id).size
+    result.has(id) == (count > 0 and every i in 0..count { @has(id, i) })
+  }
+
+  claim every at, id in result { not result[..at].has(id) }
+
+  @figures(scene).filter(id => positions(scene.figures[id].doodle.strokes).all(i => @has(id, i)))
 }
 
 pub fn Pick.bounds(self, scene: Scene) -> Bounds {
+  claim every id, figure in scene.figures {
+    every i, stroke in figure.doodle.strokes {
+      every point in stroke.points { not @has(id, i) or result.has(point) }
+    }
+  }
+
   Bounds.around(@strokes(scene).flat_map(stroke => stroke.points))
 }
 

@@ -83,6 +83,17 @@ pub spec fn Scene.keeps_links_of(self, before: Scene) -> Bool {
   }
 }
 
+// Whether it has the same figures, with the same pulls, and just the same pairs are linked.
+pub spec fn Scene.has_pulls_and_links_of(self, before: Scene) -> Bool {
+  (every id: Int { @figures.get(id)?.pull == before.figures.get(id)?.pull })
+    and @keeps_links_of(before)
+    and @adds_no_link_to(before)
+}
+
+pub spec fn Scene.adds_no_link_to(self, before: Scene) -> Bool {
+  every link in @links { before.has_link(link.first.figure, link.second.figure) }
+}
+
 // Returns the new figure's id.
 pub fn Scene.add(
   edit self,
@@ -214,6 +225,13 @@ pub fn Scene.link(edit self, first: Int, second: Int) {
     every id: Int { identical(@figures.get(id), (old @figures).get(id)) }
   }
 
+  // Whoever grows is then as far up as the taller of the two was.
+  claim if (old @figures).get(first) is some(a) and (old @figures).get(second) is some(b) {
+    @figures[first].pull == max(a.pull, b.pull) and every id, was in old @figures {
+      @figures[id].pull == was.pull or @figures[id].pull == max(a.pull, b.pull)
+    }
+  }
+
   if first == second or @are_linked(first, second) { return }
   one = @figures.get(first) else return
   other = @figures.get(second) else return
@@ -284,12 +302,7 @@ pub fn Scene.pose(self, id: Int) -> Pose {
   }
 
   // One that's all detail is lifted whole by any such friend.
-  claim if plainest(drawn.slices.kinds) == :detail and any friend in @troupe(id) {
-    legs = @figures[friend].doodle.value
-    @stands(friend)
-      and plainest(legs.slices.kinds) != :detail
-      and legs.has_free_slice(:sliver, @lowest_grip(friend))
-  } {
+  claim if @is_detail_beside_legs(id) {
     every point: Point { drawn.raises(result, point, pull) }
   }
 
@@ -303,6 +316,7 @@ fn Scene.ceiling(self, id: Int) -> Int {
   claim @has_no_grip_below(id, result)
   claim result <= @figures[id].doodle.bounds.top
   claim @links.any(link => link.holds(id)) or result == @figures[id].doodle.bounds.top
+  claim if @is_detail_beside_legs(id) { result <= @figures[id].doodle.bounds.bottom }
 
   doodle = @figures[id].doodle
   is_carried = plainest(doodle.slices.kinds) == :detail
@@ -312,6 +326,8 @@ fn Scene.ceiling(self, id: Int) -> Int {
 
 // Slivers alone don't count, or two figures could each wait to be carried by the other.
 fn Scene.has_more_than_detail_to_stretch(self, id: Int) -> Bool {
+  claim if @stands_on_legs(id) { result }
+
   slices = @figures[id].doodle.slices
   plainest(slices.kinds) != :detail
     and slices.kinds.find_where(kind => kind != :detail) is some(lowest)
@@ -339,6 +355,19 @@ spec fn Scene.stands(self, id: Int) -> Bool {
     @figures.get(member) is some(friend)
       and bottom - friend.doodle.bounds.bottom <= @lowest_grip(id) - bottom
   }
+}
+
+spec fn Scene.stands_on_legs(self, id: Int) -> Bool {
+  @figures.get(id) is some(figure)
+    and @stands(id)
+    and plainest(figure.doodle.slices.kinds) != :detail
+    and figure.doodle.has_free_slice(:sliver, @lowest_grip(id))
+}
+
+spec fn Scene.is_detail_beside_legs(self, id: Int) -> Bool {
+  @figures.get(id) is some(figure)
+    and plainest(figure.doodle.slices.kinds) == :detail
+    and any friend in @troupe(id) { @stands_on_legs(friend) }
 }
 
 // This is the figure's top if it holds nothing.
