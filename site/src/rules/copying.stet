@@ -67,6 +67,8 @@ pub fn copy_picked(edit scene: Scene, pick: Pick) -> Pick {
   dx = shift_for(scene, pick)
   copy_parts(edit scene, pick, whole, dx)
   prove dx == shift and whole == originals
+
+  // The whole figures are still as they were, so their twins match the originals.
   spec parted = scene
   prove every id in whole {
     parted.figures[id].doodle.strokes == before.figures[id].doodle.strokes
@@ -154,7 +156,6 @@ fn copy_figures(edit scene: Scene, ids: [Int], dx: Int) -> ignorable List<Int> {
   links = scene.links
   for at, link in links {
     invariant every id: Int { identical(scene.figures.get(id), unlinked.figures.get(id)) }
-    invariant scene.figures.size == unlinked.figures.size and scene.links.starts_with(before.links)
     invariant copies_links(scene, links[..at], ids, twins)
     invariant every tied in scene.links {
       before.links.has(tied) or is_copy(tied, before, ids, twins)

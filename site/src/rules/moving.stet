@@ -35,8 +35,8 @@ pub fn move_picked(edit scene: Scene, pick: Pick, wanted: Point) -> ignorable Po
 
     invariant scene.has_pulls_and_links_of(before)
 
+    // No figure is moved twice.
     prove not ids[..at].has(id)
-    prove scene.strokes_of(id) == before.strokes_of(id)
     scene.redraw(id, shifted(scene.figures[id].doodle.strokes, pick, id, step))
     prove are_shifted(scene.strokes_of(id), before.strokes_of(id), pick, id, step)
   }

@@ -43,6 +43,7 @@ pub fn Pick.rest_of(self, id: Int, strokes: [Stroke]) -> List<Stroke> {
   claim result.is_empty() == every i in 0..strokes.size { @has(id, i) }
   claim is_permutation(result + @among(id, strokes), strokes)
 
+  // The two halves share out the positions, and so the strokes.
   spec all = positions(strokes)
   spec left = all.filter(i => not @has(id, i))
   spec taken = all.filter(i => @has(id, i))

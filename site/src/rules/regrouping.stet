@@ -143,10 +143,6 @@ fn add_linked(edit scene: Scene, strokes: [Stroke], pull: Pull, friends: [Int]) 
     }
 
     invariant every id in friends[..at] { scene.has_link(made, id) }
-    invariant every link in before.links { scene.links.has(link) }
-    invariant every link in scene.links {
-      before.links.has(link) or any id in friends { link.joins(made, id) }
-    }
 
     prove scene.figures.get(friend) is some(figure) and figure.pull <= pull
     scene.link(made, friend)
