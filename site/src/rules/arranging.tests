@@ -8,7 +8,7 @@ import ./moving { move_picked }
 import ./picking { Pick }
 import ./regrouping { can_regroup, regroup, remove_picked }
 import ./scene { Scene }
-import ./sessions { expect_ribbons_on_ink, reloaded, some_drawing }
+import ./sessions { expect_ribbons_on_ink, expect_to_reload, some_drawing }
 import ./stroke { Ink, Stroke }
 
 data Line { stroke: Stroke, is_picked: Bool }
@@ -166,5 +166,5 @@ test "a session of Move does just what the model does, and linked figures keep h
     expect_ribbons_on_ink(scene)
   }
 
-  _ = reloaded(scene)
+  expect_to_reload(scene)
 }

@@ -2,6 +2,7 @@ import ./drawings { Pen, linked_pairs, moved, pulls, under_umbrella }
 import ./geometry { Point }
 import ./moving { move_picked }
 import ./picking { looped, picked }
+import ./sessions { expect_to_reload }
 
 test "a copy of a whole troupe has the same pull and links, and is pulled by itself" {
   var scene = under_umbrella()
@@ -22,6 +23,7 @@ test "a copy of one of a troupe is pulled as far, and isn't linked" {
   expect copy_picked(edit scene, Pick.whole(scene, 1)) == Pick.whole(scene, 4)
   expect linked_pairs(scene) == [(1, 3), (2, 3)] and pulls(scene) == [600; 4]
   expect scene.figures[4].doodle.strokes == moved(Pen {}.person(), 90, 0)
+  expect_to_reload(scene)
 }
 
 test "a link isn't copied if only part of one of its figures is" {
@@ -44,6 +46,7 @@ test "a copied stripe joins its shirt, and makes a pattern once it's moved into 
   move_picked(edit scene, copies, Point(-130, 30))
   expect scene.pose(id).copies.size == 10
   expect scene.lowered(0).pose(id).all_strokes() == Pen {}.striped_person()
+  expect_to_reload(scene)
 }
 
 test "a person can be copied 29 times, and three people who are one figure 21 times" {

@@ -6,6 +6,7 @@ import ./growth { Pull }
 import ./random_people { random_person }
 import ./ribbons { ribbon }
 import ./scene { Link, Scene }
+import ./sessions { expect_to_reload }
 import ./stroke { Stroke }
 import ./xray { highlights }
 
@@ -194,6 +195,7 @@ test "a ball that's linked to someone with slanted legs is lifted whole" {
   expect [5, 6].map(leg => scene.pose(ids[0]).strokes[leg].bounds().bottom) == [0, 0]
   expect scene.pose(ids[1]).all_strokes() == [ball.moved(0, 600)]
   expect scene.lowered(0).pose(ids[1]).all_strokes() == [ball]
+  expect_to_reload(scene)
 }
 
 test "two balls that are linked only to each other stretch" {

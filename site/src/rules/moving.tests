@@ -5,6 +5,7 @@ import ./growth { Pull }
 import ./picking { looped, picked }
 import ./random_people { random_person }
 import ./ribbons { ribbon }
+import ./sessions { expect_to_reload }
 import ./sketching { draw }
 
 test "a striped figure that's moved gains the same ten stripes in its new place" {
@@ -89,4 +90,5 @@ test "someone who's moved under their umbrella takes hold of its pole" {
   expect ribbon(scene, scene.links[0])[0].points.all(it => it.distance(Point(0, 720)) <= 4)
   expect scene.pose(umbrella).all_strokes() == moved(drawn, 0, 600)
   expect scene.lowered(0).pose(umbrella).all_strokes() == drawn
+  expect_to_reload(scene)
 }

@@ -1,6 +1,7 @@
 import ./drawings { Pen, linked_pairs, moved, pulls, stroke_counts, under_umbrella }
 import ./geometry { Point }
 import ./picking { looped, picked }
+import ./sessions { expect_to_reload }
 import ./sketching { draw, erase }
 
 test "removing the umbrella leaves two unlinked people, still pulled" {
@@ -41,6 +42,7 @@ test "a pole that joined a person is made one umbrella with its dome, and both p
   }
 
   expect scene.pose(made).all_strokes() == moved(umbrella, 0, 600)
+  expect_to_reload(scene)
 }
 
 test "stripes that are taken off a pulled shirt start at their first height, and it gains none" {
@@ -51,6 +53,7 @@ test "stripes that are taken off a pulled shirt start at their first height, and
   made = regroup(edit scene, pick)
   expect stroke_counts(scene) == [7, 3] and pulls(scene) == [600, 0] and scene.links.is_empty()
   expect scene.pose(shirt).copies.is_empty() and scene.figures[made].is_apart
+  expect_to_reload(scene)
 }
 
 test "two people who are made one hand on their links, and their greater pull" {
@@ -66,6 +69,7 @@ test "two people who are made one hand on their links, and their greater pull" {
   made = regroup(edit scene, pick)
   expect stroke_counts(scene) == [9, 9, 18] and pulls(scene) == [600, 600, 600]
   expect linked_pairs(scene) == [(1, made), (4, made)]
+  expect_to_reload(scene)
   for (id, leg) in [(1, 5), (4, 5), (made, 5), (made, 14)] {
     expect scene.pose(id).strokes[leg..leg + 2].all(it => it.bounds().bottom == 0)
   }

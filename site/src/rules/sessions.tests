@@ -73,11 +73,17 @@ fn Session.reload(edit self) {
 }
 
 // Grips aren't saved, so this also checks that they're found again in the same places.
-pub fn reloaded(scene: Scene) -> Scene {
+fn reloaded(scene: Scene) -> Scene {
   saved = json.try_decode<SavedScene>(json.encode(save(scene))) else panic("it can't be read")
   reopened = saved.open()
   expect all_that_shows(reopened) == all_that_shows(scene)
   reopened
+}
+
+pub fn expect_to_reload(scene: Scene) {
+  reopened = reloaded(scene)
+  expect save(reopened) == save(scene)
+  expect all_that_shows(reopened.lowered(0)) == all_that_shows(scene.lowered(0))
 }
 
 fn all_that_shows(scene: Scene) -> List<Stroke> {
