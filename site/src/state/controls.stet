@@ -107,7 +107,9 @@ pub fn nudge_pick(step: Point) {
   })
 }
 
-pub fn copy_pick() { change_picked((scene, picked) => copy_picked(edit scene, picked)) }
+pub fn copy_pick() {
+  change_picked((scene, picked) => copy_picked(edit scene, picked))
+}
 
 pub fn regroup_pick() {
   if not @can_regroup_pick { return }

@@ -106,7 +106,10 @@ pub fn move(event: PointerEvent) {
 pub fn release(event: PointerEvent) {
   if event.id != @pointer.id or @gesture == :idle { return }
   if @gesture == :drawing { controls.draft_stroke(Stroke(controls.ink, @trail)) }
-  if @gesture == :looping { controls.choose_strokes(Pick.looped(sketchbook.scene, @trail)) }
+  if @gesture == :looping {
+    controls.choose_strokes(Pick.looped(sketchbook.scene, @trail))
+  }
+
   if @gesture is :linking(from, start) { end_link(from, start) }
   sketchbook.keep_draft()
   finish()

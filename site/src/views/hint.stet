@@ -33,7 +33,10 @@ fn empty_hint() -> Text {
 }
 
 fn move_hint() -> Text {
-  if controls.pick.is_empty() { return "Drag a figure to move it, or draw a loop round some lines." }
+  if controls.pick.is_empty() {
+    return "Drag a figure to move it, or draw a loop round some lines."
+  }
+
   match controls.copy_obstacle {
     none if controls.can_regroup_pick => "Drag these lines, copy them, or make them one figure."
     none => "Drag this figure or use the arrow keys. You can copy or remove it too."
