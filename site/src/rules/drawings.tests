@@ -67,6 +67,12 @@ pub fn Pen.striped_person(self) -> List<Stroke> {
   @face() + [@box(50, 70, 190)] + legs + stripes
 }
 
+// Two rails, and rungs at heights 40, 80 and 120.
+pub fn Pen.ladder(self) -> List<Stroke> {
+  rails = [-30, 30].map(x => @line([(x, 0), (x, 160)]))
+  rails + [40, 80, 120].map(y => @line([(-30, y), (30, y)]))
+}
+
 // A closed dome and a pole, which is held up off the ground.
 pub fn Pen.umbrella(self) -> List<Stroke> {
   [
@@ -85,6 +91,13 @@ pub fn Pen.pole(self) -> Stroke { @line([(0, 330), (0, 110)]) }
 
 pub fn moved(strokes: [Stroke], dx: Int, dy: Int) -> List<Stroke> {
   strokes.map(stroke => stroke.moved(dx, dy))
+}
+
+// The figures' ids count up from 1.
+pub fn scene_of(figures: [List<Stroke>]) -> Scene {
+  var scene = Scene()
+  for strokes in figures { scene.add(strokes) }
+  scene
 }
 
 // The people 1 and 2 hold the umbrella 3, and all are pulled by 600.

@@ -19,6 +19,8 @@ pub fn Figure.bounds(self) -> Bounds {
   Bounds { ..@doodle.bounds, top: @doodle.bounds.top + @pull }
 }
 
+pub fn Figure.is_all_detail(self) -> Bool { plainest(@doodle.slices.kinds) == :detail }
+
 // A point of a figure as it was drawn.
 pub data Grip { figure: Int, at: Point }
 pub data Link { first: Grip, second: Grip }
@@ -308,6 +310,11 @@ pub fn Scene.pose(self, id: Int) -> Pose {
 
   figure = @figures[id]
   figure.doodle.pose(@ceiling(id), figure.pull)
+}
+
+// Whether a pull raises all of a figure, and stretches none of it.
+pub fn Scene.is_lifted_whole(self, id: Int) -> Bool {
+  @ceiling(id) <= @figures[id].doodle.bounds.bottom
 }
 
 // The height below which a figure grows. One that's all detail, such as a face, is carried by any
