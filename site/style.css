@@ -18,6 +18,7 @@
 }
 
 .app > main {
+  --level-width: 9.5rem;
   position: relative;
   overflow: clip;
   display: grid;
@@ -49,6 +50,13 @@
   font-weight: 600;
   line-height: 1.25;
   text-align: center;
+}
+
+main:has(#level) #hint { margin-inline: calc(var(--level-width) + 0.4rem) }
+
+@media (width < 44rem) {
+  .app > main { --level-width: 4.6rem }
+  main:has(#level) #hint { margin-right: 0; padding-inline: 0.3rem; font-size: min(0.9rem, 3.8vw) }
 }
 
 .outline {

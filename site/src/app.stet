@@ -6,7 +6,7 @@ import ./state/gestures
 import ./views/help { Help }
 import ./views/hint { Hint }
 import ./views/stage { Stage }
-import ./views/toolbars { PickBar, ToolBar, TopBar }
+import ./views/toolbars { LevelButton, PickBar, ToolBar, TopBar }
 import ./views/xray { Legend }
 
 var listener = shortcuts.Listener()
@@ -23,6 +23,7 @@ view Page() {
       <Hint/>
       <Stage/>
       if controls.tool == :move { <PickBar/> }
+      if controls.tool == :pull { <LevelButton/> }
       if commands.shows_xray { <Legend/> }
     </main>
     <ToolBar/>

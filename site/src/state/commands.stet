@@ -21,6 +21,7 @@ pub type Action =
   | duplicate
   | regroup
   | remove
+  | level
   | blank_page
   | example
   | last_drawing
@@ -37,6 +38,7 @@ pub const keys: List<Command<Action>> = [
   Command { id: :tool(:erase), label: "Erase", keys: "e" },
   Command { id: :tool(:move), label: "Move", keys: "v" },
   Command { id: :tool(:pull), label: "Pull", keys: "p" },
+  Command { id: :level, label: "Same height", keys: "h" },
   Command { id: :tool(:link), label: "Link", keys: "l" },
   Command { id: :new_figure, label: "New figure", keys: "n" },
   Command { id: :xray, label: "X-ray", keys: "x" },
@@ -67,8 +69,10 @@ pub var shows_help = false
 
 pub fn close_help() { @shows_help = false }
 
-// A second finger can press a button in the middle of a gesture, so that's called off first.
 pub fn run(action: Action) {
+  if action == :level and not controls.can_level_scene { return }
+
+  // A second finger can press a button in the middle of a gesture, so that's called off first.
   gestures.cancel()
 
   // A figure that came back during a parade would be out of step with its troupe, and a pick could
@@ -88,6 +92,7 @@ pub fn run(action: Action) {
     :duplicate => controls.copy_pick()
     :regroup => controls.regroup_pick()
     :remove => controls.remove_pick()
+    :level => controls.level_scene()
     :blank_page => change_drawing(:draw, () => sketchbook.start_over(Scene()))
     :example => change_drawing(:pull, () => sketchbook.start_over(example_scene()))
     :last_drawing => change_drawing(:pull, () => sketchbook.bring_back())

@@ -43,6 +43,7 @@ test "the help opens and closes" {
   tab.click("Help")
   expect tab.is_visible(role(:dialog)) and tab.has_text(role(:dialog), "Last drawing")
   expect tab.has_text(role(:dialog), "Make one figure")
+  expect tab.has_text(role(:dialog), "pulls everyone up to the highest top")
   tab.click("Got it")
   expect not tab.is_visible(role(:dialog))
 }

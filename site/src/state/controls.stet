@@ -2,6 +2,7 @@
 import ../rules/copying { Obstacle, copy_picked, find_obstacle }
 import ../rules/geometry { Point }
 import ../rules/growth { max_pull }
+import ../rules/leveling { can_level, level }
 import ../rules/moving { move_picked }
 import ../rules/picking { Pick }
 import ../rules/regrouping { can_regroup, regroup, remove_picked }
@@ -38,6 +39,7 @@ pub live current: Int? = if @chosen is some(id) and sketchbook.scene.figures.has
 pub live whole_figures = @pick.whole_figures(sketchbook.scene)
 pub live copy_obstacle: Obstacle? = find_obstacle(sketchbook.scene, @pick)
 pub live can_regroup_pick = can_regroup(sketchbook.scene, @pick)
+pub live can_level_scene = can_level(sketchbook.scene)
 
 pub fn choose_figure(id: Int?) { @chosen = id }
 pub fn choose_strokes(take picked: Pick) { @pick = picked }
@@ -77,6 +79,14 @@ pub fn draft_pull(id: Int, pull: Int) {
   @chosen = id
   sketchbook.draft(scene => scene.set_pull(id, pull.clamp(0, max_pull)))
   viewport.make_room_for(sketchbook.scene.bounds())
+}
+
+// Choosing Pull afresh would stop a parade.
+pub fn level_scene() {
+  if not @can_level_scene { return }
+  sketchbook.draft(scene => level(edit scene))
+  sketchbook.keep_draft()
+  if @tool != :pull { choose_tool(:pull) }
 }
 
 pub fn draft_stroke(stroke: Stroke) {

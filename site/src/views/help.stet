@@ -21,6 +21,11 @@ pub view Help() {
         "them upward. The plain parts grow, and the marks multiply. "
         "Push them down again to get your drawing back."
       </li>
+      <li>
+        <b>"Same height "</b>
+        "is there with Pull. It pulls everyone up to the highest top, "
+        "but doesn't stretch a ball or a sun."
+      </li>
       <li><b>"Link "</b>"each person to an umbrella, and they'll all keep hold of it."</li>
       <li><b>"X-ray "</b>"shows which slices will stretch, and which marks will repeat."</li>
     </ol>

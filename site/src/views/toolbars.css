@@ -66,12 +66,23 @@ footer {
   pointer-events: none;
 }
 
-.pick-bar button {
+.pick-bar button, #level {
   min-height: 2.6rem;
   border: 1px solid #27466b40;
   background: white;
   white-space: nowrap;
   pointer-events: auto;
+}
+
+#level {
+  position: absolute;
+  grid-area: 1 / 1 / 2 / 2;
+  align-self: center;
+  left: 0.4rem;
+  width: var(--level-width);
+  height: min(2.6rem, 100%);
+  min-height: 0;
+  padding: 0;
 }
 
 @media (width < 52rem) {
@@ -86,6 +97,8 @@ footer {
   .crayons { flex-basis: 100%; justify-content: center; border-bottom: 2px solid #ecdfc4 }
   .tools { flex: auto; gap: 0.2rem }
   .tools button { flex: auto }
+  #level { gap: 0.2rem; font-size: 0.75rem; line-height: 1.05; white-space: normal }
+  #level span { width: min-content }
 }
 
 /* The title takes two lines, to leave room for the buttons. */

@@ -71,6 +71,13 @@ pub view PickBar() {
   </div>
 }
 
+// This is beside the hint, since a knob can be anywhere on the stage.
+pub view LevelButton() {
+  <button id="level" disabled={not controls.can_level_scene} on.click={run(:level)}>
+    <Icon name={icons.arrow_up_to_line}/><span>"Same height"</span>
+  </button>
+}
+
 view IconButton(label: Str, action: Action, children: view(), ...button) {
   <button class="ghost icon" aria-label={label} data-tip={label} on.click={run(action)} ...>
     children()
