@@ -1,12 +1,14 @@
 // The scene as an SVG file, to print or to send to someone.
 import markup
+import ./geometry { Bounds }
 import ./ribbons { ribbon }
 import ./scene { Scene }
 import ./stroke { Stroke }
 import ./svg { point_list, view_box }
 
 pub fn picture(scene: Scene) -> Text {
-  frame = scene.bounds().padded(100)
+  // It always takes in the middle of the ground.
+  frame = scene.bounds().joined(Bounds.around([])).padded(100)
   figures = shapes(scene.figures.keys().flat_map(id => scene.pose(id).all_strokes()))
   ribbons = scene.links.flat_map(link => shapes(ribbon(scene, link)))
   file: Html = """

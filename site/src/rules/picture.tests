@@ -1,4 +1,4 @@
-import ./drawings { balloons }
+import ./drawings { Pen, balloons, moved, scene_of }
 import ./example { example_scene }
 
 test "the picture has every stroke of the poses and the ribbons, in its colors" {
@@ -12,6 +12,11 @@ test "the picture has every stroke of the poses and the ribbons, in its colors" 
     expect file.contains("<polygon points='{points}' fill='{stroke.ink.tint}'/>")
       == stroke.is_filled
   }
+}
+
+test "the picture takes in the middle of the ground" {
+  file = picture(scene_of([moved(Pen {}.person(), 1000, 200)]))
+  expect file.contains(`viewBox="-100 -550 1260 650"`)
 }
 
 test "no figure's tint is painted over a line" (seed: u32) {

@@ -49,9 +49,11 @@ pub type Scene {
 
 pub fn Scene.new() -> Scene { Scene {} }
 
+// The box round the figures. On an empty page, that's the middle of the ground.
 pub fn Scene.bounds(self) -> Bounds {
-  var bounds = Bounds.around([])
-  for _, figure in @figures { bounds = bounds.joined(figure.bounds()) }
+  boxes = @figures.map((_, figure) => figure.bounds())
+  var bounds = boxes.first() else Bounds.around([])
+  for box in boxes { bounds = bounds.joined(box) }
   bounds
 }
 

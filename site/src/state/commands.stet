@@ -10,6 +10,7 @@ import ../rules/stroke { Ink }
 import ./controls { Tool }
 import ./gestures
 import ./sketchbook
+import ./viewport
 
 pub type Action =
   | tool(Tool)
@@ -116,7 +117,7 @@ fn change_drawing(tool: Tool, change: fn()) {
 fn follow_other_tab() {
   sketchbook.reopen()
   controls.choose_figure(none)
-  controls.reframe()
+  viewport.reframe()
 }
 
 // A pull can't be seen while everyone is off their stilts, so undoing one puts them back on.
@@ -126,5 +127,5 @@ fn travel(step: fn()) {
   was_pull = sketchbook.scene != before and sketchbook.scene.lowered(0) == before.lowered(0)
   if was_pull and controls.tool.changes_strokes { controls.choose_tool(:pull) }
   if controls.tool == :link { controls.choose_figure(none) }
-  controls.reframe()
+  viewport.reframe()
 }

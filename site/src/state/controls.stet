@@ -51,7 +51,7 @@ pub fn choose_tool(picked: Tool) {
   @is_starting_figure = false
   @is_parading = false
   viewport.stand(not picked.changes_strokes)
-  reframe()
+  viewport.reframe()
 }
 
 pub fn choose_ink(picked: Ink) {
@@ -70,10 +70,6 @@ pub fn toggle_parade() {
 }
 
 pub fn stop_parade() { @is_parading = false }
-
-pub fn reframe() {
-  viewport.frame(sketchbook.scene.lowered(if @tool.changes_strokes { 0 } else { 100 }).bounds())
-}
 
 pub fn draft_pull(id: Int, pull: Int) {
   @chosen = id
@@ -142,7 +138,7 @@ fn change_picked(change: fn(edit Scene, Pick) -> Pick) {
   sketchbook.draft(scene => { picked = change(edit scene, picked) })
   @pick = picked
   sketchbook.keep_draft()
-  reframe()
+  viewport.reframe()
 }
 
 // The first figure that's picked waits for a second. Those two are then tied together, or untied.
@@ -155,5 +151,5 @@ pub fn pick_for_link(id: Int) {
   })
 
   sketchbook.keep_draft()
-  reframe()
+  viewport.reframe()
 }

@@ -126,7 +126,7 @@ pub fn cancel() {
 }
 
 fn finish() {
-  if @gesture is :pulling(_, _) | :moving(_) { controls.reframe() }
+  if @gesture is :pulling(_, _) | :moving(_) { viewport.reframe() }
   @gesture = :idle
   @trail = []
 }
@@ -136,7 +136,7 @@ pub fn pull_by(id: Int, step: Int) {
   if @gesture != :idle { return }
   controls.draft_pull(id, sketchbook.scene.figures[id].pull + step)
   sketchbook.keep_draft()
-  controls.reframe()
+  viewport.reframe()
 }
 
 // A figure that's held at the top of the stage goes on growing as the camera backs away.

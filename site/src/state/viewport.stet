@@ -12,6 +12,7 @@ const gentle_ms = 260.0
 var easing_ms = brisk_ms
 pub var camera = Camera {}
 var framed = sketchbook.scene.bounds()
+var wanted_middle = 0.0
 
 // This goes from 0, where everyone is as they were drawn, to 1, where they're as they were pulled.
 var standing = 1.0
@@ -20,11 +21,16 @@ var wanted_standing = 1.0
 live percent_standing = (@standing * 100.0).round().to_int_clamped(0, 100)
 pub live shown = sketchbook.scene.lowered(@percent_standing)
 
-live wanted_scale = @camera.scale_to_show(@framed)
-pub live is_moving = @camera.scale != @wanted_scale or @standing != @wanted_standing
+live wanted_scale = @camera.scale_to_show(@framed, @wanted_middle)
 
-pub fn frame(bounds: Bounds) {
-  @framed = bounds
+pub live is_moving = @camera.scale != @wanted_scale
+  or @camera.middle != @wanted_middle
+  or @standing != @wanted_standing
+
+// Frames everyone as they'll be once they're on their stilts, or off them.
+pub fn reframe() {
+  @framed = sketchbook.scene.lowered(if @wanted_standing == 0.0 { 0 } else { 100 }).bounds()
+  @wanted_middle = @camera.middle_to_show(@framed)
   @easing_ms = brisk_ms
 }
 
@@ -40,6 +46,7 @@ pub fn stand(is_on_stilts: Bool) {
 
 pub fn settle() {
   @camera.scale = @wanted_scale
+  @camera.middle = @wanted_middle
   @standing = @wanted_standing
 }
 
@@ -47,9 +54,7 @@ pub fn follow_stage_size() {
   await page.watch_rect("#stage", found => {
     rect = found else return
     @camera = Camera { width: rect.width, height: rect.height }
-
-    // The camera holds still for drawing, so the newest strokes may be outside its frame.
-    @framed = @framed.joined(sketchbook.scene.lowered(0).bounds())
+    reframe()
     settle()
   })
 }
@@ -67,10 +72,11 @@ task glide {
     share = 1.0 - ((last_frame - now) / @easing_ms).exp()
     last_frame = now
     @camera.scale = approach(@camera.scale, @wanted_scale, share)
+    @camera.middle = approach(@camera.middle, @wanted_middle, share, near: 0.5)
     @standing = approach(@standing, @wanted_standing, share)
   }
 }
 
-fn approach(from: F64, to: F64, share: F64) -> F64 {
-  if (to - from).abs() < 0.002 { to } else { from + (to - from) * share }
+fn approach(from: F64, to: F64, share: F64, near: F64 = 0.002) -> F64 {
+  if (to - from).abs() < near { to } else { from + (to - from) * share }
 }

@@ -25,8 +25,9 @@ pub view Scenery(visible: Bounds, is_passing: Bool) {
       <path class="crayon" d="M{x} {-y}q30-34 56 4q26-38 56-4" stroke="#8fa9c9"/>
     }
     <Balloon/>
+    // These run the length of the paper, even as they go by.
     <g class="hills" class.passing={is_passing}>
-      for hill in -6..=9 {
+      for hill in -15..=18 {
         <ellipse
           cx={hill * 1500 + 420}
           cy="40"

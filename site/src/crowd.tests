@@ -1,0 +1,81 @@
+// How the camera frames a crowd.
+import test_tabs { BrowserTab, css, wait }
+import ./helpers { bounds_of, choose, drag, lines_of, open_scene, pull_of }
+import ./rules/drawings { Pen, moved, scene_of }
+
+with test_tabs
+
+// People who stand as their copies would, with the first at x.
+fn open_row(count: Int, x: Int) -> BrowserTab {
+  open_scene(scene_of(List.filled_by(count, i => moved(Pen {}.person(), x + i * 150, 0))))
+}
+
+fn view_box(tab: BrowserTab) -> Text? { tab.attribute(css("#stage"), "viewBox") }
+
+// The pixels to the left and the right of the figures, in a window that's 1280 wide.
+fn margins(tab: BrowserTab) -> (F64, F64) {
+  boxes = tab.bounding_boxes(css(".figure"))
+  [first, .., last] = boxes else panic("there's no row")
+  (first.x, 1280.0 - last.x - last.width)
+}
+
+fn is_centered(tab: BrowserTab) -> Bool {
+  (left, right) = margins(tab)
+  left >= 0.0 and (left - right).abs() < 2.0
+}
+
+fn fills_the_window(tab: BrowserTab) -> Bool {
+  is_centered(tab) and margins(tab).0 * 2.0 <= 1280.0 * 0.15
+}
+
+fn pulls(tab: BrowserTab) -> List<Int> {
+  List.filled_by(30, i => pull_of(tab, "Pull figure {i + 1}"))
+}
+
+test "a row of 30 copies fills the window, goes up in one step, and can be drawn on" {
+  set_time_limit(10m)
+  tab = open_row(1, 0)
+  tab.resize(1280, 800)
+  tab.set_frame_rate(4)
+  choose(tab, "Move")
+  drag(tab, [(0, 240)])
+  for _ in 0..29 { tab.press("c") }
+  wait(2s)
+  expect bounds_of(tab, 30, 8).right == 4410 and fills_the_window(tab)
+
+  choose(tab, "Pull")
+  for _ in 0..2 { tab.press_in("Pull figure 1", "pageup") }
+  choose(tab, "Same height")
+  expect pulls(tab) == List.filled(30, 600) and fills_the_window(tab)
+  choose(tab, "Undo")
+  expect pulls(tab) == [600] + List.filled(29, 0)
+  choose(tab, "Redo")
+  tab.reload()
+  expect pulls(tab) == List.filled(30, 600) and fills_the_window(tab)
+
+  // The pointer goes by the window's pixels here, and not by the stage's view box.
+  choose(tab, "Draw")
+  body = tab.bounding_box(css("[data-figure='30'] > polyline:nth-of-type(5)"))
+  (x, y) = (body.x + body.width / 2.0, body.y + body.height / 2.0)
+  tab.point_at(css(".app"), x - 10.0, y)
+  tab.pointer_down()
+  tab.point_at(css(".app"), x + 10.0, y)
+  tab.pointer_up()
+  expect tab.count(css(".figure")) == 30 and lines_of(tab, 30).size == 10
+  line = tab.bounding_box(css("[data-figure='30'] > polyline:last-of-type"))
+  expect (line.x + line.width / 2.0 - x).hypot(line.y + line.height / 2.0 - y) < 2.0
+}
+
+test "a row that's far from the middle of the paper is centered, and Blank page goes back" {
+  set_time_limit(120s)
+  tab = open_row(20, each(-19_000, 3000))
+  tab.resize(1280, 800)
+  expect fills_the_window(tab)
+  choose(tab, "Blank page")
+  blank = view_box(tab)
+  choose(tab, "Undo")
+  expect fills_the_window(tab)
+  choose(tab, "Redo")
+  tab.reload()
+  expect view_box(tab) == blank
+}
