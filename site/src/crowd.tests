@@ -1,6 +1,6 @@
 // How the camera frames a crowd.
 import test_tabs { BrowserTab, css, wait }
-import ./helpers { bounds_of, choose, drag, lines_of, open_scene, pull_of }
+import ./helpers { bounds_of, choose, drag, lines_of, open_scene, pull_of, start_drag }
 import ./rules/drawings { Pen, moved, scene_of }
 
 with test_tabs
@@ -78,4 +78,52 @@ test "a row that's far from the middle of the paper is centered, and Blank page 
   choose(tab, "Redo")
   tab.reload()
   expect view_box(tab) == blank
+}
+
+test "the camera holds still for drawing, erasing and dragging at the end of a long row" {
+  set_time_limit(120s)
+  tab = open_row(20, 0)
+  tab.set_frame_rate(4)
+  choose(tab, each("Draw", "Erase", "Move"))
+  (before, drawn) = (view_box(tab), lines_of(tab, 20))
+  start_drag(tab, [(2850, 250), (2900, 300), (2940, 400)])
+  wait(1s)
+  expect view_box(tab) == before
+  tab.pointer_up()
+  expect lines_of(tab, 20) != drawn
+  wait(1s)
+
+  // Only a drop is followed by a fresh look at the row.
+  expect (view_box(tab) == before) == not tab.is_visible("Copy")
+}
+
+test "while there's room, the paper stays put between changes, until Pull is chosen" {
+  set_time_limit(120s)
+  tab = open_row(8, 0)
+  tab.resize(1280, 800)
+  before = view_box(tab)
+  choose(tab, "Draw")
+  drag(tab, [(1400, 0), (1400, 200)])
+  for button in ["Erase", "Undo", "Redo", "Move"] {
+    choose(tab, button)
+    expect view_box(tab) == before
+  }
+
+  drag(tab, [(1400, 100), (1600, 100)])
+  tab.press("right")
+  wait(1s)
+  expect view_box(tab) == before and not is_centered(tab)
+  choose(tab, "Pull")
+  expect is_centered(tab)
+}
+
+test "a row is centered as it's copied, before it needs any more room" {
+  set_time_limit(120s)
+  tab = open_row(5, 0)
+  tab.resize(1280, 800)
+  choose(tab, "Move")
+  drag(tab, [(600, 240)])
+  expect not is_centered(tab)
+  choose(tab, "Copy")
+  expect is_centered(tab)
 }

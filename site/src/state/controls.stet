@@ -115,6 +115,7 @@ pub fn nudge_pick(step: Point) {
 
 pub fn copy_pick() {
   change_picked((scene, picked) => copy_picked(edit scene, picked))
+  viewport.center()
 }
 
 pub fn regroup_pick() {

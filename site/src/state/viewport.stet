@@ -29,10 +29,17 @@ pub live is_moving = @camera.scale != @wanted_scale
 
 // Frames everyone as they'll be once they're on their stilts, or off them.
 pub fn reframe() {
-  @framed = sketchbook.scene.lowered(if @wanted_standing == 0.0 { 0 } else { 100 }).bounds()
-  @wanted_middle = @camera.middle_to_show(@framed)
+  is_off_stilts = @wanted_standing == 0.0
+  @framed = sketchbook.scene.lowered(if is_off_stilts { 0 } else { 100 }).bounds()
   @easing_ms = brisk_ms
+
+  // The paper doesn't slide away from someone who's working on it, unless that shows it larger.
+  is_at_work = is_off_stilts and not sketchbook.scene.figures.is_empty()
+  closest = @camera.scale_to_show(@framed, @camera.middle_to_show(@framed))
+  if not is_at_work or closest < @wanted_scale { center() }
 }
+
+pub fn center() { @wanted_middle = @camera.middle_to_show(@framed) }
 
 // The camera only backs away during a pull. Coming closer would move the figure under the pointer.
 pub fn make_room_for(bounds: Bounds) {
