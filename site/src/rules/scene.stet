@@ -5,6 +5,8 @@ import ./grips { are_on_ink, find_grips }
 import ./growth { Pull, plainest }
 import ./stroke { Stroke }
 
+part proofs/scene
+
 // A figure `is_apart` if it was begun as a figure of its own, and so mustn't become part of
 // another. It `is_shelter` if it was begun over several others, as an umbrella is.
 pub data Figure {
@@ -195,8 +197,16 @@ pub fn Scene.troupe(self, id: Int) -> List<Int> {
   claim @links.any(link => link.holds(id)) or result == [id]
   claim every member in result { @figures.get(member)?.pull == @figures.get(id)?.pull }
 
+  claim terminates
+  claim never panics
+
   var members: List<Int> = [id]
   loop {
+    invariant members.size <= 1 + @figures.keys().count(it => members.has(it))
+    decreases @links.count(
+      it => not (members.has(it.first.figure) and members.has(it.second.figure))
+    )
+
     link = @links.first_where(it => members.has(it.first.figure) != members.has(it.second.figure))
       else return members
     members.push(
@@ -310,12 +320,19 @@ pub fn Scene.pose(self, id: Int) -> Pose {
     every point: Point { drawn.raises(result, point, pull) }
   }
 
+  // And so is any other that has nothing to stretch below its grips.
+  claim if @rises_whole(id) {
+    every point: Point { drawn.raises(result, point, pull) }
+  }
+
   figure = @figures[id]
   figure.doodle.pose(@ceiling(id), figure.pull)
 }
 
 // Whether a pull raises all of a figure, and stretches none of it.
 pub fn Scene.is_lifted_whole(self, id: Int) -> Bool {
+  claim result == @rises_whole(id)
+
   @ceiling(id) <= @figures[id].doodle.bounds.bottom
 }
 
@@ -326,6 +343,7 @@ fn Scene.ceiling(self, id: Int) -> Int {
   claim result <= @figures[id].doodle.bounds.top
   claim @links.any(link => link.holds(id)) or result == @figures[id].doodle.bounds.top
   claim if @is_detail_beside_legs(id) { result <= @figures[id].doodle.bounds.bottom }
+  claim (result <= @figures[id].doodle.bounds.bottom) == @rises_whole(id)
 
   doodle = @figures[id].doodle
   is_carried = plainest(doodle.slices.kinds) == :detail
@@ -336,6 +354,7 @@ fn Scene.ceiling(self, id: Int) -> Int {
 // Slivers alone don't count, or two figures could each wait to be carried by the other.
 fn Scene.has_more_than_detail_to_stretch(self, id: Int) -> Bool {
   claim if @stands_on_legs(id) { result }
+  claim result == @can_carry(id)
 
   slices = @figures[id].doodle.slices
   plainest(slices.kinds) != :detail
@@ -349,6 +368,12 @@ fn Scene.own_ceiling(self, id: Int) -> Int {
   claim @has_no_grip_below(id, result)
   claim result <= @figures[id].doodle.bounds.top
   claim @links.any(link => link.holds(id)) or result == @figures[id].doodle.bounds.top
+  claim result
+    == if @stands(id) {
+      @lowest_grip(id)
+    } else {
+      min(@lowest_grip(id), @figures[id].doodle.bounds.bottom)
+    }
 
   bounds = @figures[id].doodle.bounds
   grip = @lowest_grip(id)
@@ -379,9 +404,28 @@ spec fn Scene.is_detail_beside_legs(self, id: Int) -> Bool {
     and any friend in @troupe(id) { @stands_on_legs(friend) }
 }
 
+// Whether it's held up or held by its very bottom, or is all detail and has a friend to carry it.
+pub spec fn Scene.rises_whole(self, id: Int) -> Bool {
+  @figures.get(id) is some(figure)
+    and (not @stands(id)
+      or @lowest_grip(id) <= figure.doodle.bounds.bottom
+      or (figure.is_all_detail() and any friend in @troupe(id) { @can_carry(friend) }))
+}
+
+spec fn Scene.can_carry(self, id: Int) -> Bool {
+  @figures.get(id) is some(figure)
+    and not figure.is_all_detail()
+    and @stands(id)
+    and any i, kind in figure.doodle.slices.kinds {
+      kind != :detail and figure.doodle.bounds.bottom + i < @lowest_grip(id)
+    }
+}
+
 // This is the figure's top if it holds nothing.
 fn Scene.lowest_grip(self, id: Int) -> Int {
+  require @figures.has(id)
   claim @has_no_grip_below(id, result)
+  claim result <= @figures[id].doodle.bounds.top
   claim result == @figures[id].doodle.bounds.top or any link in @links {
     any grip in [link.first, link.second] { grip.figure == id and grip.at.y == result }
   }
