@@ -30,6 +30,7 @@ spec fn is_on_the_way(now: Scene, was: Scene, highest: Int) -> Bool {
   }
 }
 
+// Whether a troupe may rise doesn't depend on any pull, or on which member is asked.
 proof fn members_spare_alike(now: Scene, member: Int, was: Scene, id: Int) {
   require now.has_drawings_of(was) and now.links == was.links
   require was.figures.has(id) and was.troupe(id).has(member)
@@ -54,13 +55,12 @@ proof fn due_means_below_the_highest(scene: Scene, id: Int, highest: Int) {
       and spares_detail(scene, scene.troupe(id)))
 }
 
+// Whoever is in a troupe that's still due was due from the start, since no top was higher then.
 proof fn member_was_due(now: Scene, was: Scene, id: Int, member: Int, highest: Int) {
   require has_only_risen(now, was, highest) and is_due(now, id) and now.troupe(id).has(member)
   claim is_due(was, member)
 
   members_spare_alike(was, member, now, id)
-  due_means_below_the_highest(now, id, highest)
-  due_means_below_the_highest(was, member, highest)
   prove every anyone: Int { top_of(was, anyone) <= top_of(now, anyone) }
   prove is_below(now, now.troupe(id), highest)
   prove is_below(was, now.troupe(id), highest)
