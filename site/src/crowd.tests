@@ -1,6 +1,6 @@
 // How the camera frames a crowd.
 import test_tabs { BrowserTab, css, wait }
-import ./helpers { bounds_of, choose, drag, lines_of, open_scene, pull_of, start_drag }
+import ./helpers { as_written, bounds_of, choose, drag, lines_of, open_scene, pull_of, start_drag }
 import ./rules/drawings { Pen, moved, scene_of }
 
 with test_tabs
@@ -52,6 +52,8 @@ test "a row of 30 copies fills the window, goes up in one step, and can be drawn
   choose(tab, "Redo")
   tab.reload()
   expect pulls(tab) == List.filled(30, 600) and fills_the_window(tab)
+  tab.press_in("Pull figure 30", "home")
+  expect lines_of(tab, 30) == as_written(moved(Pen {}.person(), 4350, 0))
 
   // The pointer goes by the window's pixels here, and not by the stage's view box.
   choose(tab, "Draw")
