@@ -77,3 +77,89 @@ Each of these was seen. They may be deliberate, or within a gap that README.md n
 In a scratch copy, `stet prove` still passed with the box round a pick 50 too large, with Copy counting
 figures in place of strokes, and with an eraser 100 times as wide. The claims also take the page's word
 for what a mark is and where a grip is, which is how both bugs pass them. README.md now says these things.
+
+## 2027-01-08, a second look, of 78bd597
+
+The code is the same as in the review above, and so are the points, Person A and Big. All three bugs were
+drawn and tapped with the mouse on the built page, in Chromium at 1280 by 800. They're numbered on from
+that review's two, which are still open.
+
+### Bug 3. A roof, a hat or a pair of arms is left out of its figure if another figure is below it
+
+**Input.** Person A. Then New figure, and a house round it: walls that are a box from (-200, 0) to
+(200, 330), a door that's a box from (100, 0) to (170, 150), and a roof (-220, 330) (0, 480) (220, 330)
+(-220, 330). Drag the left wall up by 600.
+
+**Right answer.** The roof is part of the house, and ends up from 930 to 1080, as it does without A. It
+lies right along the top of the walls, and is 80 from A. README.md says that "a stroke joins a figure
+that it's inside or within 17 cm of", and gives no exception. Help says that "a line joins the figure
+that it touches".
+
+**What it did.** The roof is a third figure. The walls go up through it to 930, and it stays at 330.
+
+**The same with arms.** A at 150. Then New figure, and a grown-up: Big's face and body, legs from
+(0, 180) to (-70, 0) and to (70, 0), and arms in one stroke, (-170, 320) (170, 320). The arms cross the
+body, but are a figure of their own. Pulled by 600, the body is from 462 to 980, and the arms stay at 320,
+across the legs. They do join if A is drawn last, or at 190.
+
+**And with a hat.** A table, (-120, 150) (120, 150), with legs down to 0 at x = -100 and 100. Then New
+figure, A drawn 150 up, and a hat (-35, 395) (35, 395) (0, 460) (-35, 395). The hat overlaps A's head,
+but is a figure of its own. It joins A if the table is drawn last.
+
+### Bug 4. Two columns of buttons or stripes don't multiply, or their copies cross over
+
+**Input.** Big's face, a coat that's a box from (-80, 100) to (80, 380), and legs from 100 down to 0 at
+x = -25 and 25. Its buttons are circles of radius 10, at x = -22 and heights 150, 220 and 290, and at
+x = 22 and heights 150, 220 and 286. Pull it by 600, with Page Up twice.
+
+**Right answer.** Both columns gain buttons, straight above one another. Each is three like marks, evenly
+spaced on one part, and within all the limits under "What repeats". With the last button at 290, about
+two pixels higher, there are 16. There are 17 with the columns at -35 and 35, and the right one alone
+gives nine.
+
+**What it did.** It gains none, and the six are spread thinly up the coat. With each height out by up to
+4 at random, 17 of 30 such coats gained none. With the columns at -35 and 35, all 30 gained some.
+
+**Crossing over.** Put the columns at -20 and 20, with the right one at heights 154, 216 and 286. The
+copies now run from each column to the other, in an X. Two lie on top of each other, at (0, 497) and
+(0, 501), where no button was drawn. Stripes on two legs that are 40 apart can do the same, and their
+copies hang between the legs.
+
+### Bug 5. With Link or Pull, a press right on one figure's line takes its neighbor
+
+**Input.** This is the scene of the Move ticket's first case. A at -60, A at 60, and an umbrella: a closed
+half oval with its rim from (-180, 330) to (180, 330) and its top at 410, and a pole (0, 330) (0, 110).
+Choose Link. Tap the right person's body at (60, 140), and then the pole at (0, 200).
+
+**Right answer.** That person is tied to the umbrella. README.md says to link two figures "by tapping
+each". The tap is on the pole's ink, and over 30 from any other line. With Move, the same tap picks the
+umbrella.
+
+**What it did.** It tied the two people to each other, and left the umbrella loose. Of 16 taps along the
+pole from 110 to 260, 14 took the left person. With Pull, a drag from (0, 200) stretches the left person,
+and the umbrella stays.
+
+**On a first visit.** Choose Link, tap the child on the left, and tap the umbrella's pole between the two
+bows, at (-435, 500). That should untie the child from the umbrella. It ties the child to the girl.
+
+**In a row,** of A at 0, 150 and 300, as Copy spaces them, a drag on the second one's left hand at
+(92, 121) pulls the first.
+
+### For the owner to decide
+
+- **A small square head stretches if its figure holds something tall.** README.md names this limit only
+  for a big head. A robot's head is a box from (-50, 250) to (50, 350), with eyes and a mouth, on a stick
+  body. Pulled by 600, it stays 100 tall. Give the robot a balloon whose top is at 550, and it's 151.
+- **Stripes slide off a neck that bends.** Its sides are (-40, 0) (-40, 200) (40, 400) (0, 600) and the
+  same 80 to the right, with stripes from side to side at 60 and at every 80 above. Pulled by 600, five of
+  the 15 are from 10 to 17 out sideways, so they stick out of one side and miss the other.
+
+### Tried, with nothing wrong
+
+- About 25 other doodles, such as animals, a tree, towers with windows, a fence and a leaning ladder.
+- 128 big, low, round heads that were lumpy, left open, overshot or gone round twice. All kept their shape.
+- The keys after the focused button is disabled or gone, and moving one figure past another by keyboard.
+- A second finger during a stroke, and a touch that's called off.
+- The saved picture of the leveled example, whose figures match the stage point for point.
+- A save in the older format, which opens. One that's cut short shows the example, and is set aside.
+- A row of 30 in a window 390 wide, under a megabyte of scribbles. No step took a second.
