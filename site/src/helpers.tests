@@ -104,3 +104,21 @@ pub fn draw_robot(tab: BrowserTab, x: Int) {
   drag(tab, [(x, 320), (x - 50, 330), (x - 50, 360), (x + 50, 360), (x + 50, 330), (x, 320)])
   for y in [80, 160, 240] { drag(tab, [(x - 60, y), (x + 60, y)]) }
 }
+
+// The lowest and highest ink of a figure, as it's shown.
+pub fn span_of(tab: BrowserTab, figure: Int) -> (Int, Int) {
+  bounds = Bounds.around(lines_of(tab, figure).flatten())
+  (bounds.bottom, bounds.top)
+}
+
+// A reload shows the same figures, and Home on every knob brings back what was `drawn`.
+pub fn expect_to_reload_and_go_home(tab: BrowserTab, drawn: [List<Stroke>]) {
+  before = List.filled_by(drawn.size, i => lines_of(tab, i + 1))
+  tab.reload()
+  expect List.filled_by(drawn.size, i => lines_of(tab, i + 1)) == before
+  for knob in 1..=tab.count(css(".knob")) {
+    tab.press_in(css(":nth-child({knob} of .knob)"), "home")
+  }
+
+  for i, strokes in drawn { expect lines_of(tab, i + 1) == as_written(strokes) }
+}

@@ -1,10 +1,9 @@
 // The Same height button, and its key.
 import test_tabs { BrowserTab, css, open_blank_tab, open_tab, wait }
 import ./helpers {
-  as_written, choose, draw_figure, lines_of, open_scene, pull_of, raised, start_drag,
+  as_written, choose, draw_figure, lines_of, open_scene, pull_of, raised, span_of, start_drag,
 }
 import ./rules/drawings { Pen, moved, scene_of }
-import ./rules/geometry { Bounds }
 import ./rules/stroke { Stroke }
 
 with test_tabs
@@ -25,11 +24,6 @@ fn pull_up(tab: BrowserTab, figure: Int, pull: Int) {
   for _ in 0..pull / 300 { tab.press_in("Pull figure {figure}", "pageup") }
 }
 
-fn bottom_and_top(tab: BrowserTab, figure: Int) -> (Int, Int) {
-  bounds = Bounds.around(lines_of(tab, figure).flat_map(points => points))
-  (bounds.bottom, bounds.top)
-}
-
 fn expect_to_reload_and_restore(tab: BrowserTab, figures: [List<Stroke>]) {
   before = (pulls(tab), List.filled_by(figures.size, i => lines_of(tab, i + 1)))
   tab.reload()
@@ -46,7 +40,7 @@ test "a shirt and a ladder come up to a pulled person, in one step" {
   pull_up(tab, 1, 600)
   tab.click("Same height")
   expect pulls(tab) == [600, 600, 690] and tab.is_disabled("Same height")
-  for id in 1..=3 { expect bottom_and_top(tab, id) == (0, 850) }
+  for id in 1..=3 { expect span_of(tab, id) == (0, 850) }
   for id in 1..=2 {
     expect lines_of(tab, id)[..4] == as_written(trio[id - 1][..4]).map(it => raised(it, 600))
   }
@@ -77,7 +71,7 @@ test "a figure that can't get there stops at 8 m" {
   tab = open_figures([person, big])
   tab.press_in("Pull figure 2", "end")
   tab.click("Same height")
-  expect [1, 2].map(id => bottom_and_top(tab, id)) == [(0, 2650), (0, 2900)]
+  expect [1, 2].map(id => span_of(tab, id)) == [(0, 2650), (0, 2900)]
   expect pulls(tab) == [2400, 2400] and tab.is_disabled("Same height")
   expect_to_reload_and_restore(tab, [person, big])
 }
@@ -88,7 +82,7 @@ test "someone who's drawn in the air keeps their feet there" {
   tab = open_figures(figures)
   pull_up(tab, 2, 600)
   tab.click("Same height")
-  expect pulls(tab) == [500, 600] and bottom_and_top(tab, 1) == (100, 850)
+  expect pulls(tab) == [500, 600] and span_of(tab, 1) == (100, 850)
   expect_to_reload_and_restore(tab, figures)
 }
 
@@ -124,7 +118,7 @@ test "the button only shows with Pull, and H chooses Pull if there's anything to
   expect tab.texts(css("footer [aria-pressed=true]")) == ["Pull"]
 
   // The pointer only finds a point to within a unit or two.
-  tops = [1, 2].map(id => bottom_and_top(tab, id).1)
+  tops = [1, 2].map(id => span_of(tab, id).1)
   expect tops[0] == tops[1] and 246 <= pulls(tab)[0] <= 254 and pulls(tab)[1] == 0
 }
 
