@@ -1,0 +1,63 @@
+// Which figure a press means, in a crowd whose lines run close together.
+import random { Rng }
+import ./drawings { by_hand, moved }
+import ./geometry { Point }
+import ./scene { Scene }
+import ./sessions { some_drawing }
+import ./sketching { figure_at }
+import ./stroke { Stroke }
+
+fn huddle(edit rng: Rng) -> Scene {
+  var scene = Scene()
+  for _ in 0..rng.between(2, 4) {
+    drawing = moved(some_drawing(edit rng), rng.between(-120, 120), rng.below(100))
+    id = scene.add(drawing.map(stroke => by_hand(stroke, 2, edit rng)))
+    if rng.chance(0.6) { scene.set_pull(id, rng.below(900)) }
+  }
+
+  if rng.chance(0.3) { scene.link(1, 2) }
+  scene
+}
+
+fn distance_to_segment(point: Point, from: Point, to: Point) -> F64 {
+  (x, y) = (F64(point.x - from.x), F64(point.y - from.y))
+  (across, up) = (F64(to.x - from.x), F64(to.y - from.y))
+  along = ((x * across + y * up) / max(across * across + up * up, 1.0)).clamp(0.0, 1.0)
+  (x - across * along).hypot(y - up * along)
+}
+
+fn distance_to_lines(point: Point, strokes: [Stroke]) -> F64 {
+  var nearest = 1e9
+  for stroke in strokes {
+    for i, to in stroke.points {
+      nearest = min(nearest, distance_to_segment(point, stroke.points[max(0, i - 1)], to))
+    }
+  }
+
+  nearest
+}
+
+// Points are whole numbers, so the page may be out by one or two in each distance.
+test "a press takes the nearest line as it's shown, or else the narrowest figure round it" (
+  seed: u32,
+) {
+  var rng = random.new(seed)
+  scene = huddle(edit rng)
+  ids = scene.figures.keys()
+  shown = ids.map(id => scene.pose(id).all_strokes())
+  strokes = shown.flatten()
+  for miss in [0, 0, 0, 10, 10, 40, 40, 120] {
+    points = strokes[rng.below(strokes.size)].points
+    i = rng.below(points.size)
+    aim = points[max(0, i - 1)].toward(points[i], rng.below(10), 10)
+    press = Point(aim.x + rng.between(-miss, miss), aim.y + rng.between(-miss, miss))
+    gaps = shown.map(lines => distance_to_lines(press, lines))
+    nearest = gaps.min() else panic("there's nobody")
+    if nearest <= 38.0 {
+      expect figure_at(scene, press) is some(id) and gaps[id - 1] <= nearest + 3.0
+    } else if nearest > 43.0 {
+      around = ids.filter(id => scene.figures[id].bounds().padded(40).has(press))
+      expect figure_at(scene, press) == around.min_by(id => scene.figures[id].bounds().width())
+    }
+  }
+}
