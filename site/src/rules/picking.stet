@@ -1,10 +1,7 @@
 // Which strokes a press or a loop picks, for Move to work on.
 import ./geometry { Bounds, Point }
 import ./scene { Scene }
-import ./stroke { Stroke }
-
-// A press this close to the middle of a line is on its ink.
-const ink_reach = 6
+import ./stroke { Stroke, ink_reach }
 
 // Each place is a figure's id, and a position among its strokes. So a pick is only good for the
 // scene that it was made in, and for that scene with the pick moved.
@@ -117,7 +114,7 @@ fn Pick.stroke_at(self, scene: Scene, point: Point, reach: Int) -> (Int, Int)? {
   for id, _ in scene.figures {
     for position, stroke in scene.pose(id).all_strokes() {
       if not stroke.bounds().padded(reach).has(point) { continue }
-      gap = all_along(stroke).map(own => own.distance(point)).min() else continue
+      gap = stroke.distance_to(point) else continue
       if gap <= reach { near.push(((id, position), gap)) }
       if stroke.is_filled and winds_round(sides_of(stroke.points), point) {
         top_tint = (id, position)
@@ -142,25 +139,14 @@ pub fn Pick.looped(scene: Scene, corners: [Point]) -> Pick {
   pick
 }
 
+// A narrow part of a loop could slip between a stroke's own points.
 fn is_inside(stroke: Stroke, sides: [Side]) -> Bool {
   area = stroke.bounds()
   level = sides.filter(side => {
     min(side.from.y, side.to.y) <= area.top and max(side.from.y, side.to.y) >= area.bottom
   })
 
-  not stroke.points.is_empty() and all_along(stroke).all(point => winds_round(level, point))
-}
-
-// A stroke's points and all that's between them, since a narrow part of a loop could slip through.
-fn all_along(stroke: Stroke) -> List<Point> {
-  var points = stroke.points.first_items(1).list()
-  for i in 1..stroke.points.size {
-    (from, to) = (stroke.points[i - 1], stroke.points[i])
-    steps = from.distance(to)
-    for step in 1..=steps { points.push(from.toward(to, step, steps)) }
-  }
-
-  points
+  not stroke.points.is_empty() and stroke.all_along().all(point => winds_round(level, point))
 }
 
 type Side { from: Point, to: Point }

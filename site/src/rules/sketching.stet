@@ -262,15 +262,24 @@ spec fn is_rubbed(stroke: Stroke, path: [Point]) -> Bool {
   }
 }
 
-// The figure that a press at this point means: the narrowest that has ink there, or else the
-// narrowest that's around it.
+// The figure that a press at this point means: the one whose line is nearest, or else the narrowest
+// that's around it.
 pub fn figure_at(scene: Scene, point: Point) -> Int? {
-  around =
-    scene.figures.keys().filter(id => scene.figures[id].bounds().padded(grabbing_reach).has(point))
-  around.min_by(id => {
-    has_ink = scene.pose(id)
-      .all_strokes()
-      .any(stroke => stroke.respaced().passes_near(point, grabbing_reach))
-    (not has_ink, scene.figures[id].doodle.bounds.width())
-  })
+  figure_with_line_near(scene, point, grabbing_reach)
+    else scene.figures.keys()
+      .filter(id => scene.figures[id].bounds().padded(grabbing_reach).has(point))
+      .min_by(id => scene.figures[id].bounds().width())
+}
+
+// Of the lines that are shown within `reach`, whose is the nearest. A tie goes to the narrowest.
+pub fn figure_with_line_near(scene: Scene, point: Point, reach: Int) -> Int? {
+  var near = List<(Int, Int)>()
+  for id, _ in scene.figures {
+    for stroke in scene.pose(id).all_strokes() {
+      if not stroke.bounds().padded(reach).has(point) { continue }
+      if stroke.distance_to(point) is some(gap) and gap <= reach { near.push((id, gap)) }
+    }
+  }
+
+  near.min_by(((id, gap)) => (gap, scene.figures[id].bounds().width()))?.0
 }

@@ -5,6 +5,9 @@ import ./geometry { Bounds, Point }
 // A stroke's points are kept about this far apart, so that it can bend at any height.
 pub const point_spacing = 8
 
+// A press this close to the middle of a line is on its ink.
+pub const ink_reach = 6
+
 // `tint` colors in a closed shape.
 pub table Ink | label: Str | color: Literal | tint: Literal {
   black       | "Black"    | "#33304a"      | "#fffaf0"
@@ -63,6 +66,22 @@ pub fn Stroke.bounds(self) -> Bounds { Bounds.around(@points) }
 
 // The same line, with points all along the parts that a pull has stretched.
 pub fn Stroke.respaced(self) -> Stroke { Stroke.through(@ink, @points) }
+
+// Its points and all that's between them.
+pub fn Stroke.all_along(self) -> List<Point> {
+  var points = @points.first_items(1).list()
+  for i in 1..@points.size {
+    (from, to) = (@points[i - 1], @points[i])
+    steps = from.distance(to)
+    for step in 1..=steps { points.push(from.toward(to, step, steps)) }
+  }
+
+  points
+}
+
+pub fn Stroke.distance_to(self, point: Point) -> Int? {
+  @all_along().map(own => own.distance(point)).min()
+}
 
 pub fn Stroke.passes_near(self, point: Point, reach: Int) -> Bool {
   @points.any(own => own.squared_distance(point) <= reach * reach)

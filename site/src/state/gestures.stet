@@ -2,14 +2,15 @@
 import ../rules/geometry { Point }
 import ../rules/handles { Handle, figure_handles, troupe_handles }
 import ../rules/picking { Pick }
-import ../rules/sketching { erase, figure_at }
-import ../rules/stroke { Stroke, extend_line, follow_pointer }
+import ../rules/sketching { erase, figure_at, figure_with_line_near }
+import ../rules/stroke { Stroke, extend_line, follow_pointer, ink_reach }
 import ./controls
 import ./sketchbook
 import ./viewport
 
-// These four are in pixels.
+// These five are in pixels.
 pub const knob_height = 42.0
+pub const knob_radius = 20.0
 const knob_reach = 28.0
 const line_reach = 12.0
 const snap_distance = 6.0
@@ -181,10 +182,13 @@ fn drag_from(from: Point) {
 
 fn pointed_at() -> Point { viewport.camera.point_at(@pointer.x, @pointer.y) }
 
+// A knob hides the lines behind it. A press may just miss it too, unless that lands on a line.
 fn pressed_figure(point: Point) -> Int? {
   nearest = try @handles.min_by(handle => pixels_to_knob(handle, point).to_int_clamped())
-  if pixels_to_knob(nearest, point) <= knob_reach { return nearest.figure }
-  figure_at(viewport.shown, point)
+  pixels = pixels_to_knob(nearest, point)
+  if pixels <= knob_radius { return nearest.figure }
+  if pixels > knob_reach { return figure_at(viewport.shown, point) }
+  figure_with_line_near(viewport.shown, point, ink_reach) else nearest.figure
 }
 
 fn pixels_to_knob(handle: Handle, point: Point) -> F64 {

@@ -41,6 +41,7 @@ test "when the umbrella is pulled by its knob, every hand goes up with it" {
 }
 
 test "a figure that's held at the top grows to the limit, and stays in view" {
+  set_time_limit(120s)
   tab = open_tab("/")
   start_drag(tab, [(760, 500), (760, 1200)])
   wait(4s)

@@ -3,7 +3,7 @@ import ../rules/growth { max_pull }
 import ../rules/handles { Handle }
 import ../state/commands { run }
 import ../state/controls
-import ../state/gestures { knob_height }
+import ../state/gestures { knob_height, knob_radius }
 import ../state/sketchbook
 import ../state/viewport
 
@@ -79,7 +79,7 @@ pub view PickKnob(handle: Handle) {
 view Knob(handle: Handle, symbol: Str) {
   <g transform="translate({handle.at.x} {-handle.at.y}) scale({viewport.camera.scale})">
     <path class="string" d="M0 -6V{-knob_height}"/>
-    <circle cy={-knob_height} r="20"/>
+    <circle cy={-knob_height} r={knob_radius}/>
     <path class="symbol" transform="translate(0 {-knob_height})" d={symbol}/>
   </g>
 }
