@@ -1,6 +1,6 @@
 // Whoever stands on the ground stays on it when linked, and goes up on stilts.
 import random { Rng }
-import ./drawings { Pen, by_hand, posed }
+import ./drawings { Pen, by_hand, moved, posed, scene_of }
 import ./geometry { Bounds, Point }
 import ./growth { Pull }
 import ./random_people { random_person }
@@ -219,4 +219,24 @@ test "legs that are only a sliver beside a long neck stretch, if they're all tha
   shown = scene.pose(ids[0]).strokes
   expect lowest(shown) == 0 and shown[1..] == bird[1..].map(stroke => stroke.moved(0, 600))
   expect posed(bird, 600).strokes[..2] == bird[..2]
+}
+
+test "someone in a round skirt stays on the ground, though a ball is nearest to the skirt" {
+  pen = Pen {}
+  dancer = moved(pen.face(), 0, 60)
+    + [pen.ring(0, 60, 60), pen.line([(0, 250), (0, 120)]), pen.line([(-40, 220), (40, 220)])]
+  ball = pen.ring(150, 40, 40)
+  var scene = scene_of([dancer, [ball]])
+  scene.link(1, 2)
+  scene.set_pull(1, 600)
+  expect scene.pose(1).strokes[..5] == moved(dancer[..4], 0, 600) + [dancer[4]]
+  expect scene.pose(2).strokes == [ball.moved(0, 600)]
+}
+
+test "someone who's drawn over 20 cm up beside a ball is taken to be held up" {
+  (feet, shown) = each((60, 60), (61, 661), (100, 700))
+  var scene = scene_of([moved(Pen {}.person(), 0, feet), [Pen {}.ring(150, -10, 40)]])
+  scene.link(1, 2)
+  scene.set_pull(1, 600)
+  expect lowest(scene.pose(1).strokes) == shown
 }

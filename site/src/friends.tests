@@ -1,0 +1,55 @@
+// People who are linked to lower friends, read back from the page.
+import test_tabs { BrowserTab, css }
+import ./helpers { as_written, choose, expect_to_reload_and_go_home, lines_of, open_scene, span_of }
+import ./rules/drawings { Pen, moved, scene_of }
+import ./rules/stroke { Stroke }
+
+with test_tabs
+
+const pen = Pen {}
+
+// Links the two figures that are farthest to the right.
+fn open_linked(figures: [List<Stroke>]) -> BrowserTab {
+  tab = open_scene(scene_of(figures))
+  choose(tab, "Link")
+  for knob in [figures.size - 1, figures.size] { tab.press_in("Link figure {knob}", "enter") }
+  choose(tab, "Pull")
+  tab
+}
+
+fn pull_by_600(tab: BrowserTab) {
+  for _ in 0..2 { tab.press_in(css(".knob"), "pageup") }
+}
+
+test "a person who's linked to a ball on the grass grows, and lifts it whole" {
+  set_time_limit(120s)
+  (feet, x) = each((0, 150), (0, 90), (60, 150))
+  figures: List<List<Stroke>> = [moved(pen.person(), 0, feet), [pen.ring(x, -10, 40)]]
+  tab = open_linked(figures)
+  pull_by_600(tab)
+  expect span_of(tab, 1) == (feet, feet + 850)
+  expect lines_of(tab, 1)[..4] == as_written(moved(pen.face(), 0, feet + 600))
+  expect lines_of(tab, 2) == as_written(moved(figures[1], 0, 600))
+  expect_to_reload_and_go_home(tab, figures)
+}
+
+test "Same height brings up a person and the ball on the grass" {
+  set_time_limit(120s)
+  big = moved(Pen { percent: 200 }.person(), -400, 0)
+  figures: List<List<Stroke>> = [pen.person(), [pen.ring(150, -10, 40)], big]
+  tab = open_linked(figures)
+  expect not tab.is_disabled("Same height")
+  tab.click("Same height")
+  expect span_of(tab, 1) == (0, 500)
+  expect lines_of(tab, 2) == as_written(moved(figures[1], 0, 250))
+  expect_to_reload_and_go_home(tab, figures)
+}
+
+test "a person stays on the ground beside a friend who's drawn lower" {
+  set_time_limit(120s)
+  figures: List<List<Stroke>> = [moved(pen.person(), -100, 0), moved(pen.person(), 100, -70)]
+  tab = open_linked(figures)
+  pull_by_600(tab)
+  expect [1, 2].map(id => span_of(tab, id)) == [(0, 850), (-70, 780)]
+  expect_to_reload_and_go_home(tab, figures)
+}
