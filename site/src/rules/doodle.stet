@@ -210,6 +210,12 @@ pub spec fn Doodle.has_free_slice(self, busiest: Kind, ceiling: Int) -> Bool {
   }
 }
 
+// Whether it has more than detail below its top quarter, as a person has and an apple hasn't.
+pub spec fn Doodle.has_body(self) -> Bool {
+  plainest(@slices.kinds) != :detail
+    and @has_free_slice(:sliver, @bounds.top - (@bounds.top - @bounds.bottom) / 4)
+}
+
 spec fn Doodle.has_mark_across(self, low: Int, high: Int) -> Bool {
   any pattern in @patterns {
     any mark in pattern.marks { mark.bounds.bottom < low and mark.bounds.top >= high }

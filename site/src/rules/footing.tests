@@ -3,7 +3,7 @@ import random { Rng }
 import ./drawings { Pen, by_hand, moved, posed, scene_of }
 import ./geometry { Bounds, Point }
 import ./growth { Pull }
-import ./random_people { random_person }
+import ./random_people { Person, random_person }
 import ./ribbons { ribbon }
 import ./scene { Link, Scene }
 import ./sessions { expect_to_reload }
@@ -239,4 +239,33 @@ test "someone who's drawn over 20 cm up beside a ball is taken to be held up" {
   scene.link(1, 2)
   scene.set_pull(1, 600)
   expect lowest(scene.pose(1).strokes) == shown
+}
+
+// The claim in Scene.pose takes the page's word for what's detail. These are real people.
+test "people on the ground keep their feet and faces, however high or low their friends are" (
+  pull: Pull,
+  seed: u32,
+) {
+  var rng = random.new(seed), scene = Scene(), people = List<(Int, Person)>()
+  for _ in 0..rng.between(2, 4) {
+    pen = Pen { percent: rng.between(80, 200) }
+    x = rng.between(-400, 400)
+    if people.is_empty() or rng.chance(0.4) {
+      person = random_person(pen, edit rng)
+      feet = if rng.chance(0.3) { 60 } else { rng.between(-200, 60) }
+      people.push((scene.add(moved(person.strokes(), x, feet - lowest(person.strokes()))), person))
+    } else {
+      thing: List<Stroke> = if rng.chance(0.5) { [pen.ring(0, 40, 40)] } else { pen.umbrella() }
+      scene.add(moved(thing, x, rng.between(-400, 300)))
+    }
+  }
+
+  for id in 2..=scene.figures.size { scene.link(id, rng.between(1, id - 1)) }
+  scene.set_pull(1, pull)
+  for (id, person) in people {
+    (drawn, shown) = (scene.figures[id].doodle.strokes, scene.pose(id).strokes)
+    expect lowest(shown) == lowest(drawn)
+    lift = shown[0].bounds().top - drawn[0].bounds().top
+    expect shown[..person.face.size] == moved(drawn[..person.face.size], 0, lift)
+  }
 }

@@ -315,6 +315,11 @@ pub fn Scene.pose(self, id: Int) -> Pose {
     result.growth.lift(drawn.bounds.bottom) == 0
   }
 
+  // One that's drawn within 20 cm of the ground stays on it, wherever its friends and grips are.
+  claim if drawn.bounds.bottom <= 60 and drawn.has_body() {
+    result.growth.lift(drawn.bounds.bottom) == 0
+  }
+
   // One that's all detail is lifted whole by any such friend.
   claim if @is_detail_beside_legs(id) {
     every point: Point { drawn.raises(result, point, pull) }
