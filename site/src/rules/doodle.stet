@@ -10,6 +10,9 @@ import ./stroke { Stroke }
 
 part proofs/doodle
 
+// Feet that are drawn this high were still meant to be on the ground.
+const ground_reach = 60
+
 pub type Doodle {
   pub readonly strokes: List<Stroke>,
   pub readonly bounds: Bounds,
@@ -199,6 +202,23 @@ pub spec fn has_ink_at(strokes: [Stroke], point: Point) -> Bool {
 // Only a save that's been tampered with has a figure without any.
 pub spec fn Doodle.has_ink(self) -> Bool {
   any stroke in @strokes { not stroke.points.is_empty() }
+}
+
+pub fn Doodle.is_on_ground(self) -> Bool {
+  claim result == (@bounds.bottom <= 60)
+
+  @bounds.bottom <= ground_reach
+}
+
+// The lowest ceiling that leaves it more than detail to stretch.
+pub fn Doodle.footing(self) -> Int? {
+  claim every ceiling: Int {
+    @has_free_slice(:sliver, ceiling) == (result is some(height) and ceiling >= height)
+  }
+
+  lowest = @slices.bottom + (try @slices.kinds.find_where(kind => kind != :detail))
+  marks = @patterns.flat_map(pattern => pattern.marks).filter(mark => mark.bounds.bottom < lowest)
+  max(lowest, marks.map(mark => mark.bounds.top).max() else lowest) + 1
 }
 
 // Whether there's a slice below `ceiling` that's no busier than this, and that no mark ties to what

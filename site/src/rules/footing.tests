@@ -269,3 +269,11 @@ test "people on the ground keep their feet and faces, however high or low their 
     expect shown[..person.face.size] == moved(drawn[..person.face.size], 0, lift)
   }
 }
+
+test "an apple on the ground is lifted whole, and doesn't stand on its stalk" {
+  apple: List<Stroke> = [Pen {}.ring(150, 40, 40), Pen {}.line([(150, 80), (150, 100)])]
+  var scene = scene_of([Pen {}.person(), apple])
+  scene.link(1, 2)
+  scene.set_pull(1, 600)
+  expect scene.pose(2).strokes == moved(apple, 0, 600)
+}

@@ -1,7 +1,7 @@
 // The figures on the stage, how far each has been pulled, and the links between them.
 import ./doodle { Doodle, Pose }
 import ./geometry { Bounds, Point }
-import ./grips { are_on_ink, find_grips }
+import ./grips { are_on_ink, find_grips, leaves_footing }
 import ./growth { Pull, plainest }
 import ./stroke { Stroke }
 
@@ -39,12 +39,15 @@ pub type Scene {
   pub readonly links: List<Link> = [],
   next_id: Int = 1,
 }
-  // Linked figures are always pulled by the same amount, and hold each other by their ink.
+  // Linked figures are always pulled by the same amount, and hold each other by their ink, high
+  // enough to stay on the ground.
   claim every link in @links {
     @figures.get(link.first.figure) is some(first)
       and @figures.get(link.second.figure) is some(second)
       and first.pull == second.pull
       and are_on_ink(first.doodle.value, link.first.at, second.doodle.value, link.second.at)
+      and leaves_footing(first.doodle.value, link.first.at.y)
+      and leaves_footing(second.doodle.value, link.second.at.y)
   }
   claim every link in @links { link.first.figure != link.second.figure }
   claim every id, _ in @figures { id < @next_id }
@@ -367,8 +370,8 @@ fn Scene.has_more_than_detail_to_stretch(self, id: Int) -> Bool {
     and slices.bottom + lowest < @own_ceiling(id)
 }
 
-// A figure grows only below its lowest grip. One that starts nearer to that grip than to the
-// troupe's feet, as an umbrella does, is being carried, and doesn't grow at all.
+// A figure grows only below its lowest grip. One that starts off the ground, and nearer to that
+// grip than to the troupe's feet, as an umbrella does, is being carried, and doesn't grow at all.
 fn Scene.own_ceiling(self, id: Int) -> Int {
   claim @has_no_grip_below(id, result)
   claim result <= @figures[id].doodle.bounds.top
@@ -383,16 +386,18 @@ fn Scene.own_ceiling(self, id: Int) -> Int {
   bounds = @figures[id].doodle.bounds
   grip = @lowest_grip(id)
   feet = @troupe(id).map(member => @figures[member].doodle.bounds.bottom).min() else bounds.bottom
-  is_carried = bounds.bottom - feet > grip - bounds.bottom
+  is_carried =
+    not @figures[id].doodle.is_on_ground() and bounds.bottom - feet > grip - bounds.bottom
   if is_carried { min(grip, bounds.bottom) } else { grip }
 }
 
-// Whether it starts no farther above any friend's feet than it does below its own grips.
+// Whether it starts at most 20 cm above the ground, or else no farther above any friend's feet than
+// it does below its own grips.
 spec fn Scene.stands(self, id: Int) -> Bool {
   @figures.get(id) is some(figure) and every member in @troupe(id) {
     bottom = figure.doodle.bounds.bottom
     @figures.get(member) is some(friend)
-      and bottom - friend.doodle.bounds.bottom <= @lowest_grip(id) - bottom
+      and (bottom <= 60 or bottom - friend.doodle.bounds.bottom <= @lowest_grip(id) - bottom)
   }
 }
 
