@@ -89,6 +89,12 @@ pub fn Pen.dome(self) -> Stroke {
 
 pub fn Pen.pole(self) -> Stroke { @line([(0, 330), (0, 110)]) }
 
+// Walls with room for a person, a door and a roof.
+pub fn Pen.house(self) -> List<Stroke> {
+  roof = @line([(-220, 330), (0, 480), (220, 330), (-220, 330)])
+  [@box(200, 0, 330), @box(35, 0, 150).moved(@scaled(135), 0), roof]
+}
+
 pub fn moved(strokes: [Stroke], dx: Int, dy: Int) -> List<Stroke> {
   strokes.map(stroke => stroke.moved(dx, dy))
 }

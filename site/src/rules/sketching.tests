@@ -1,7 +1,8 @@
 import random
-import ./drawings { Pen, in_pieces }
+import ./drawings { Pen, in_pieces, moved }
 import ./example { example_scene }
 import ./growth { Pull }
+import ./sessions { expect_to_reload }
 import ./shapes { arc, circle, line }
 
 fn person(x: Int) -> List<Stroke> {
@@ -277,4 +278,59 @@ test "a head in two halves takes in a nose that the first half almost closed in"
   features = eye(62, 425, 13) + eye(0, 314, 15) + eye(-62, 425, 18)
   head = [0.375, 0.875].map(from => arc(:black, (0, 400), (130, 130), from, from + 0.5))
   expect stroke_counts(drawn(features + head)) == [8]
+}
+
+// Each figure is begun with New figure.
+fn drawn_apart(figures: [List<Stroke>]) -> Scene {
+  var scene = Scene()
+  for strokes in figures {
+    var current = scene.add([strokes[0]], is_apart: true)
+    for stroke in strokes[1..] { current = draw(edit scene, stroke, current) }
+  }
+
+  scene
+}
+
+const pen = Pen {}
+const party_hat = pen.line([(-35, 245), (35, 245), (0, 310), (-35, 245)])
+
+test "a roof joins its walls, and goes up with them, though someone is in the house" {
+  var scene = drawn_apart([pen.person(), pen.house()])
+  expect stroke_counts(scene) == [9, 3]
+  scene.set_pull(2, 600)
+  expect scene.pose(2).strokes[2] == pen.house()[2].moved(0, 600)
+  expect scene.pose(1).all_strokes() == pen.person()
+  expect scene.lowered(0).pose(2).all_strokes() == pen.house()
+  expect_to_reload(scene)
+}
+
+test "arms over a child, and a hat over a table, join the person that they touch" {
+  grown_up = Pen { percent: 200 }.person()[..5] + [
+    pen.line([(0, 180), (-70, 0)]),
+    pen.line([(0, 180), (70, 0)]),
+    pen.line([(-170, 320), (170, 320)]),
+  ]
+  table = [pen.line([(-120, 150), (120, 150)])].list()
+    + [-100, 100].map(x => pen.line([(x, 150), (x, 0)]))
+  figures: List<List<Stroke>> = each(
+    [moved(pen.person(), 150, 0), grown_up],
+    [table, moved(pen.person() + [party_hat], 0, 150)],
+  )
+  scene = drawn_apart(figures)
+  expect scene.figures.keys().map(id => scene.pose(id).all_strokes()) == figures
+  expect_to_reload(scene)
+}
+
+test "a canopy over two people starts a figure, unless it touches a pole that one of them has" {
+  (umbrella, counts): (List<Stroke>, List<Int>) =
+    each(([pen.dome(), pen.pole()], [9, 9, 2]), ([pen.pole(), pen.dome()], [9, 11]))
+  var scene = drawn_apart([-60, 60].map(x => moved(pen.person(), x, 0))), current = 2
+  for stroke in umbrella { current = draw(edit scene, stroke, current) }
+  expect stroke_counts(scene) == counts
+  expect_to_reload(scene)
+}
+
+test "a hat goes to the person in a house, though the house was drawn on last" {
+  var scene = drawn_apart([pen.person(), pen.house()[..2].list()])
+  expect draw(edit scene, pen.line([(-45, 250), (45, 250)]), 2) == 1
 }
