@@ -2,7 +2,7 @@ import random
 import ./drawings { Pen, in_pieces, moved }
 import ./example { example_scene }
 import ./growth { Pull }
-import ./sessions { expect_to_reload }
+import ./sessions { expect_to_reload, some_drawing }
 import ./shapes { arc, circle, line }
 
 fn person(x: Int) -> List<Stroke> {
@@ -333,4 +333,40 @@ test "a canopy over two people starts a figure, unless it touches a pole that on
 test "a hat goes to the person in a house, though the house was drawn on last" {
   var scene = drawn_apart([pen.person(), pen.house()[..2].list()])
   expect draw(edit scene, pen.line([(-45, 250), (45, 250)]), 2) == 1
+}
+
+test "a line of any width joins a figure that it touches, whoever is below it or round it" (
+  seed: u32,
+) {
+  var rng = random.new(seed), scene = Scene()
+  for _ in 0..rng.between(2, 4) {
+    drawing = if rng.chance(0.3) { Pen { percent: 150 }.house() } else { some_drawing(edit rng) }
+    lift = if rng.chance(0.5) { 0 } else { rng.below(300) }
+    scene.add(moved(drawing, rng.between(-200, 200), lift), is_apart: true)
+  }
+
+  ids = scene.figures.keys()
+  ink = scene.figures[ids[rng.below(ids.size)]].doodle.strokes.flat_map(it => it.points)
+  at = ink[rng.below(ink.size)]
+  ends = [-1, 1].map(side => (at.x + side * rng.below(300), at.y + rng.between(-60, 60)))
+  stroke = line(:red, [ends[0], (at.x, at.y), ends[1]])
+  touched = ids.filter(id => {
+    scene.figures[id].doodle.strokes.any(own => stroke.points.any(it => own.passes_near(it, 20)))
+  })
+
+  // The one exception is a line inside the figure that's being drawn, such as an eye, which touches
+  // only what runs behind that figure and out of it.
+  current = ids[rng.below(ids.size)]
+  around = scene.figures[current].bounds().padded(20)
+  is_exception = around.has(stroke.bounds().center())
+    and not touched.any(id => around.encloses(scene.figures[id].bounds()))
+  joined = draw(edit scene, stroke, current)
+  expect touched.has(joined) or (is_exception and joined == current)
+  expect scene.figures.keys() == ids
+}
+
+test "a canopy that touches nobody starts a figure, though it's near enough to join one" {
+  var scene = drawn_apart([-60, 60].map(x => moved(pen.person(), x, 0)))
+  gap = each(21, 50, 80)
+  expect draw(edit scene, pen.dome().moved(0, gap - 80), 2) == 3
 }
