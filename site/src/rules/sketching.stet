@@ -42,7 +42,6 @@ pub fn draw(edit scene: Scene, stroke: Stroke, current: Int?) -> Int {
 
   strokes.push(stroke)
 
-  // A stroke that shelters several figures, as an umbrella does, isn't part of any of them.
   is_shelter = shelters_several(scene, stroke.bounds(), parts)
   id = if find_host(scene, stroke, around, parts, current, is_shelter) is some(host) {
     scene.redraw(host, scene.figures[host].doodle.strokes + strokes)
@@ -87,20 +86,32 @@ fn find_host(
   claim if result is some(id) { scene.figures.has(id) and not taken_in.has(id) }
 
   var hosts = scene.figures.keys().filter(id => around.neighbors.has(id) and not taken_in.has(id))
-  if is_shelter {
-    hosts.retain(id => shelters_several(scene, scene.figures[id].doodle.bounds, taken_in))
-  }
 
   // A head that takes in one eye mustn't merge it with another that's meant to stay out.
   if taken_in.any(id => not is_scrap(scene, id)) { hosts.retain(id => not around.inside.has(id)) }
 
+  // A stroke that shelters several figures and touches none, as an umbrella does, isn't part of
+  // them.
+  touched = hosts.filter(id => comes_within(touching_reach, scene.figures[id], stroke))
+  if is_shelter and touched.is_empty() {
+    hosts.retain(id => shelters_several(scene, scene.figures[id].doodle.bounds, taken_in))
+  }
+
   // One that it's on comes before one that it only comes close to.
   hosts.min_by(id => {
     figure = scene.figures[id]
-    is_on = comes_within(touching_reach, figure, stroke)
-      or (id == current and surround(figure.doodle.strokes, stroke.bounds()))
+    is_on = touched.has(id) or (id == current and is_drawn_in(scene, id, stroke, touched))
     (not is_on, id != current, figure.doodle.bounds.center().distance(stroke.bounds().center()))
   })
+}
+
+// An eye is drawn in its face, though it touches a pole that runs behind. But a hat that touches
+// someone in a house is theirs.
+fn is_drawn_in(scene: Scene, id: Int, stroke: Stroke, touched: [Int]) -> Bool {
+  doodle = scene.figures[id].doodle
+  room = doodle.bounds.padded(touching_reach)
+  surround(doodle.strokes, stroke.bounds())
+    and not touched.any(other => room.encloses(scene.figures[other].doodle.bounds))
 }
 
 fn remove_all(edit scene: Scene, ids: [Int]) {

@@ -259,10 +259,11 @@ test "a line through two figures isn't an outline, whichever way it runs" (seed:
   expect stroke_counts(scene) == [2, 3]
 }
 
-test "a house that's drawn round two people takes in neither" {
+test "a house that's drawn round two people takes in neither, but joins one if it touches their feet" {
+  (floor, counts): (Int, List<Int>) = each((-30, [9, 9, 1]), (0, [9, 10]))
   people = [-120, 120].flat_map(x => Pen {}.person().map(stroke => stroke.moved(x, 0)))
-  house = line(:black, [(-300, 0), (300, 0), (300, 400), (-300, 400), (-300, 0)])
-  expect stroke_counts(drawn(people + [house])) == [9, 9, 1]
+  house = line(:black, [(-300, floor), (300, floor), (300, 400), (-300, 400), (-300, floor)])
+  expect stroke_counts(drawn(people + [house])) == counts
 }
 
 test "arms that reach to a neighbor and an umbrella go to the face that's between them" {
