@@ -95,6 +95,23 @@ pub fn Pen.house(self) -> List<Stroke> {
   [@box(200, 0, 330), @box(35, 0, 150).moved(@scaled(135), 0), roof]
 }
 
+// Two rails, and three faces of this width, each an oval with two eyes and a smile.
+pub fn Pen.totem_pole(self, width: Int) -> List<Stroke> {
+  face = [
+    arc(:black, (0, 0), (@scaled(width / 2), @scaled(55)), 0.0, 1.0),
+    @line([(-20, 15)]),
+    @line([(20, 15)]),
+    @line([(-25, -15), (0, -30), (25, -15)]),
+  ]
+  [-85, 85].map(x => @line([(x, 0), (x, 460)]))
+    + [100, 230, 360].flat_map(y => moved(face, 0, @scaled(y)))
+}
+
+// A box, and three drawers that each have a knob.
+pub fn Pen.chest(self) -> List<Stroke> {
+  [@box(95, 0, 260)].list() + [50, 130, 210].flat_map(y => [@box(75, y - 32, y + 32), @ring(0, y, 8)])
+}
+
 pub fn moved(strokes: [Stroke], dx: Int, dy: Int) -> List<Stroke> {
   strokes.map(stroke => stroke.moved(dx, dy))
 }
