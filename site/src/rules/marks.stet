@@ -22,6 +22,15 @@ pub spec fn Mark.is_made_of(self, drawn: [Stroke]) -> Bool {
     and (any i in @strokes { drawn[i].ink == @ink })
 }
 
+// Whether it has every stroke that's within the box round any closed stroke of its own.
+pub spec fn Mark.has_all_inside(self, drawn: [Stroke]) -> Bool {
+  every i in @strokes {
+    if drawn.get(i) is some(outline) and outline.is_filled {
+      every j, stroke in drawn { @strokes.has(j) or not outline.bounds().encloses(stroke.bounds()) }
+    }
+  }
+}
+
 pub spec fn has_no_repeats(positions: [Int]) -> Bool {
   every j in 0..positions.size {
     every i in 0..j { positions[i] != positions[j] }

@@ -24,7 +24,7 @@ pub data Pattern { marks: List<Mark> }
 // They're written out so that changing a constant above can't change the rule.
 pub spec fn are_patterns_of(patterns: [Pattern], drawn: [Stroke]) -> Bool {
   are_separate_columns(patterns) and every pattern in patterns {
-    every mark in pattern.marks { is_small_mark(mark, drawn) }
+    every mark in pattern.marks { is_small_mark(mark, drawn) and mark.has_all_inside(drawn) }
   }
 }
 
