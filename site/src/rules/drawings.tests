@@ -109,7 +109,8 @@ pub fn Pen.totem_pole(self, width: Int) -> List<Stroke> {
 
 // A box, and three drawers that each have a knob.
 pub fn Pen.chest(self) -> List<Stroke> {
-  [@box(95, 0, 260)].list() + [50, 130, 210].flat_map(y => [@box(75, y - 32, y + 32), @ring(0, y, 8)])
+  [@box(95, 0, 260)].list()
+    + [50, 130, 210].flat_map(y => [@box(75, y - 32, y + 32), @ring(0, y, 8)])
 }
 
 pub fn moved(strokes: [Stroke], dx: Int, dy: Int) -> List<Stroke> {

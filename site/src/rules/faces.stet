@@ -28,7 +28,7 @@ pub fn find_faces(
 }
 
 // Each closed shape is given as the positions of its strokes.
-fn find_outlines(strokes: [Stroke], wobble: Int) -> Set<List<Int>> {
+pub fn find_outlines(strokes: [Stroke], wobble: Int) -> Set<List<Int>> {
   var outlines = Set<List<Int>>(), sides = List<Side>()
   for stroke, line in strokes {
     if line.is_filled {

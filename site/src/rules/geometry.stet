@@ -33,6 +33,9 @@ pub fn sample(points: [Point], limit: Int) -> List<Point> {
   List.filled_by(count, i => points[i * points.size / count])
 }
 
+// Whether the larger is at most half as large again as the smaller, give or take `slack`.
+pub fn are_similar(a: Int, b: Int, slack: Int) -> Bool { max(a, b) <= min(a, b) * 3 / 2 + slack }
+
 pub data Bounds { left: Int, right: Int, bottom: Int, top: Int }
 
 pub fn Bounds.around(points: [Point]) -> Bounds {

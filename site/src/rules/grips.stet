@@ -53,7 +53,9 @@ fn is_foot(doodle: Doodle, point: Point) -> Bool {
 
 fn points_to_hold(doodle: Doodle, other: Doodle) -> List<Point> {
   claim result.is_empty() == not doodle.has_ink()
-  claim every point in result { has_ink_at(doodle.strokes, point) and leaves_footing(doodle, point.y) }
+  claim every point in result {
+    has_ink_at(doodle.strokes, point) and leaves_footing(doodle, point.y)
+  }
 
   lowest = lowest_hold(doodle, other)
   points = doodle.strokes.flat_map(stroke => stroke.points)
@@ -75,5 +77,9 @@ fn lowest_hold(doodle: Doodle, other: Doodle) -> Int {
 
   // A round skirt may reach above the knee. But an apple is lifted, and doesn't stand on its stalk.
   footing = doodle.footing() else return hold
-  if doodle.is_on_ground() and footing <= doodle.bounds.top - knee { max(hold, footing) } else { hold }
+  if doodle.is_on_ground() and footing <= doodle.bounds.top - knee {
+    max(hold, footing)
+  } else {
+    hold
+  }
 }

@@ -1,5 +1,6 @@
 // A mark is a short stroke, or a few that belong together, such as a button and its holes.
-import ./geometry { Bounds, Point, sample }
+import ./geometry { Bounds, Point, are_similar, sample }
+import ./hollows { Hollow, cover_closed_strokes, find_homes }
 import ./stroke { Ink, Stroke, point_spacing }
 
 // Shapes are compared at this many points at most, so that a dense scribble doesn't take long.
@@ -24,9 +25,12 @@ pub spec fn Mark.is_made_of(self, drawn: [Stroke]) -> Bool {
 
 // Whether it has every stroke that's within the box round any closed stroke of its own.
 pub spec fn Mark.has_all_inside(self, drawn: [Stroke]) -> Bool {
+  opaque
   every i in @strokes {
     if drawn.get(i) is some(outline) and outline.is_filled {
-      every j, stroke in drawn { @strokes.has(j) or not outline.bounds().encloses(stroke.bounds()) }
+      every j, stroke in drawn {
+        @strokes.has(j) or not outline.bounds().encloses(stroke.bounds())
+      }
     }
   }
 }
@@ -63,7 +67,7 @@ pub spec fn run_upward(marks: [Mark]) -> Bool {
 }
 
 // The marks that are made of those `spare` strokes no taller than `tallest`, from the lowest up.
-pub fn find_marks(strokes: [Stroke], spare: [Int], tallest: Int) -> List<Mark> {
+pub fn find_marks(strokes: [Stroke], spare: [Int], hollows: [Hollow], tallest: Int) -> List<Mark> {
   proved require has_no_repeats(spare)
   claim share_no_stroke(result) and run_upward(result)
   claim every mark in result {
@@ -81,7 +85,8 @@ pub fn find_marks(strokes: [Stroke], spare: [Int], tallest: Int) -> List<Mark> {
 
   // The largest go first, so that a button is there to take in its holes.
   parts.sort_by(part => -(part.bounds.width() + part.bounds.height()))
-  bundled(parts, strokes, tallest).sorted_by(mark => mark.middle())
+  homes = find_homes(hollows.filter(hollow => hollow.bounds.height() <= tallest))
+  bundled(parts, strokes, homes, tallest).sorted_by(mark => mark.middle())
 }
 
 fn lone_mark(strokes: [Stroke], i: Int) -> Mark {
@@ -93,8 +98,9 @@ fn lone_mark(strokes: [Stroke], i: Int) -> Mark {
   Mark { strokes: [i], bounds: stroke.bounds(), ink: stroke.ink, length: stroke.points.size }
 }
 
-// Each part goes to the first mark that takes it in, or else starts a mark.
-fn bundled(parts: [Mark], strokes: [Stroke], tallest: Int) -> List<Mark> {
+// Each part goes with the rest of its hollow, or to the first mark that takes it in, or else starts
+// a mark.
+fn bundled(parts: [Mark], strokes: [Stroke], homes: Map<Int, Int>, tallest: Int) -> List<Mark> {
   proved require share_no_stroke(parts) and every part in parts { part.is_made_of(strokes) }
   claim share_no_stroke(result) and every mark in result { mark.is_made_of(strokes) }
   claim every i: Int { has_stroke(result, i) == has_stroke(parts, i) }
@@ -106,7 +112,7 @@ fn bundled(parts: [Mark], strokes: [Stroke], tallest: Int) -> List<Mark> {
 
     prove every i in part.strokes { not has_stroke(parts[..at], i) }
     prove every mark in marks { part.shares_no_stroke(mark) }
-    if marks.find_where(mark => mark.takes_in(part.bounds, tallest)) is some(host) {
+    if find_host(marks, part, homes, tallest) is some(host) {
       marks[host].take_in(part, strokes)
     } else {
       marks.push(part)
@@ -114,6 +120,15 @@ fn bundled(parts: [Mark], strokes: [Stroke], tallest: Int) -> List<Mark> {
   }
 
   marks
+}
+
+fn find_host(marks: [Mark], part: Mark, homes: Map<Int, Int>, tallest: Int) -> Int? {
+  if homes.get(part.strokes[0]) is some(home)
+      and marks.find_where(mark => mark.strokes.any(i => homes.get(i) == home)) is some(host) {
+    return host
+  }
+
+  marks.find_where(mark => mark.takes_in(part.bounds, tallest))
 }
 
 fn Mark.take_in(edit self, part: Mark, drawn: [Stroke]) {
@@ -138,6 +153,20 @@ fn Mark.takes_in(self, part: Bounds, tallest: Int) -> Bool {
     and shift.abs() <= max(@bounds.width(), @bounds.height()) / 8 + 4
 }
 
+pub fn Mark.is_in(self, hollow: Hollow) -> Bool { @strokes.any(i => hollow.strokes.has(i)) }
+
+// Whether it has all that's inside its outlines. Where two overlap, only one gets what's in both.
+pub fn Mark.is_whole(self, hollows: [Hollow]) -> Bool {
+  hollows.all(hollow => {
+    not hollow.walls.all(i => @strokes.has(i)) or hollow.strokes.all(i => @strokes.has(i))
+  })
+}
+
+pub proof fn whole_mark_has_all_inside(mark: Mark, hollows: [Hollow], drawn: [Stroke]) {
+  require cover_closed_strokes(hollows, drawn) and mark.is_whole(hollows)
+  claim mark.has_all_inside(drawn)
+}
+
 // The height of its center.
 pub fn Mark.middle(self) -> Int { @bounds.center().y }
 
@@ -151,9 +180,6 @@ pub fn Mark.looks_like(self, other: Mark, strokes: [Stroke], wobble: Int) -> Boo
     and are_similar(@length, other.length, wobble / 2)
     and @has_shape_of(other, strokes, wobble)
 }
-
-// Whether the larger is at most half as large again as the smaller, give or take `slack`.
-fn are_similar(a: Int, b: Int, slack: Int) -> Bool { max(a, b) <= min(a, b) * 3 / 2 + slack }
 
 // Whether each has ink wherever the other does, once both are stretched to one size. Their boxes
 // are padded, or the slight tilt of a stripe would be stretched into a slope.

@@ -1,14 +1,15 @@
 // Stripes, rungs and buttons lie along one part of a figure, such as a shirt or a pair of rails. A
 // foot, a hand and a head may be just as evenly spaced, but each is on a different part.
 import ./geometry { Bounds }
+import ./hollows { Hollow }
 import ./marks { Mark }
 import ./stroke { Stroke, point_spacing }
 
-// The boxes around a figure's lines, and around those of them that are closed.
-pub type Parts { lines: List<Bounds>, outlines: List<Bounds>, wobble: Int }
+// The boxes around a figure's lines and around those of them that are closed, and its hollows.
+pub type Parts { lines: List<Bounds>, outlines: List<Bounds>, hollows: List<Hollow>, wobble: Int }
 
-// `strokes` are those of the figure that don't repeat.
-pub fn Parts.new(strokes: [Stroke], wobble: Int) -> Parts {
+// `strokes` are those of the figure that don't repeat, and its `hollows` are too tall to be marks.
+pub fn Parts.new(strokes: [Stroke], hollows: [Hollow], wobble: Int) -> Parts {
   var lines = List<Bounds>()
   for piece in strokes.map(stroke => stroke.bounds()).sorted_by(it => it.bottom) {
     if edit lines.first_where(line => is_continued(line, piece, wobble)) is some(line) {
@@ -19,7 +20,7 @@ pub fn Parts.new(strokes: [Stroke], wobble: Int) -> Parts {
   }
 
   outlines = strokes.filter(stroke => stroke.is_filled).map(stroke => stroke.bounds())
-  Parts { lines, outlines, wobble }
+  Parts { lines, outlines, hollows, wobble }
 }
 
 // An upright line, such as a rail, may be drawn in pieces.
@@ -35,6 +36,8 @@ pub fn Parts.has_on_one(self, marks: [Mark]) -> Bool {
   (lowest, highest) = (marks[0].middle(), marks[marks.size - 1].middle())
   other_shapes = @outlines.filter(outline => not spans(outline, lowest, highest))
   if marks.any(mark => other_shapes.any(shape => shape.encloses(mark.bounds))) { return false }
+  other_hollows = @hollows.filter(hollow => not spans(hollow.bounds, lowest, highest))
+  if marks.any(mark => other_hollows.any(hollow => mark.is_in(hollow))) { return false }
 
   // A rail may stop just short of its last rung.
   (low, high) = (lowest + @wobble / 2, highest - @wobble / 2)

@@ -1,7 +1,10 @@
 // Finds the stripes, rungs and buttons in a figure: marks that look alike and are evenly spaced,
 // one above another, along one part of it.
 import ./geometry { Bounds }
-import ./marks { Mark, find_marks, has_no_repeats, run_upward, share_no_stroke }
+import ./hollows { find_hollows }
+import ./marks {
+  Mark, find_marks, has_no_repeats, run_upward, share_no_stroke, whole_mark_has_all_inside,
+}
 import ./parts { Parts }
 import ./stroke { Stroke }
 import ./wobble { wobble_of }
@@ -93,16 +96,23 @@ pub fn find_patterns(strokes: [Stroke]) -> List<Pattern> {
   claim are_patterns_of(result, strokes)
 
   wobble = wobble_of(strokes, Bounds.around(strokes.flat_map(stroke => stroke.points)))
+  hollows = find_hollows(strokes, wobble)
   var patterns = List<Pattern>(), spare = List.filled_by(strokes.size, i => i)
   for tallest in mark_heights {
     invariant are_patterns_of(patterns, strokes)
     invariant has_no_repeats(spare) and are_left_over(spare, patterns)
 
     // Strokes that are each short enough may overlap to make a mark that isn't.
-    marks = find_marks(strokes, spare, tallest).filter(mark => mark.bounds.height() <= tallest_mark)
+    marks = find_marks(strokes, spare, hollows, tallest)
+      .filter(mark => mark.bounds.height() <= tallest_mark and mark.is_whole(hollows))
+    prove every mark in marks { mark.has_all_inside(strokes) } by {
+      whole_mark_has_all_inside(mark, hollows, strokes)
+    }
+
     runs = find_runs(marks, strokes, wobble)
     if runs.is_empty() { continue }
-    parts = Parts(left_over(spare, runs).map(i => strokes[i]), wobble)
+    too_tall = hollows.filter(hollow => hollow.bounds.height() > tallest)
+    parts = Parts(left_over(spare, runs).map(i => strokes[i]), too_tall, wobble)
     found = split_by_part(runs, parts)
     prove every one in found {
       every mark in one.marks {

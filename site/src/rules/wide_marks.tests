@@ -48,6 +48,18 @@ test "an arm that hangs over a button doesn't take one of its holes" {
   expect heights_of(button, shown[2..]).size > 4
 }
 
+test "a pair of arms in one curve doesn't take the button under it" {
+  arms = arc(:black, (0, 245), (80, 25), 0.0, 0.5)
+  buttons = [115, 185, 255].map(y => pen.ring(0, y, 10))
+  expect not posed(buttons + [arms, pen.line([(0, 0), (0, 300)])], 600).copies.is_empty()
+}
+
+test "a ladder gains rungs, though its rails are in pieces that meet at one" {
+  rails = [-40, 40].flat_map(x => [pen.line([(x, 0), (x, 100)]), pen.line([(x, 100), (x, 200)])])
+  rungs = [0, 50, 100, 150, 200].map(y => pen.line([(-40, y), (40, y)]))
+  expect Doodle(rails + rungs).patterns.map(pattern => pattern.marks.size) == [5]
+}
+
 type Outline = box | oval | open_oval | cup | cup_and_lid | two_corners | four_sides | two_halves
 type Filling = knob | two_knobs | face | panel | hanging_ring
 
