@@ -113,6 +113,14 @@ pub fn Pen.chest(self) -> List<Stroke> {
     + [50, 130, 210].flat_map(y => [@box(75, y - 32, y + 32), @ring(0, y, 8)])
 }
 
+// A big face and a coat on legs. Its buttons are at these heights, x to the left and the right.
+pub fn coat(x: Int, left: [Int], right: [Int]) -> List<Stroke> {
+  pen = Pen {}
+  legs = [-25, 25].map(at => pen.line([(at, 100), (at, 0)]))
+  buttons = left.map(y => pen.ring(-x, y, 10)) + right.map(y => pen.ring(x, y, 10))
+  Pen { percent: 200 }.face() + [pen.box(80, 100, 380)] + legs + buttons
+}
+
 pub fn moved(strokes: [Stroke], dx: Int, dy: Int) -> List<Stroke> {
   strokes.map(stroke => stroke.moved(dx, dy))
 }
