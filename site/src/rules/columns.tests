@@ -1,5 +1,8 @@
 // Columns of marks that are side by side each gain marks of their own.
+import random
+import ./doodle { Doodle }
 import ./drawings { Pen, coat, posed, scene_of }
+import ./geometry { Bounds }
 import ./sessions { expect_to_reload }
 import ./stroke { Stroke }
 
@@ -26,4 +29,47 @@ test "stripes stay on their own leg" {
   stripes = [70, 140, 210].map(y => pen.line([(-32, y), (-8, y)]))
     + [74, 136, 206].map(y => pen.line([(8, y), (32, y)]))
   expect_two_columns(Pen { percent: 200 }.face() + [pen.box(60, 280, 380)] + legs + stripes, 20)
+}
+
+type Trim = button | small_button | dot | stripe
+
+// One mark about the origin.
+fn Trim.stroke(self) -> Stroke {
+  match self {
+    :button => pen.ring(0, 0, 10)
+    :small_button => pen.ring(0, 0, 5)
+    :dot => pen.line([(0, 0)])
+    :stripe => pen.line([(-12, 0), (12, 0)])
+  }
+}
+
+// Their rows may be level, staggered or out of step, and each mark is up to 3 out each way. They
+// don't overlap, and their middles are over 7 cm apart.
+test "each column gains marks, and every copy stays in its own" (trim: Trim, seed: u32) {
+  var rng = random.new(seed), columns = List<List<Stroke>>()
+  mark = trim.stroke()
+  apart = max(mark.bounds().width(), 20) + 7 + rng.below(40)
+  (usual, lean, is_level) = (rng.between(45, 110), rng.between(-2, 2), rng.chance(0.5))
+  for column in 0..rng.between(2, 3) {
+    pitch = if is_level or rng.chance(0.5) { usual } else { rng.between(45, 110) }
+    first = if is_level { 60 } else { 60 + rng.below(pitch) }
+    columns.push(List.filled_by(rng.between(3, 5), i => {
+      y = first + i * pitch + rng.between(-3, 3)
+      mark.moved(column * apart + y * lean / 20 + rng.between(-3, 3), y)
+    }))
+  }
+
+  var drawn = columns.flatten() + [pen.box(300, 0, 680)]
+  rng.shuffle(edit drawn)
+  doodle = Doodle(drawn)
+  found = doodle.patterns.map(pattern => pattern.marks.map(it => drawn[it.strokes[0]]))
+  expect found.size == columns.size and columns.all(column => found.has(column))
+
+  copies = posed(drawn, 1500).copies
+  for column in columns {
+    centers = Bounds.around(column.map(stroke => stroke.bounds().center()))
+    own = copies.filter(added => column.has(drawn[added.original.strokes[0]]))
+    expect not own.is_empty()
+    expect own.all(added => centers.left <= added.strokes[0].bounds().center().x <= centers.right)
+  }
 }
