@@ -44,12 +44,13 @@ fn Trim.stroke(self) -> Stroke {
 }
 
 // Their rows may be level, staggered or out of step, and each mark is up to 3 out each way. They
-// don't overlap, and their middles are over 7 cm apart.
+// may be as close as the README allows.
 test "each column gains marks, and every copy stays in its own" (trim: Trim, seed: u32) {
   var rng = random.new(seed), columns = List<List<Stroke>>()
   mark = trim.stroke()
-  apart = max(mark.bounds().width(), 20) + 7 + rng.below(40)
   (usual, lean, is_level) = (rng.between(45, 110), rng.between(-2, 2), rng.chance(0.5))
+  closest = if is_level and lean == 0 { 6 } else { 20 }
+  apart = max(mark.bounds().width(), closest) + 7 + lean.abs() * 240 / 20 + rng.below(30)
   for column in 0..rng.between(2, 3) {
     pitch = if is_level or rng.chance(0.5) { usual } else { rng.between(45, 110) }
     first = if is_level { 60 } else { 60 + rng.below(pitch) }

@@ -2,6 +2,7 @@
 // one above another, along one part of it.
 import ./geometry { Bounds }
 import ./hollows { find_hollows }
+import ./lanes { Lanes, are_in_line, has_rival }
 import ./marks {
   Mark, find_marks, has_no_repeats, run_upward, share_no_stroke, whole_mark_has_all_inside,
 }
@@ -12,7 +13,7 @@ import ./wobble { wobble_of }
 part proofs/patterns
 
 const fewest_marks = 3
-const narrowest_gap = 12
+pub const narrowest_gap = 12
 const widest_gap = 240
 const tallest_mark = 120
 
@@ -109,7 +110,7 @@ pub fn find_patterns(strokes: [Stroke]) -> List<Pattern> {
       whole_mark_has_all_inside(mark, hollows, strokes)
     }
 
-    runs = find_runs(marks, strokes, wobble)
+    runs = find_columns(marks, strokes, wobble)
     if runs.is_empty() { continue }
     too_tall = hollows.filter(hollow => hollow.bounds.height() > tallest)
     parts = Parts(left_over(spare, runs).map(i => strokes[i]), too_tall, wobble)
@@ -210,8 +211,29 @@ fn is_eye(mark: Mark, others: [Bounds], wobble: Int) -> Bool {
   })
 }
 
-// A run is marks that look alike and are evenly spaced, whatever they're on.
-fn find_runs(take spare: List<Mark>, strokes: [Stroke], wobble: Int) -> List<Pattern> {
+// A pattern may lean or bend, so the search for one could wander into the column beside it. The
+// upright runs are found first, and the search for the rest has to keep to those lanes.
+fn find_columns(marks: [Mark], strokes: [Stroke], wobble: Int) -> List<Pattern> {
+  proved require wobble <= 20 and run_upward(marks) and share_no_stroke(marks)
+  claim are_separate_columns(result) and use_only(result, marks)
+
+  lanes = Lanes(find_runs(marks, strokes, wobble, (lower, upper) => {
+    are_in_line(lower, upper, wobble) and not has_rival(lower, upper, marks, strokes, wobble)
+  }))
+
+  find_runs(marks, strokes, wobble, (lower, upper) => {
+    lanes.allow(lower, upper) and not has_rival(lower, upper, marks, strokes, wobble)
+  })
+}
+
+// A run is marks that look alike and are evenly spaced, whatever they're on. It only goes from one
+// mark to another if it `may_step` there.
+fn find_runs(
+  take spare: List<Mark>,
+  strokes: [Stroke],
+  wobble: Int,
+  may_step: fn(Mark, Mark) -> Bool,
+) -> List<Pattern> {
   proved require wobble <= 20 and run_upward(spare) and share_no_stroke(spare)
   claim are_separate_columns(result) and use_only(result, old spare)
 
@@ -224,7 +246,7 @@ fn find_runs(take spare: List<Mark>, strokes: [Stroke], wobble: Int) -> List<Pat
     }
 
     first = spare.remove(0)
-    run = run_from(first, spare, strokes, wobble)
+    run = run_from(first, spare, strokes, wobble, may_step)
     if run.marks.size < fewest_marks { continue }
     prove every mark in run.marks { (old spare).has(mark) }
     prove every found in runs {
@@ -239,7 +261,13 @@ fn find_runs(take spare: List<Mark>, strokes: [Stroke], wobble: Int) -> List<Pat
   runs
 }
 
-fn run_from(first: Mark, spare: [Mark], strokes: [Stroke], wobble: Int) -> Pattern {
+fn run_from(
+  first: Mark,
+  spare: [Mark],
+  strokes: [Stroke],
+  wobble: Int,
+  may_step: fn(Mark, Mark) -> Bool,
+) -> Pattern {
   proved require wobble <= 20 and run_upward(spare)
   claim is_column(result.marks) and every mark in result.marks { mark == first or spare.has(mark) }
   claim every j in 0..result.marks.size {
@@ -255,7 +283,7 @@ fn run_from(first: Mark, spare: [Mark], strokes: [Stroke], wobble: Int) -> Patte
   }
 
   var run = Pattern { marks: [first] }
-  while run.next_mark(spare, strokes, wobble) is some(mark) {
+  while run.next_mark(spare, strokes, wobble, may_step) is some(mark) {
     invariant run.marks.size >= 1 and is_column(run.marks)
     invariant if run.marks.size > 1 {
       is_in_step(
@@ -278,7 +306,13 @@ pub spec fn average_gap(marks: [Mark]) -> Int {
 spec fn is_in_step(gap: Int, usual: Int) -> Bool { gap * 3 <= usual * 5 and usual * 3 <= gap * 5 }
 
 // Only the nearest likely mark is tried, so that a pattern never skips one.
-fn Pattern.next_mark(self, spare: [Mark], strokes: [Stroke], wobble: Int) -> Mark? {
+fn Pattern.next_mark(
+  self,
+  spare: [Mark],
+  strokes: [Stroke],
+  wobble: Int,
+  may_step: fn(Mark, Mark) -> Bool,
+) -> Mark? {
   proved require wobble <= 20 and run_upward(spare)
   claim if result is some(mark) {
     spare.has(mark)
@@ -289,7 +323,9 @@ fn Pattern.next_mark(self, spare: [Mark], strokes: [Stroke], wobble: Int) -> Mar
 
   last = try @marks.last()
   above = within_a_step(last, spare)
-  next = try above.first_where(mark => could_follow(last, mark, strokes, wobble))
+  next = try above.first_where(
+    mark => may_step(last, mark) and could_follow(last, mark, strokes, wobble)
+  )
   if @marks.size > 1 and not @keeps_step(last, next, wobble) { return none }
   is_limb = above.any(mark => {
     last.is_joined_to(mark, strokes, wobble) and could_follow(last, mark, strokes, wobble)
@@ -323,7 +359,7 @@ fn Pattern.keeps_step(self, last: Mark, next: Mark, wobble: Int) -> Bool {
     and (drift(last, next) - usual_drift).abs() <= wobble * 2
 }
 
-fn drift(lower: Mark, upper: Mark) -> Int { upper.bounds.center().x - lower.bounds.center().x }
+pub fn drift(lower: Mark, upper: Mark) -> Int { upper.bounds.center().x - lower.bounds.center().x }
 
 // The average height from one mark to the next.
 pub fn Pattern.pitch(self) -> Int {
