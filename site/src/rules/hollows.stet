@@ -25,16 +25,29 @@ pub fn find_hollows(strokes: [Stroke], wobble: Int) -> List<Hollow> {
   positions = List.filled_by(strokes.size, i => i)
   closed = positions.filter(i => strokes[i].is_filled).map(i => Hollow([i], boxes[i], boxes))
   cups = positions.filter(i => is_cup(strokes[i])).map(i => Hollow([i], boxes[i], boxes))
-
-  // Any other outline is a guess, and may be a pair of arms. So it needs a twin to repeat with.
   guesses = cups + pieced_hollows(strokes, boxes, wobble)
   all = closed + guesses
-  closed + guesses.filter(guess => all.any(other => guess.is_twin_of(other)))
+
+  // It takes three of a size to repeat. Any other closed one may be a head, and doesn't own a
+  // button that it overlaps. Any other guess may be a pair of arms, and owns nothing.
+  stacked = all.filter(hollow => all.count(other => hollow.is_stacked_with(other)) >= 2)
+  closed.map(it => if stacked.any(other => it.has_size_of(other)) {
+    it
+  } else {
+    it.without_overhangs(boxes)
+  }) + guesses.filter(guess => stacked.any(other => guess.has_size_of(other)))
 }
 
-fn Hollow.is_twin_of(self, other: Hollow) -> Bool {
-  not other.bounds.has(@bounds.center())
-    and are_similar(@bounds.width(), other.bounds.width(), 0)
+fn Hollow.without_overhangs(self, boxes: [Bounds]) -> Hollow {
+  Hollow { ..self, strokes: @strokes.filter(i => @bounds.encloses(boxes[i])) }
+}
+
+fn Hollow.is_stacked_with(self, other: Hollow) -> Bool {
+  @has_size_of(other) and not (other.bounds.bottom <= @bounds.center().y <= other.bounds.top)
+}
+
+fn Hollow.has_size_of(self, other: Hollow) -> Bool {
+  are_similar(@bounds.width(), other.bounds.width(), 0)
     and are_similar(@bounds.height(), other.bounds.height(), 0)
 }
 

@@ -54,6 +54,18 @@ test "a pair of arms in one curve doesn't take the button under it" {
   expect not posed(buttons + [arms, pen.line([(0, 0), (0, 300)])], 600).copies.is_empty()
 }
 
+test "a wide head that overlaps the top button doesn't take it" {
+  buttons = [60, 110, 160, 210].map(y => pen.ring(0, y, 10))
+  drawn = buttons + [pen.box(70, 0, 215), pen.box(70, 205, 305)]
+  expect Doodle(drawn).patterns.map(it => it.marks.size) == [4]
+}
+
+test "trays that get wider toward the bottom repeat with what's in them" {
+  trays = [100, 72, 52].map(x => Outline.cup.strokes(x, 30) + [pen.ring(0, 0, 8)])
+  var rng = random.new(0)
+  expect count_whole_repeats(trays, 100, 90, edit rng) == 3
+}
+
 test "a ladder gains rungs, though its rails are in pieces that meet at one" {
   rails = [-40, 40].flat_map(x => [pen.line([(x, 0), (x, 100)]), pen.line([(x, 100), (x, 200)])])
   rungs = [0, 50, 100, 150, 200].map(y => pen.line([(-40, y), (40, y)]))
