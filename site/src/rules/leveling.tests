@@ -65,6 +65,15 @@ test "a ball, a face, a dot and a level line stay put, and a sun's top counts" {
   expect not can_level(scene_of(details))
 }
 
+test "a sun that has rays is stretched, as the help says" {
+  rays = [(0, 1), (1, 0), (0, -1), (-1, 0)].map(((x, y)) => pen.line([
+    (x * 70, y * 70),
+    (x * 120, y * 120),
+  ]))
+  after = leveled(scene_of([moved(rays + [pen.ring(0, 0, 60)], 300, 200), big(-200)]))
+  expect pulls(after) == [180, 0] and shown(after, 1).height() == 420
+}
+
 test "there's nothing to do on a blank page, for one person, or for a tie" {
   expect not can_level(scene_of([person(-300), person(0)][..each(0..=2)]))
 }

@@ -44,6 +44,7 @@ test "the help opens and closes" {
   expect tab.is_visible(role(:dialog)) and tab.has_text(role(:dialog), "Last drawing")
   expect tab.has_text(role(:dialog), "Make one figure")
   expect tab.has_text(role(:dialog), "pulls everyone up to the highest top")
+  expect tab.has_text(role(:dialog), "It can stretch a sun that has rays.")
   tab.click("Got it")
   expect not tab.is_visible(role(:dialog))
 }

@@ -24,7 +24,7 @@ pub view Help() {
       <li>
         <b>"Same height "</b>
         "is there with Pull. It pulls everyone up to the highest top, "
-        "but doesn't stretch a ball or a sun."
+        "but doesn't stretch a ball. It can stretch a sun that has rays."
       </li>
       <li><b>"Link "</b>"each person to an umbrella, and they'll all keep hold of it."</li>
       <li><b>"X-ray "</b>"shows which slices will stretch, and which marks will repeat."</li>
