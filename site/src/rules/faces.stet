@@ -38,6 +38,7 @@ pub fn find_outlines(strokes: [Stroke], wobble: Int) -> Set<List<Int>> {
     }
   }
 
+  sides.sort_by(side => side.from.y)
   for side in sides {
     if loop_from(side, sides, wobble * 2) is some(outline) { outlines.add(outline) }
   }
@@ -46,13 +47,17 @@ pub fn find_outlines(strokes: [Stroke], wobble: Int) -> Set<List<Int>> {
 }
 
 // Follows strokes from end to end until they come back. Where there's a choice, it takes one that
-// closes the loop, or else the nearest.
+// closes the loop, or else the nearest. The sides are in order of the height that they start at.
 fn loop_from(first: Side, sides: [Side], reach: Int) -> List<Int>? {
   var strokes: List<Int> = [first.stroke], end = first.to
   while strokes.size < most_pieces {
-    next = try sides
+    above = sides[sides.partition_point(side => side.from.y < end.y - reach)..]
+    level = above[..above.partition_point(side => side.from.y <= end.y + reach)]
+    next = try level
       .filter(side => meet(side.from, end, reach) and not strokes.has(side.stroke))
-      .min_by(side => (not meet(side.to, first.from, reach), side.from.squared_distance(end)))
+      .min_by(
+        side => (not meet(side.to, first.from, reach), side.from.squared_distance(end), side.stroke)
+      )
     strokes.push(next.stroke)
     end = next.to
     if meet(end, first.from, reach) { return strokes.sorted() }

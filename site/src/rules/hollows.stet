@@ -7,12 +7,12 @@ import ./stroke { Stroke, point_spacing }
 // `walls` and `strokes` are positions in the figure's list of strokes. The walls are among those.
 pub data Hollow { walls: List<Int>, strokes: List<Int>, bounds: Bounds }
 
-// Whether each closed stroke is the wall of a hollow, which has all that's within its box.
+// Whether every stroke that's within the box round a closed one is in a hollow with that wall.
 pub spec fn cover_closed_strokes(hollows: [Hollow], drawn: [Stroke]) -> Bool {
   every i, outline in drawn {
-    not outline.is_filled or any hollow in hollows {
-      hollow.walls == [i] and every j, stroke in drawn {
-        hollow.strokes.has(j) or not outline.bounds().encloses(stroke.bounds())
+    every j, stroke in drawn {
+      if i != j and outline.is_filled and outline.bounds().encloses(stroke.bounds()) {
+        any hollow in hollows { hollow.walls == [i] and hollow.strokes.has(j) }
       }
     }
   }
@@ -26,42 +26,54 @@ pub fn find_hollows(strokes: [Stroke], wobble: Int) -> List<Hollow> {
   closed = positions.filter(i => strokes[i].is_filled).map(i => Hollow([i], boxes[i], boxes))
   cups = positions.filter(i => is_cup(strokes[i])).map(i => Hollow([i], boxes[i], boxes))
   guesses = cups + pieced_hollows(strokes, boxes, wobble)
-  all = closed + guesses
 
   // It takes three of a size to repeat. Any other closed one may be a head, and doesn't own a
   // button that it overlaps. Any other guess may be a pair of arms, and owns nothing.
-  stacked = all.filter(hollow => all.count(other => hollow.is_stacked_with(other)) >= 2)
-  closed.map(it => if stacked.any(other => it.has_size_of(other)) {
-    it
-  } else {
-    it.without_overhangs(boxes)
-  }) + guesses.filter(guess => stacked.any(other => guess.has_size_of(other)))
-}
-
-fn Hollow.without_overhangs(self, boxes: [Bounds]) -> Hollow {
-  Hollow { ..self, strokes: @strokes.filter(i => @bounds.encloses(boxes[i])) }
-}
-
-fn Hollow.is_stacked_with(self, other: Hollow) -> Bool {
-  @has_size_of(other) and not (other.bounds.bottom <= @bounds.center().y <= other.bounds.top)
-}
-
-fn Hollow.has_size_of(self, other: Hollow) -> Bool {
-  are_similar(@bounds.width(), other.bounds.width(), 0)
-    and are_similar(@bounds.height(), other.bounds.height(), 0)
+  stacked = those_in_stacks((closed + guesses).map(hollow => hollow.bounds))
+  trimmed = closed.map(it => if it.is_like_any(stacked) { it } else { it.trimmed(boxes) })
+  (trimmed + guesses.filter(guess => guess.is_like_any(stacked))).filter(it => not it.is_empty())
 }
 
 fn Hollow.new(walls: [Int], bounds: Bounds, boxes: [Bounds]) -> Hollow {
-  strokes = List.filled_by(boxes.size, i => i).filter(i => is_inside(boxes[i], bounds))
+  var strokes = List<Int>()
+  for i, box in boxes {
+    if is_inside(box, bounds) { strokes.push(i) }
+  }
+
   Hollow { walls, strokes, bounds }
+}
+
+fn Hollow.is_empty(self) -> Bool { @strokes.all(i => @walls.has(i)) }
+
+// Without the strokes that stick out of it.
+fn Hollow.trimmed(self, boxes: [Bounds]) -> Hollow {
+  Hollow { ..self, strokes: @strokes.filter(i => @bounds.encloses(boxes[i])) }
+}
+
+fn Hollow.is_like_any(self, boxes: [Bounds]) -> Bool { boxes.any(box => are_alike(@bounds, box)) }
+
+// The boxes that have two others of about their size, above them or below.
+fn those_in_stacks(boxes: [Bounds]) -> List<Bounds> {
+  boxes.filter(box => {
+    first = boxes.find_where(other => are_stacked(box, other)) else return false
+    boxes[first + 1..].any(other => are_stacked(box, other))
+  })
+}
+
+fn are_stacked(box: Bounds, other: Bounds) -> Bool {
+  are_alike(box, other) and not (other.bottom <= box.center().y <= other.top)
+}
+
+fn are_alike(box: Bounds, other: Bounds) -> Bool {
+  are_similar(box.width(), other.width(), 0) and are_similar(box.height(), other.height(), 0)
 }
 
 // It may stick out a little, as a handle hangs from a drawer.
 fn is_inside(box: Bounds, outline: Bounds) -> Bool {
-  outline.has(box.center())
-    and box.height() <= outline.height()
-    and outline.left - point_spacing <= box.left
+  outline.left - point_spacing <= box.left
     and box.right <= outline.right + point_spacing
+    and box.height() <= outline.height()
+    and outline.has(box.center())
 }
 
 // A cup is open, and runs along three sides of its box. A slanting stripe, a chevron or a bent arm
@@ -88,7 +100,7 @@ fn pieced_hollows(strokes: [Stroke], boxes: [Bounds], wobble: Int) -> List<Hollo
   for walls in find_outlines(strokes, wobble / 2) {
     if walls.size == 1 { continue }
     hollow = Hollow(walls, Bounds.around(walls.flat_map(i => strokes[i].points)), boxes)
-    if hollow.strokes.size > walls.size { found.push(hollow) }
+    if not hollow.is_empty() { found.push(hollow) }
   }
 
   found.filter(hollow => not found.any(other => hollow.adjoins(other)))

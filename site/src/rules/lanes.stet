@@ -32,16 +32,15 @@ pub fn are_in_line(lower: Mark, upper: Mark, wobble: Int) -> Bool {
 pub fn has_rival(lower: Mark, upper: Mark, marks: [Mark], strokes: [Stroke], wobble: Int) -> Bool {
   aside = drift(lower, upper).abs()
   [(lower, upper), (upper, lower)].any(((own, other)) => {
-    beside(own, marks).any(twin => {
-      drift(twin, other).abs() < aside and twin.looks_like(own, strokes, wobble)
+    level_with(own, marks).any(twin => {
+      drift(twin, other).abs() < aside
+        and twin.bounds.gap_across(own.bounds) > 0
+        and twin.looks_like(own, strokes, wobble)
     })
   })
 }
 
-// The marks that are level with this one, and clear of it.
-fn beside(mark: Mark, marks: [Mark]) -> List<Mark> {
+fn level_with(mark: Mark, marks: [Mark]) -> [Mark] {
   rest = marks[marks.partition_point(other => other.middle() <= mark.middle() - narrowest_gap)..]
-  rest[..rest.partition_point(other => other.middle() < mark.middle() + narrowest_gap)].filter(
-    other => other.bounds.gap_across(mark.bounds) > 0
-  )
+  rest[..rest.partition_point(other => other.middle() < mark.middle() + narrowest_gap)]
 }
