@@ -1,0 +1,56 @@
+// A house, a totem pole, a chest and a coat, pulled and read back from the page.
+import test_tabs { BrowserTab, css, open_tab }
+import ./helpers { choose, draw_figure, expect_to_reload_and_go_home, lines_of, open_scene, raised }
+import ./rules/drawings { Pen, coat, scene_of }
+import ./rules/geometry { Bounds }
+import ./rules/stroke { Stroke }
+
+with test_tabs
+
+const pen = Pen {}
+
+fn pull_by_600(tab: BrowserTab, knob: Int) {
+  for _ in 0..2 { tab.press_in("Pull figure {knob}", "pageup") }
+}
+
+test "a roof that's drawn over someone goes up with the house" {
+  set_time_limit(120s)
+  tab = open_tab("/")
+  choose(tab, "Blank page")
+  draw_figure(tab, pen.person(), -50)
+  draw_figure(tab, pen.house(), 0)
+  expect tab.count(css(".figure")) == 2
+  drawn = [1, 2].map(id => lines_of(tab, id))
+  choose(tab, "Pull")
+  pull_by_600(tab, 2)
+  expect lines_of(tab, 1) == drawn[0] and lines_of(tab, 2)[2] == raised(drawn[1][2], 600)
+  tab.reload()
+  tab.press_in("Pull figure 2", "home")
+  expect [1, 2].map(id => lines_of(tab, id)) == drawn
+}
+
+test "a totem pole shows eight whole faces, and a chest eleven drawers with their knobs" {
+  set_time_limit(120s)
+  (drawn, frame, size, count): (List<Stroke>, Int, Int, Int) =
+    each((pen.totem_pole(140), 2, 4, 8), (pen.chest(), 1, 2, 11))
+  tab = open_scene(scene_of([drawn]))
+  first = lines_of(tab, 1)[frame..frame + size].list()
+  pull_by_600(tab, 1)
+  marks = lines_of(tab, 1)[frame..].list()
+  expect marks.size == count * size
+  for mark in marks.chunks(size) {
+    expect mark == first.map(line => raised(line, mark[0][0].y - first[0][0].y))
+  }
+
+  expect_to_reload_and_go_home(tab, [drawn])
+}
+
+test "a coat shows two columns of buttons, and none between them" {
+  set_time_limit(120s)
+  drawn = coat(20, [150, 220, 290], [154, 216, 286])
+  tab = open_scene(scene_of([drawn]))
+  pull_by_600(tab, 1)
+  across = lines_of(tab, 1)[7..].map(button => Bounds.around(button).center().x)
+  expect across.all(x => x.abs() == 20) and [-20, 20].all(x => across.count(it => it == x) >= 7)
+  expect_to_reload_and_go_home(tab, [drawn])
+}
