@@ -22,25 +22,50 @@ pub fn find_hollows(strokes: [Stroke], wobble: Int) -> List<Hollow> {
   claim cover_closed_strokes(result, strokes)
 
   boxes = strokes.map(stroke => stroke.bounds())
-  positions = List.filled_by(strokes.size, i => i)
-  closed = positions.filter(i => strokes[i].is_filled).map(i => Hollow([i], boxes[i], boxes))
-  cups = positions.filter(i => is_cup(strokes[i])).map(i => Hollow([i], boxes[i], boxes))
+  var closed = List<Hollow>(), cups = List<Hollow>()
+  for i, stroke in strokes {
+    if stroke.is_filled { closed.push(Hollow([i], boxes[i], boxes)) }
+    if is_cup(stroke) { cups.push(Hollow([i], boxes[i], boxes)) }
+  }
+
   guesses = cups + pieced_hollows(strokes, boxes, wobble)
 
   // It takes three of a size to repeat. Any other closed one may be a head, and doesn't own a
   // button that it overlaps. Any other guess may be a pair of arms, and owns nothing.
   stacked = those_in_stacks((closed + guesses).map(hollow => hollow.bounds))
   trimmed = closed.map(it => if it.is_like_any(stacked) { it } else { it.trimmed(boxes) })
+  prove every hollow in closed { hollow.has_enclosed(boxes) }
+  prove every hollow in trimmed { hollow.has_enclosed(boxes) }
+  prove every i, stroke in strokes {
+    not stroke.is_filled
+      or any hollow in closed { hollow.walls == [i] and hollow.bounds == boxes[i] }
+  }
+
+  prove every i, stroke in strokes {
+    not stroke.is_filled
+      or any hollow in trimmed { hollow.walls == [i] and hollow.bounds == boxes[i] }
+  }
+
+  prove cover_closed_strokes(trimmed, strokes)
   (trimmed + guesses.filter(guess => guess.is_like_any(stacked))).filter(it => not it.is_empty())
 }
 
 fn Hollow.new(walls: [Int], bounds: Bounds, boxes: [Bounds]) -> Hollow {
+  claim result.walls == walls and result.bounds == bounds
+  claim result.has_enclosed(boxes)
+
   var strokes = List<Int>()
   for i, box in boxes {
     if is_inside(box, bounds) { strokes.push(i) }
   }
 
   Hollow { walls, strokes, bounds }
+}
+
+spec fn Hollow.has_enclosed(self, boxes: [Bounds]) -> Bool {
+  every i, box in boxes {
+    if box.left <= box.right and box.bottom <= box.top and @bounds.encloses(box) { @strokes.has(i) }
+  }
 }
 
 fn Hollow.is_empty(self) -> Bool { @strokes.all(i => @walls.has(i)) }
