@@ -34,6 +34,8 @@ pub fn find_hollows(strokes: [Stroke], wobble: Int) -> List<Hollow> {
   // button that it overlaps. Any other guess may be a pair of arms, and owns nothing.
   stacked = those_in_stacks((closed + guesses).map(hollow => hollow.bounds))
   trimmed = closed.map(it => if it.is_like_any(stacked) { it } else { it.trimmed(boxes) })
+
+  // Trimming loses no closed stroke's hollow, and nothing that its box encloses.
   prove every hollow in closed { hollow.has_enclosed(boxes) }
   prove every hollow in trimmed { hollow.has_enclosed(boxes) }
   prove every i, stroke in strokes {
