@@ -89,8 +89,8 @@ test "a pole and a dome that were drawn over two people are looped and made one 
   draw_strokes(tab, Pen {}.person(), -60)
   draw_figure(tab, Pen {}.person(), 60)
   draw_strokes(tab, [Pen {}.pole(), Pen {}.dome()], 0)
-  drawn = [2, 3, 4].map(id => lines_of(tab, id))
-  expect drawn.map(lines => Int(lines.size)) == [9, 10, 1]
+  drawn = [2, 3].map(id => lines_of(tab, id))
+  expect drawn.map(lines => Int(lines.size)) == [9, 11] and tab.count(css(".figure")) == 2
 
   choose(tab, "Move")
   expect tab.is_disabled("Make one figure")
@@ -104,7 +104,7 @@ test "a pole and a dome that were drawn over two people are looped and made one 
   expect glowing(tab) == 2 and tab.is_disabled("Make one figure")
   tab.reload()
   expect [1, 2, 3].map(id => lines_of(tab, id))
-    == [drawn[0], drawn[1][..9].list(), drawn[1][9..] + drawn[2]]
+    == [drawn[0], drawn[1][..9].list(), drawn[1][9..].list()]
 }
 
 test "one Undo takes back Make one figure, with the pulls that it changed" {

@@ -23,8 +23,16 @@ test "a pole that joined a person is made one umbrella with its dome, and both p
   umbrella = [Pen {}.pole(), Pen {}.dome()]
   for stroke in people[0] { current = draw(edit scene, stroke, current) }
   current = scene.add(people[1][..1], is_apart: true)
-  for stroke in people[1][1..] + umbrella { current = draw(edit scene, stroke, current) }
-  expect stroke_counts(scene) == [9, 10, 1]
+  for stroke in people[1][1..] + umbrella[..1] { current = draw(edit scene, stroke, current) }
+
+  // The dome touches the pole, so it joins that person too, unless it's begun with New figure.
+  if each(false, true) {
+    scene.add(umbrella[1..], is_apart: true)
+    expect stroke_counts(scene) == [9, 10, 1]
+  } else {
+    _ = draw(edit scene, umbrella[1], current)
+    expect stroke_counts(scene) == [9, 11]
+  }
 
   right: List<(Int, Int)> = [(260, 480), (260, 310), (15, 310), (15, 95)]
   pick = looped(scene, right.reversed() + right.map(((x, y)) => (-x, y)))
