@@ -53,3 +53,22 @@ test "a person stays on the ground beside a friend who's drawn lower" {
   expect [1, 2].map(id => span_of(tab, id)) == [(0, 850), (-70, 780)]
   expect_to_reload_and_go_home(tab, figures)
 }
+
+test "a person lifts a chain of two balls whole, and they stretch once they're untied" {
+  set_time_limit(120s)
+  figures: List<List<Stroke>> = [pen.person(), [pen.ring(150, 40, 40)], [pen.ring(300, 40, 40)]]
+  tab = open_linked(figures)
+  choose(tab, "Link")
+  for knob in [1, 2] { tab.press_in("Link figure {knob}", "enter") }
+  choose(tab, "Pull")
+  pull_by_600(tab)
+  person = lines_of(tab, 1)
+  expect span_of(tab, 1) == (0, 850)
+  for id in [2, 3] {
+    expect lines_of(tab, id) == as_written(moved(figures[id - 1], 0, 600))
+  }
+
+  choose(tab, "Link")
+  for knob in [1, 2] { tab.press_in("Link figure {knob}", "enter") }
+  expect lines_of(tab, 1) == person and [2, 3].map(id => span_of(tab, id)) == [(0, 680), (0, 680)]
+}

@@ -1,6 +1,8 @@
 // A house, a totem pole, a chest and a coat, pulled and read back from the page.
 import test_tabs { BrowserTab, css, open_tab }
-import ./helpers { choose, draw_figure, expect_to_reload_and_go_home, lines_of, open_scene, raised }
+import ./helpers {
+  choose, draw_figure, expect_to_reload_and_go_home, hint, lines_of, open_scene, raised,
+}
 import ./rules/drawings { Pen, coat, scene_of }
 import ./rules/geometry { Bounds }
 import ./rules/stroke { Stroke }
@@ -53,4 +55,23 @@ test "a coat shows two columns of buttons, and none between them" {
   across = lines_of(tab, 1)[7..].map(button => Bounds.around(button).center().x)
   expect across.all(x => x.abs() == 20) and [-20, 20].all(x => across.count(it => it == x) >= 7)
   expect_to_reload_and_go_home(tab, [drawn])
+}
+
+test "a dresser shows eleven drawers on each side, each with one knob at its center" {
+  set_time_limit(120s)
+  drawers = [-80, 80].flat_map(x => [50, 130, 210].flat_map(y => {
+    [pen.box(65, y - 30, y + 30).moved(x, 0), pen.ring(x, y, 8)]
+  }))
+
+  tab = open_scene(scene_of([[pen.box(170, 0, 260)].list() + drawers]))
+  pull_by_600(tab, 1)
+  boxes = lines_of(tab, 1).map(line => Bounds.around(line))
+  expect boxes.size == 45 and hint(tab) == "2.9 m, taller than a door, with 16 new marks!"
+  for drawer in boxes[1..].chunks(2) {
+    expect drawer.map(box => box.width()) == [130, 16] and drawer[0].center() == drawer[1].center()
+  }
+
+  for x in [-80, 80] {
+    expect Set.of(boxes.map(box => box.center()).filter(center => center.x == x)).size == 11
+  }
 }

@@ -1,8 +1,8 @@
 // Which figure a press means, with Link and Pull.
 import test_tabs { css, open_tab }
 import ./helpers {
-  as_written, child, choose, drag, expect_to_reload_and_go_home, lines_of, open_scene, pull_of,
-  span_of,
+  as_written, child, choose, drag, expect_to_reload_and_go_home, glowing, lines_of, open_scene,
+  pull_of, span_of,
 }
 import ./rules/drawings { Pen, moved, scene_of }
 import ./rules/stroke { Stroke }
@@ -78,4 +78,16 @@ test "a line that shows beside someone's knob is its own figure's, and the knob 
   tab.point_at(css(".app"), knob.x, knob.y - 50.0)
   tab.pointer_up()
   expect [1, 2].filter(id => pull_of(tab, "Pull figure {id}") > 0) == [pulled]
+}
+
+test "a press that's too far from a line for Move is near enough for Pull" {
+  set_time_limit(120s)
+  tab = open_scene(scene_of([pen.person()]))
+  tab.resize(1280, 800)
+  choose(tab, "Move")
+  drag(tab, [(-55, 240)])
+  expect glowing(tab) == 0
+  choose(tab, "Pull")
+  drag(tab, [(-55, 240), (-55, 400)])
+  expect pull_of(tab, "Pull figure 1") > 0
 }

@@ -136,6 +136,16 @@ test "H calls off a pull, but with nothing to do it leaves a stroke alone" {
   expect tab.count(css(".figure")) == 3
 }
 
+test "H calls off a move that left someone shorter, and then has no need of Pull" {
+  set_time_limit(120s)
+  tab = open_figures([person, pen.person()])
+  choose(tab, "Move")
+  start_drag(tab, [(0, 240), (0, 400)])
+  tab.press("h")
+  tab.pointer_up()
+  expect span_of(tab, 2) == (0, 250) and tab.texts(css("footer [aria-pressed=true]")) == ["Move"]
+}
+
 test "the keys still work once the pressed button is disabled, and another tab follows" {
   set_time_limit(120s)
   tab = open_figures([person, big])

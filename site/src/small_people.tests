@@ -1,6 +1,6 @@
 // Small people, drawn with the pointer and read back from the page.
 import test_tabs { css, open_tab }
-import ./helpers { choose, draw_figure, draw_strokes, lines_of, raised }
+import ./helpers { choose, drag, draw_figure, draw_strokes, lines_of, raised }
 import ./rules/drawings { Pen }
 
 with test_tabs
@@ -45,4 +45,16 @@ test "a head takes in two eyes with pupils, and Undo lets them out again" {
   expect tab.count(css(".figure")) == 1 and tab.count(css(".figure > polyline")) == 5
   choose(tab, "Undo")
   expect tab.count(css(".figure")) == 2 and tab.count(css(".figure > polyline")) == 4
+}
+
+test "after a reload, an arm that reaches up to a canopy doesn't take it in" {
+  set_time_limit(120s)
+  tab = open_tab("/")
+  choose(tab, "Blank page")
+  for x in [-60, 60] { draw_figure(tab, Pen {}.person(), x) }
+  draw_strokes(tab, [Pen {}.dome()], 0)
+  tab.reload()
+  choose(tab, "Draw")
+  drag(tab, [(-120, 120), (-150, 295)])
+  expect [1, 2, 3].map(id => lines_of(tab, id).size) == [10, 9, 1]
 }

@@ -1,7 +1,8 @@
 // Which figure a press means, in a crowd whose lines run close together.
 import random { Rng }
-import ./drawings { by_hand, moved }
+import ./drawings { Pen, by_hand, moved, scene_of }
 import ./geometry { Point }
+import ./picking { Pick }
 import ./scene { Scene }
 import ./sessions { some_drawing }
 import ./sketching { figure_at }
@@ -60,4 +61,12 @@ test "a press takes the nearest line as it's shown, or else the narrowest figure
       expect figure_at(scene, press) == around.min_by(id => scene.figures[id].bounds().width())
     }
   }
+}
+
+test "where lines cross, Pull and Link take the narrowest figure, and Move the first one drawn" {
+  desk: List<Stroke> = [Pen {}.line([(-150, 0), (-150, 150), (150, 150), (150, 0)])]
+  post: List<Stroke> = [Pen {}.line([(0, 0), (0, 300)])]
+  (scene, narrowest) = each((scene_of([desk, post]), 2), (scene_of([post, desk]), 1))
+  expect figure_at(scene, Point(0, 150)) == narrowest
+  expect Pick {}.after_press(scene, Point(0, 150), 20) == Pick.whole(scene, 1)
 }

@@ -1,5 +1,6 @@
 import test_tabs { css, open_blank_tab, open_tab }
-import ../helpers { cat, choose, drag, girl, lines_of, pull_of, start_drag }
+import ../helpers { cat, choose, drag, girl, lines_of, open_scene, pull_of, span_of, start_drag }
+import ../rules/drawings { Pen, scene_of }
 
 with test_tabs
 
@@ -44,4 +45,20 @@ test "a damaged save opens as the example" {
   tab.store(:local, "parade", each("not JSON", too_tall))
   tab.visit("/")
   expect tab.count(css(".figure")) == 6
+}
+
+test "Undo reaches back 200 steps, and no farther" {
+  set_time_limit(5m)
+  tab = open_scene(scene_of([Pen {}.person()]))
+  choose(tab, "Move")
+  tab.press_in("Pick figure 1", "enter")
+  tab.press("up")
+  for i in 0..200 {
+    tab.press(if i % 2 == 0 { "right" } else { "left" })
+  }
+
+  for _ in 0..199 { tab.press("ctrl+z") }
+  expect not tab.is_disabled("Undo")
+  tab.press("ctrl+z")
+  expect tab.is_disabled("Undo") and span_of(tab, 1) == (30, 280)
 }
