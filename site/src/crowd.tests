@@ -1,6 +1,8 @@
 // How the camera frames a crowd.
 import test_tabs { BrowserTab, css, wait }
-import ./helpers { as_written, bounds_of, choose, drag, lines_of, open_scene, pull_of, start_drag }
+import ./helpers {
+  as_written, bounds_of, choose, drag, lines_of, open_scene, pull_up, pulls, start_drag,
+}
 import ./rules/drawings { Pen, moved, scene_of }
 
 with test_tabs
@@ -28,10 +30,6 @@ fn fills_the_window(tab: BrowserTab) -> Bool {
   is_centered(tab) and margins(tab).0 * 2.0 <= 1280.0 * 0.15
 }
 
-fn pulls(tab: BrowserTab) -> List<Int> {
-  List.filled_by(30, i => pull_of(tab, "Pull figure {i + 1}"))
-}
-
 test "a row of 30 copies fills the window, goes up in one step, and can be drawn on" {
   set_time_limit(10m)
   tab = open_row(1, 0)
@@ -44,7 +42,7 @@ test "a row of 30 copies fills the window, goes up in one step, and can be drawn
   expect bounds_of(tab, 30, 8).right == 4410 and fills_the_window(tab)
 
   choose(tab, "Pull")
-  for _ in 0..2 { tab.press_in("Pull figure 1", "pageup") }
+  pull_up(tab, "Pull figure 1", 600)
   choose(tab, "Same height")
   expect pulls(tab) == List.filled(30, 600) and fills_the_window(tab)
   choose(tab, "Undo")

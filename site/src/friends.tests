@@ -1,6 +1,8 @@
 // People who are linked to lower friends, read back from the page.
 import test_tabs { BrowserTab, css }
-import ./helpers { as_written, choose, expect_to_reload_and_go_home, lines_of, open_scene, span_of }
+import ./helpers {
+  as_written, choose, expect_to_reload_and_go_home, lines_of, open_scene, pull_up, span_of,
+}
 import ./rules/drawings { Pen, moved, scene_of }
 import ./rules/stroke { Stroke }
 
@@ -17,16 +19,12 @@ fn open_linked(figures: [List<Stroke>]) -> BrowserTab {
   tab
 }
 
-fn pull_by_600(tab: BrowserTab) {
-  for _ in 0..2 { tab.press_in(css(".knob"), "pageup") }
-}
-
 test "a person who's linked to a ball on the grass grows, and lifts it whole" {
   set_time_limit(120s)
   (feet, x) = each((0, 150), (0, 90), (60, 150))
   figures: List<List<Stroke>> = [moved(pen.person(), 0, feet), [pen.ring(x, -10, 40)]]
   tab = open_linked(figures)
-  pull_by_600(tab)
+  pull_up(tab, css(".knob"), 600)
   expect span_of(tab, 1) == (feet, feet + 850)
   expect lines_of(tab, 1)[..4] == as_written(moved(pen.face(), 0, feet + 600))
   expect lines_of(tab, 2) == as_written(moved(figures[1], 0, 600))
@@ -49,7 +47,7 @@ test "a person stays on the ground beside a friend who's drawn lower" {
   set_time_limit(120s)
   figures: List<List<Stroke>> = [moved(pen.person(), -100, 0), moved(pen.person(), 100, -70)]
   tab = open_linked(figures)
-  pull_by_600(tab)
+  pull_up(tab, css(".knob"), 600)
   expect [1, 2].map(id => span_of(tab, id)) == [(0, 850), (-70, 780)]
   expect_to_reload_and_go_home(tab, figures)
 }
@@ -61,7 +59,7 @@ test "a person lifts a chain of two balls whole, and they stretch once they're u
   choose(tab, "Link")
   for knob in [1, 2] { tab.press_in("Link figure {knob}", "enter") }
   choose(tab, "Pull")
-  pull_by_600(tab)
+  pull_up(tab, css(".knob"), 600)
   person = lines_of(tab, 1)
   expect span_of(tab, 1) == (0, 850)
   for id in [2, 3] {

@@ -1,7 +1,7 @@
 // A house, a totem pole, a chest and a coat, pulled and read back from the page.
-import test_tabs { BrowserTab, css, open_tab }
+import test_tabs { css, open_tab }
 import ./helpers {
-  choose, draw_figure, expect_to_reload_and_go_home, hint, lines_of, open_scene, raised,
+  choose, draw_figure, expect_to_reload_and_go_home, hint, lines_of, open_scene, pull_up, shifted,
 }
 import ./rules/drawings { Pen, coat, scene_of }
 import ./rules/geometry { Bounds }
@@ -10,10 +10,6 @@ import ./rules/stroke { Stroke }
 with test_tabs
 
 const pen = Pen {}
-
-fn pull_by_600(tab: BrowserTab, knob: Int) {
-  for _ in 0..2 { tab.press_in("Pull figure {knob}", "pageup") }
-}
 
 test "a roof that's drawn over someone goes up with the house" {
   set_time_limit(120s)
@@ -24,8 +20,8 @@ test "a roof that's drawn over someone goes up with the house" {
   expect tab.count(css(".figure")) == 2
   drawn = [1, 2].map(id => lines_of(tab, id))
   choose(tab, "Pull")
-  pull_by_600(tab, 2)
-  expect lines_of(tab, 1) == drawn[0] and lines_of(tab, 2)[2] == raised(drawn[1][2], 600)
+  pull_up(tab, "Pull figure 2", 600)
+  expect lines_of(tab, 1) == drawn[0] and lines_of(tab, 2)[2..] == shifted(drawn[1][2..], 0, 600)
   tab.reload()
   tab.press_in("Pull figure 2", "home")
   expect [1, 2].map(id => lines_of(tab, id)) == drawn
@@ -37,11 +33,11 @@ test "a totem pole shows eight whole faces, and a chest eleven drawers with thei
     each((pen.totem_pole(140), 2, 4, 8), (pen.chest(), 1, 2, 11))
   tab = open_scene(scene_of([drawn]))
   first = lines_of(tab, 1)[frame..frame + size].list()
-  pull_by_600(tab, 1)
+  pull_up(tab, "Pull figure 1", 600)
   marks = lines_of(tab, 1)[frame..].list()
   expect marks.size == count * size
   for mark in marks.chunks(size) {
-    expect mark == first.map(line => raised(line, mark[0][0].y - first[0][0].y))
+    expect mark == shifted(first, 0, mark[0][0].y - first[0][0].y)
   }
 
   expect_to_reload_and_go_home(tab, [drawn])
@@ -51,7 +47,7 @@ test "a coat shows two columns of buttons, and none between them" {
   set_time_limit(120s)
   drawn = coat(20, [150, 220, 290], [154, 216, 286])
   tab = open_scene(scene_of([drawn]))
-  pull_by_600(tab, 1)
+  pull_up(tab, "Pull figure 1", 600)
   across = lines_of(tab, 1)[7..].map(button => Bounds.around(button).center().x)
   expect across.all(x => x.abs() == 20) and [-20, 20].all(x => across.count(it => it == x) >= 7)
   expect_to_reload_and_go_home(tab, [drawn])
@@ -64,7 +60,7 @@ test "a dresser shows eleven drawers on each side, each with one knob at its cen
   }))
 
   tab = open_scene(scene_of([[pen.box(170, 0, 260)].list() + drawers]))
-  pull_by_600(tab, 1)
+  pull_up(tab, "Pull figure 1", 600)
   boxes = lines_of(tab, 1).map(line => Bounds.around(line))
   expect boxes.size == 45 and hint(tab) == "2.9 m, taller than a door, with 16 new marks!"
   for drawer in boxes[1..].chunks(2) {

@@ -61,6 +61,20 @@ pub fn pull_of(tab: BrowserTab, knob: Str) -> Int {
   tab.attribute(knob, "aria-valuenow")?.to_int() else panic("{knob} has no value")
 }
 
+// The knobs' names, from the left. Linked figures share one knob.
+fn knobs(tab: BrowserTab) -> List<Text> {
+  List.filled_by(tab.count(css(".knob")), i => tab.name_of(css(":nth-child({i + 1} of .knob)")))
+}
+
+pub fn pulls(tab: BrowserTab) -> List<Int> { knobs(tab).map(knob => pull_of(tab, knob)) }
+
+// Each Page Up pulls by 300.
+pub fn pull_up(tab: BrowserTab, knob: Str, pull: Int) {
+  require pull % 300 == 0
+
+  for _ in 0..pull / 300 { tab.press_in(knob, "pageup") }
+}
+
 // The points of one of a figure's lines, read back from the SVG.
 pub fn line_of(tab: BrowserTab, figure: Int, line: Int) -> List<Point> {
   target = css("[data-figure='{figure}'] > polyline:nth-of-type({line + 1})")
@@ -93,7 +107,9 @@ pub fn bounds_of(tab: BrowserTab, figure: Int, line: Int) -> Bounds {
   Bounds.around(line_of(tab, figure, line))
 }
 
-pub fn raised(points: [Point], by: Int) -> List<Point> { points.map(it => Point(it.x, it.y + by)) }
+pub fn shifted(lines: [List<Point>], dx: Int, dy: Int) -> List<List<Point>> {
+  lines.map(points => points.map(it => Point(it.x + dx, it.y + dy)))
+}
 
 // The robot's id on a blank page. Its first stroke was figure 1, until the second took that in.
 pub const robot = 2
@@ -111,14 +127,21 @@ pub fn span_of(tab: BrowserTab, figure: Int) -> (Int, Int) {
   (bounds.bottom, bounds.top)
 }
 
-// A reload shows the same figures, and Home on every knob brings back what was `drawn`.
+// A reload shows the same knobs and figures. Home on a knob then brings back what was `drawn` for
+// its own figure, and in the end for all.
 pub fn expect_to_reload_and_go_home(tab: BrowserTab, drawn: [List<Stroke>]) {
-  before = List.filled_by(drawn.size, i => lines_of(tab, i + 1))
+  ids = List.filled_by(drawn.size, i => i + 1)
+  before = (knobs(tab), pulls(tab), ids.map(id => lines_of(tab, id)))
   tab.reload()
-  expect List.filled_by(drawn.size, i => lines_of(tab, i + 1)) == before
-  for knob in 1..=tab.count(css(".knob")) {
-    tab.press_in(css(":nth-child({knob} of .knob)"), "home")
+  expect (knobs(tab), pulls(tab), ids.map(id => lines_of(tab, id))) == before
+
+  from_left = ids.sorted_by(id => Bounds.around(as_written(drawn[id - 1]).flatten()).center().x)
+  for knob in knobs(tab) {
+    tab.press_in(knob, "home")
+    number = knob.words().list()[2].to_int() else panic("{knob} has no number")
+    id = from_left[number - 1]
+    expect lines_of(tab, id) == as_written(drawn[id - 1])
   }
 
-  for i, strokes in drawn { expect lines_of(tab, i + 1) == as_written(strokes) }
+  for id in ids { expect lines_of(tab, id) == as_written(drawn[id - 1]) }
 }

@@ -1,7 +1,7 @@
 // Example and Blank page put a drawing away, and Last drawing brings it back.
 import random
 import test_tabs { BrowserTab, css, open_blank_tab, open_tab, wait }
-import ./helpers { choose, draw_figure, lines_of, pull_of }
+import ./helpers { choose, draw_figure, lines_of, pull_of, pull_up }
 import ./rules/drawings { Pen }
 import ./rules/geometry { Point }
 import ./rules/stroke { Ink }
@@ -15,7 +15,7 @@ test "a drawing that's put away outlasts Example, Blank page and reloads" {
   draw_figure(tab, Pen {}.person(), 0)
   drawn = lines_of(tab, 1)
   choose(tab, "Pull")
-  for _ in 0..2 { tab.press_in("Pull figure 1", "pageup") }
+  pull_up(tab, "Pull figure 1", 600)
   pulled = lines_of(tab, 1)
   choose(tab, "Example")
   tab.reload()

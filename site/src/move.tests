@@ -2,7 +2,7 @@
 import test_tabs { BrowserTab, css, open_tab, wait }
 import ./helpers {
   as_written, bounds_of, cat, choose, drag, giraffe, glowing, hint, line_of, lines_of, open_scene,
-  point_at, pull_of, read_points, start_drag,
+  point_at, pull_of, read_points, shifted, start_drag,
 }
 import ./rules/drawings { Pen, moved }
 import ./rules/geometry { Point }
@@ -14,10 +14,6 @@ fn open_pulled_shirt() -> BrowserTab {
   var scene = Scene()
   scene.set_pull(scene.add(Pen {}.striped_person()), 600)
   open_scene(scene)
-}
-
-fn shifted(lines: [List<Point>], dx: Int, dy: Int) -> List<List<Point>> {
-  lines.map(points => points.map(it => Point(it.x + dx, it.y + dy)))
 }
 
 fn feet(tab: BrowserTab) -> Int { bounds_of(tab, 1, 5).bottom }

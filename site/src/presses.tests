@@ -2,7 +2,7 @@
 import test_tabs { css, open_tab }
 import ./helpers {
   as_written, child, choose, drag, expect_to_reload_and_go_home, glowing, lines_of, open_scene,
-  pull_of, span_of,
+  pull_of, pull_up, pulls, span_of,
 }
 import ./rules/drawings { Pen, moved, scene_of }
 import ./rules/stroke { Stroke }
@@ -25,9 +25,7 @@ test "taps on a person and on the pole tie that person to the umbrella" {
   for tap in [(60, 140), (0, 200)] { drag(tab, [tap]) }
   expect tab.count(css(".ribbon")) == 1
   choose(tab, "Pull")
-  for _ in 0..2 {
-    tab.press_in(css("[aria-label$='and its friends']"), "pageup")
-  }
+  pull_up(tab, css("[aria-label$='and its friends']"), 600)
 
   expect [2, 3].map(id => span_of(tab, id)) == [(0, 850), (710, 1010)]
   expect lines_of(tab, 1) == as_written(rainy_day[0])
@@ -38,7 +36,7 @@ test "a drag on the pole pulls the umbrella, and neither person" {
   set_time_limit(120s)
   tab = open_scene(scene_of(rainy_day))
   drag(tab, [(0, 200), (0, 400)])
-  expect [1, 2, 3].map(knob => pull_of(tab, "Pull figure {knob}") > 0) == [false, true, false]
+  expect pulls(tab).map(pull => pull > 0) == [false, true, false]
   expect_to_reload_and_go_home(tab, rainy_day)
 }
 
@@ -57,7 +55,7 @@ test "in a row, a drag on a hand pulls its owner" {
   row = [0, 150, 300].map(x => moved(pen.person(), x, 0))
   tab = open_scene(scene_of(row))
   drag(tab, [(92, 121), (92, 300)])
-  expect [1, 2, 3].map(knob => pull_of(tab, "Pull figure {knob}") > 0) == [false, true, false]
+  expect pulls(tab).map(pull => pull > 0) == [false, true, false]
   expect_to_reload_and_go_home(tab, row)
 }
 

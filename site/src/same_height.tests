@@ -1,7 +1,8 @@
 // The Same height button, and its key.
 import test_tabs { BrowserTab, css, open_blank_tab, open_tab, wait }
 import ./helpers {
-  as_written, choose, draw_figure, lines_of, open_scene, pull_of, raised, span_of, start_drag,
+  as_written, choose, draw_figure, expect_to_reload_and_go_home, lines_of, open_scene, pull_up,
+  pulls, span_of, start_drag,
 }
 import ./rules/drawings { Pen, moved, scene_of }
 import ./rules/stroke { Stroke }
@@ -16,33 +17,15 @@ const trio: List<List<Stroke>> = [person, pen.striped_person(), moved(pen.ladder
 // Each figure is to the right of the last, so that its id is its knob's number.
 fn open_figures(figures: [List<Stroke>]) -> BrowserTab { open_scene(scene_of(figures)) }
 
-fn pulls(tab: BrowserTab) -> List<Int> {
-  List.filled_by(tab.count(css(".knob")), i => pull_of(tab, "Pull figure {i + 1}"))
-}
-
-fn pull_up(tab: BrowserTab, figure: Int, pull: Int) {
-  for _ in 0..pull / 300 { tab.press_in("Pull figure {figure}", "pageup") }
-}
-
-fn expect_to_reload_and_restore(tab: BrowserTab, figures: [List<Stroke>]) {
-  before = (pulls(tab), List.filled_by(figures.size, i => lines_of(tab, i + 1)))
-  tab.reload()
-  expect (pulls(tab), List.filled_by(figures.size, i => lines_of(tab, i + 1))) == before
-  for i, strokes in figures {
-    tab.press_in("Pull figure {i + 1}", "home")
-    expect lines_of(tab, i + 1) == as_written(strokes)
-  }
-}
-
 test "a shirt and a ladder come up to a pulled person, in one step" {
   set_time_limit(120s)
   tab = open_figures(trio)
-  pull_up(tab, 1, 600)
+  pull_up(tab, "Pull figure 1", 600)
   tab.click("Same height")
   expect pulls(tab) == [600, 600, 690] and tab.is_disabled("Same height")
   for id in 1..=3 { expect span_of(tab, id) == (0, 850) }
   for id in 1..=2 {
-    expect lines_of(tab, id)[..4] == as_written(trio[id - 1][..4]).map(it => raised(it, 600))
+    expect lines_of(tab, id)[..4] == as_written(moved(trio[id - 1][..4], 0, 600))
   }
 
   expect [1, 2, 3].map(id => lines_of(tab, id).size - trio[id - 1].size) == [0, 10, 17]
@@ -51,7 +34,7 @@ test "a shirt and a ladder come up to a pulled person, in one step" {
   expect pulls(tab) == [600, 0, 0] and not tab.is_disabled("Same height")
   tab.click("Redo")
   expect pulls(tab) == [600, 600, 690]
-  expect_to_reload_and_restore(tab, trio)
+  expect_to_reload_and_go_home(tab, trio)
 }
 
 test "H brings up whoever is shorter, and each can be pulled alone afterward" {
@@ -59,11 +42,11 @@ test "H brings up whoever is shorter, and each can be pulled alone afterward" {
   tab = open_figures([person, big])
   tab.press("h")
   expect pulls(tab) == [250, 0] and lines_of(tab, 2) == as_written(big)
-  pull_up(tab, 1, 300)
+  pull_up(tab, "Pull figure 1", 300)
   expect pulls(tab) == [550, 0]
   tab.press("h")
   expect pulls(tab) == [550, 300]
-  expect_to_reload_and_restore(tab, [person, big])
+  expect_to_reload_and_go_home(tab, [person, big])
 }
 
 test "a figure that can't get there stops at 8 m" {
@@ -73,17 +56,17 @@ test "a figure that can't get there stops at 8 m" {
   tab.click("Same height")
   expect [1, 2].map(id => span_of(tab, id)) == [(0, 2650), (0, 2900)]
   expect pulls(tab) == [2400, 2400] and tab.is_disabled("Same height")
-  expect_to_reload_and_restore(tab, [person, big])
+  expect_to_reload_and_go_home(tab, [person, big])
 }
 
 test "someone who's drawn in the air keeps their feet there" {
   set_time_limit(120s)
   figures: List<List<Stroke>> = [moved(person, 0, 100), pen.striped_person()]
   tab = open_figures(figures)
-  pull_up(tab, 2, 600)
+  pull_up(tab, "Pull figure 2", 600)
   tab.click("Same height")
   expect pulls(tab) == [500, 600] and span_of(tab, 1) == (100, 850)
-  expect_to_reload_and_restore(tab, figures)
+  expect_to_reload_and_go_home(tab, figures)
 }
 
 test "a person comes up to the sun, and the sun and a ball are left as they were drawn" {
@@ -93,7 +76,7 @@ test "a person comes up to the sun, and the sun and a ball are left as they were
   tab.click("Same height")
   expect pulls(tab) == [510, 0, 0]
   for id in 2..=3 { expect lines_of(tab, id) == as_written(figures[id - 1]) }
-  expect_to_reload_and_restore(tab, figures)
+  expect_to_reload_and_go_home(tab, figures)
 }
 
 test "with only a ball and a sun, one person or nobody, there's nothing to press" {
@@ -179,11 +162,11 @@ test "a parade goes on through it, and on a phone no tool, button or knob covers
   (width, height) = each((360, 640), (800, 390))
   tab.visit("/")
   tab.resize(width, height)
-  pull_up(tab, 1, 300)
+  pull_up(tab, "Pull figure 1", 300)
   choose(tab, "Parade!")
   expect_room_for_everything(tab, width, height)
   choose(tab, "Same height")
   expect pulls(tab) == [600, 600, 690] and tab.count(css(".figure.marching")) == 3
   expect_room_for_everything(tab, width, height)
-  expect_to_reload_and_restore(tab, trio)
+  expect_to_reload_and_go_home(tab, trio)
 }

@@ -1,6 +1,6 @@
 // Small people, drawn with the pointer and read back from the page.
 import test_tabs { css, open_tab }
-import ./helpers { choose, drag, draw_figure, draw_strokes, lines_of, raised }
+import ./helpers { choose, drag, draw_figure, draw_strokes, lines_of, pull_up, shifted }
 import ./rules/drawings { Pen }
 
 with test_tabs
@@ -19,14 +19,14 @@ test "two small people who hold an umbrella grow below their hands, and gain not
   // Knobs are numbered from the left, so the umbrella's is the second.
   for knob in [1, 2, 3, 2] { tab.press_in("Link figure {knob}", "enter") }
   for button in ["X-ray", "Pull"] { choose(tab, button) }
-  for _ in 0..2 { tab.press_in(css(".knob"), "pageup") }
+  pull_up(tab, css(".knob"), 600)
 
   expect tab.count(css("rect.finding-repeats, rect.finding-added")) == 0
-  expect lines_of(tab, 3) == drawn[2].map(line => raised(line, 600))
+  expect lines_of(tab, 3) == shifted(drawn[2], 0, 600)
   for id in [1, 2] {
     (before, after) = (drawn[id - 1], lines_of(tab, id))
     expect after.size == 9
-    for i in [0, 1, 2, 3, 7, 8] { expect after[i] == raised(before[i], 600) }
+    for i in [0, 1, 2, 3, 7, 8] { expect after[i] == shifted(before, 0, 600)[i] }
     for leg in [5, 6] { expect after[leg].last() == before[leg].last() }
   }
 

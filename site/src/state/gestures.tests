@@ -1,6 +1,6 @@
 import test_tabs { css, open_tab, wait }
 import ../helpers {
-  bounds_of, cat, child, drag, girl, hint, line_of, lines_of, pull_of, raised, ringmaster,
+  bounds_of, cat, child, drag, girl, hint, line_of, lines_of, pull_of, pull_up, ringmaster, shifted,
   start_drag, umbrella,
 }
 
@@ -15,7 +15,7 @@ test "pulling the cat adds rungs, and pushing it back restores every stroke" {
 
   // The rungs are 58 apart, so there's room for six more. The cat's head is its line 13.
   expect lines_of(tab, cat).size == drawn.size + 6
-  expect line_of(tab, cat, 13) == raised(drawn[13], pull)
+  expect line_of(tab, cat, 13) == shifted(drawn, 0, pull)[13]
   expect hint(tab) == "2.9 m, taller than a door, with 6 new marks!"
 
   drag(tab, [(760, 790), (760, 200)])
@@ -35,7 +35,7 @@ test "when the umbrella is pulled by its knob, every hand goes up with it" {
 
   rise = pull_of(tab, "Pull figure 3 and its friends") - 260
   expect rise > 30
-  for i, (figure, line) in holding { expect line_of(tab, figure, line) == raised(before[i], rise) }
+  expect holding.map(((figure, line)) => line_of(tab, figure, line)) == shifted(before, 0, rise)
   expect bounds_of(tab, child, 7).bottom < 8
   expect pull_of(tab, "Pull figure 5") == 0
 }
@@ -100,7 +100,7 @@ test "a second finger is ignored, and an interrupted touch changes nothing" {
 
 test "the up arrow makes a figure taller while it's getting back on its stilts" {
   tab = open_tab("/")
-  for _ in 0..4 { tab.press_in("Pull figure 6", "pageup") }
+  pull_up(tab, "Pull figure 6", 1200)
   helpers.choose(tab, "Draw")
   tab.press("p")
   wait(150ms)
@@ -115,7 +115,7 @@ test "a key or a tap does the same while the stage is moving as when it's still"
   set_time_limit(5m)
   (touch, delay) = (each(Touch.all), each(50ms, 200ms))
   tab = open_tab("/")
-  for _ in 0..4 { tab.press_in("Pull figure 6", "pageup") }
+  pull_up(tab, "Pull figure 6", 1200)
   helpers.choose(tab, "Draw")
   tab.press(if touch == :tap_to_link { "l" } else { "p" })
   wait(delay)

@@ -1,12 +1,10 @@
 // The proofs end at the poses and the ribbons, so these follow them into the SVG.
-import json
-import test_tabs { BrowserTab, css, open_blank_tab, open_tab }
-import ../helpers { cat, choose, drag, draw_robot, lines_of, read_points, robot }
+import test_tabs { BrowserTab, css, open_tab }
+import ../helpers { cat, choose, drag, draw_robot, lines_of, open_scene, read_points, robot }
 import ../rules/drawings { balloons }
 import ../rules/example { example_scene }
 import ../rules/geometry { Point }
 import ../rules/ribbons { ribbon }
-import ../rules/saving { save }
 import ../rules/stroke { Stroke }
 
 with test_tabs
@@ -92,8 +90,6 @@ test "a house that's drawn round a robot doesn't hide it" {
 test "no figure's tint is painted over a line" {
   set_time_limit(120s)
   scene = balloons(each(0..3))
-  tab = open_blank_tab()
-  tab.store(:local, "parade", json.encode(save(scene)))
-  tab.visit("/")
+  tab = open_scene(scene)
   expect tab.count(css("#stage polygon")) == scene.figures.size and tints_over_lines(tab) == 0
 }
