@@ -4,7 +4,7 @@ import ./helpers {
   as_written, bounds_of, cat, choose, drag, giraffe, glowing, hint, line_of, lines_of, open_scene,
   point_at, pull_of, read_points, shifted, start_drag,
 }
-import ./rules/drawings { Pen, moved }
+import ./rules/drawings { Pen, both_legs, moved }
 import ./rules/geometry { Point }
 import ./rules/scene { Scene }
 
@@ -16,7 +16,7 @@ fn open_pulled_shirt() -> BrowserTab {
   open_scene(scene)
 }
 
-fn feet(tab: BrowserTab) -> Int { bounds_of(tab, 1, 5).bottom }
+fn feet(tab: BrowserTab) -> Int { bounds_of(tab, 1, both_legs[0]).bottom }
 
 test "one press picks and drags a figure, which stops at the ground, and each drag is one step" {
   set_time_limit(120s)

@@ -88,7 +88,7 @@ test "a pole and a dome that were drawn over two people are looped and made one 
   choose(tab, "Blank page")
   draw_strokes(tab, Pen {}.person(), -60)
   draw_figure(tab, Pen {}.person(), 60)
-  draw_strokes(tab, [Pen {}.pole(), Pen {}.dome()], 0)
+  draw_strokes(tab, Pen {}.umbrella().reversed(), 0)
   drawn = [2, 3].map(id => lines_of(tab, id))
   expect drawn.map(lines => Int(lines.size)) == [9, 11] and tab.count(css(".figure")) == 2
 

@@ -15,7 +15,7 @@ const pen = Pen {}
 const rainy_day: List<List<Stroke>> = [
   moved(pen.person(), -60, 0),
   moved(pen.person(), 60, 0),
-  [pen.dome(), pen.pole()],
+  pen.umbrella(),
 ]
 
 test "taps on a person and on the pole tie that person to the umbrella" {

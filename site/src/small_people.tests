@@ -1,7 +1,7 @@
 // Small people, drawn with the pointer and read back from the page.
 import test_tabs { css, open_tab }
 import ./helpers { choose, drag, draw_figure, draw_strokes, lines_of, pull_up, shifted }
-import ./rules/drawings { Pen }
+import ./rules/drawings { Pen, both_legs }
 
 with test_tabs
 
@@ -11,8 +11,7 @@ test "two small people who hold an umbrella grow below their hands, and gain not
   choose(tab, "Blank page")
   pen = Pen {}
   for x in [-60, 60] { draw_figure(tab, pen.person(), x) }
-  dome = pen.line([(-180, 330), (-100, 395), (0, 410), (100, 395), (180, 330), (-180, 330)])
-  draw_figure(tab, [dome, pen.line([(0, 330), (0, 110)])], 0)
+  draw_figure(tab, pen.umbrella(), 0)
   drawn = [1, 2, 3].map(id => lines_of(tab, id))
   choose(tab, "Link")
 
@@ -27,7 +26,7 @@ test "two small people who hold an umbrella grow below their hands, and gain not
     (before, after) = (drawn[id - 1], lines_of(tab, id))
     expect after.size == 9
     for i in [0, 1, 2, 3, 7, 8] { expect after[i] == shifted(before, 0, 600)[i] }
-    for leg in [5, 6] { expect after[leg].last() == before[leg].last() }
+    for leg in both_legs { expect after[leg].last() == before[leg].last() }
   }
 
   tab.reload()

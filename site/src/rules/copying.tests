@@ -28,7 +28,7 @@ test "a copy of one of a troupe is pulled as far, and isn't linked" {
 
 test "a link isn't copied if only part of one of its figures is" {
   var scene = under_umbrella(), pick = Pick.whole(scene, 2)
-  pick.add(3, 0, 1)
+  pick.add(3, 1, 1)
   copies = copy_picked(edit scene, pick)
   expect linked_pairs(scene) == [(1, 3), (2, 3)] and copies.whole_figures(scene) == [4]
   expect scene.figures[3].doodle.strokes[2] == Pen {}.pole().moved(150, 0) and copies.has(3, 2)

@@ -1,3 +1,4 @@
+import ./drawings { posed }
 import ./shapes { arc, circle, line }
 
 // A face with its eyes and smile, on a ladder of a body.
@@ -14,19 +15,14 @@ fn clown() -> List<Stroke> {
   ]
 }
 
-fn pulled(strokes: [Stroke], pull: Pull) -> Pose {
-  doodle = Doodle(strokes)
-  doodle.pose(doodle.bounds.top, pull)
-}
-
 test "the face rides up whole, and the feet stay down" (pull: Pull) {
-  pose = pulled(clown(), pull)
+  pose = posed(clown(), pull)
   for i in 0..4 { expect pose.strokes[i] == clown()[i].moved(0, pull) }
   expect pose.strokes[4].bounds() == Bounds { left: -40, right: 40, bottom: 0, top: 300 + pull }
 }
 
 test "stripes fill the body from end to end" {
-  pose = pulled(clown(), 240)
+  pose = posed(clown(), 240)
   stripes =
     pose.all_strokes().filter(stroke => stroke.ink == :red and stroke.bounds().width() == 80)
   expect stripes.map(stripe => stripe.bounds().bottom).sorted() == [60, 140, 220, 300, 380, 460]
@@ -34,14 +30,14 @@ test "stripes fill the body from end to end" {
 }
 
 test "a hand that hangs beside a striped shirt leaves no bare patch below it" {
-  pose = pulled(clown() + [line(:blue, [(40, 300), (90, 140)])], 900)
+  pose = posed(clown() + [line(:blue, [(40, 300), (90, 140)])], 900)
   expect pose.strokes[5] == clown()[5]
 }
 
 test "buttons beside an arm stay level with it" (pull: Pull) {
   body = [line(:black, [(0, 0), (0, 400)]), line(:black, [(0, 200), (150, 210)])]
   buttons = [100, 150, 200, 250].map(y => circle(:red, (30, y), 12))
-  pose = pulled(body.list() + buttons, pull)
+  pose = posed(body.list() + buttons, pull)
   expect pose.strokes[4].bounds().center().y == pose.strokes[1].points[0].y
 }
 
@@ -54,12 +50,12 @@ test "a large button that touches two details, or a detail and a grip, holds the
 }
 
 test "a face with no body has to stretch" {
-  expect pulled(clown()[..4], 100).strokes[0].bounds().height() == 220
+  expect posed(clown()[..4], 100).strokes[0].bounds().height() == 220
 }
 
 test "a dot or a level line is lifted whole" {
   stroke = each(line(:red, [(5, 5)]), line(:red, [(0, 5), (90, 5)]))
-  expect pulled([stroke], 100).all_strokes() == [stroke.moved(0, 100)]
+  expect posed([stroke], 100).all_strokes() == [stroke.moved(0, 100)]
 }
 
 type Scribble =
@@ -116,20 +112,20 @@ test "long bare legs below the stripes grow too" {
   stripes = [400, 450, 500].map(y => line(:red, [(-40, y), (40, y)]))
 
   // Of the 490 plain slices, 390 are below the lowest stripe.
-  expect pulled(stripes + [legs], 490).strokes[0] == stripes[0].moved(0, 390)
+  expect posed(stripes + [legs], 490).strokes[0] == stripes[0].moved(0, 390)
 }
 
 test "a short striped shirt on very long legs gains stripes" {
   body = [line(:black, [(0, 0), (0, 900)]), line(:blue, [(0, 900), (0, 1040)])]
   stripes = [930, 970, 1010].map(y => line(:red, [(-40, y), (40, y)]))
-  expect not pulled(stripes + body, 1200).copies.is_empty()
+  expect not posed(stripes + body, 1200).copies.is_empty()
 }
 
 test "no button crosses a belt" (pull: Pull) {
   belt = each(175, 225)
   body = [line(:black, [(0, 0), (0, 400)]), line(:black, [(-150, belt), (150, belt)])]
   buttons = [100, 150, 200, 250, 300].map(y => circle(:red, (0, y), 4))
-  pose = pulled(buttons + body, pull)
+  pose = posed(buttons + body, pull)
   for i, button in buttons {
     y = button.bounds().center().y
     expect (pose.strokes[i].bounds().top < pose.strokes[6].bounds().top) == (y < belt)

@@ -49,6 +49,12 @@ pub fn Pen.person(self) -> List<Stroke> {
   ]
 }
 
+// Where the legs are among the strokes of a person, a wide person or a striped person.
+pub const both_legs = [5, 6]
+
+// The heights at which those legs end.
+pub fn feet_of(person: [Stroke]) -> List<Int> { both_legs.map(leg => person[leg].bounds().bottom) }
+
 // Its legs are too slanted to be plain, and its hands hang almost to its hips.
 pub fn Pen.wide_person(self) -> List<Stroke> {
   @face() + [
@@ -73,21 +79,16 @@ pub fn Pen.ladder(self) -> List<Stroke> {
   rails + [40, 80, 120].map(y => @line([(-30, y), (30, y)]))
 }
 
-// A closed dome and a pole, which is held up off the ground.
-pub fn Pen.umbrella(self) -> List<Stroke> {
-  [
-    @line([(-180, 330), (-100, 395), (0, 410), (100, 395), (180, 330), (-180, 330)]),
-    @line([(0, 330), (0, 90)]),
-  ]
-}
-
 // A closed half oval, with its rim at 330 and its top at 410.
 pub fn Pen.dome(self) -> Stroke {
   top = arc(:black, (0, @scaled(330)), (@scaled(180), @scaled(80)), 0.0, 0.5).points
   Stroke.through(:black, top + [top[0]])
 }
 
-pub fn Pen.pole(self) -> Stroke { @line([(0, 330), (0, 110)]) }
+pub fn Pen.pole(self, bottom: Int = 110) -> Stroke { @line([(0, 330), (0, bottom)]) }
+
+// A dome and then its pole, which ends off the ground.
+pub fn Pen.umbrella(self, bottom: Int = 110) -> List<Stroke> { [@dome(), @pole(bottom: bottom)] }
 
 // Walls with room for a person, a door and a roof.
 pub fn Pen.house(self) -> List<Stroke> {
@@ -121,6 +122,8 @@ pub fn coat(x: Int, left: [Int], right: [Int]) -> List<Stroke> {
   Pen { percent: 200 }.face() + [pen.box(80, 100, 380)] + legs + buttons
 }
 
+pub fn post(x: Int, bottom: Int, top: Int) -> Stroke { line(:black, [(x, bottom), (x, top)]) }
+
 pub fn moved(strokes: [Stroke], dx: Int, dy: Int) -> List<Stroke> {
   strokes.map(stroke => stroke.moved(dx, dy))
 }
@@ -136,7 +139,7 @@ pub fn scene_of(figures: [List<Stroke>]) -> Scene {
 pub fn under_umbrella() -> Scene {
   var scene = Scene()
   people = [-60, 60].map(x => scene.add(moved(Pen {}.person(), x, 0)))
-  umbrella = scene.add([Pen {}.pole(), Pen {}.dome()])
+  umbrella = scene.add(Pen {}.umbrella())
   for person in people { scene.link(person, umbrella) }
   scene.set_pull(umbrella, 600)
   scene

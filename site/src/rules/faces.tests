@@ -1,6 +1,6 @@
 // A face keeps its shape, however its outline was drawn.
 import random
-import ./drawings { Pen, by_hand, in_pieces, posed }
+import ./drawings { Pen, by_hand, in_pieces, moved, posed }
 import ./growth { Pull }
 import ./scene { Scene }
 import ./shapes { arc }
@@ -25,7 +25,7 @@ fn body() -> List<Stroke> {
 test "a face that's drawn as a top half and a bottom half stays round" {
   face = features(130) + [0.0, 0.5].map(from => arc(:black, (0, 530), (130, 130), from, from + 0.5))
   expect posed(face + body(), 1200).strokes[..5].map(it => it.bounds())
-    == face.map(it => it.moved(0, 1200).bounds())
+    == moved(face, 0, 1200).map(it => it.bounds())
 }
 
 test "a small face stays round when a piece of its chin is in step with its mouth and an eye" {
@@ -40,7 +40,7 @@ test "a small face stays round when a piece of its chin is in step with its mout
     pen.line([(-16, 430), (-8, 425), (2, 425), (11, 428), (15, 435)]),
   ]
   pose = posed(face + body(), 1200)
-  expect pose.strokes[..7] == face.map(it => it.moved(0, 1200)) and pose.copies.is_empty()
+  expect pose.strokes[..7] == moved(face, 0, 1200) and pose.copies.is_empty()
 }
 
 type Radius = Int where 40 <= it <= 180
@@ -90,7 +90,7 @@ test "half of a circle or an oval keeps its shape, either way up" (
 }
 
 test "a face on the ground stays round when it's linked to someone with legs" {
-  face = Pen { percent: 200 }.face().map(stroke => stroke.moved(220, -380))
+  face = moved(Pen { percent: 200 }.face(), 220, -380)
   var scene = Scene()
   ids = [scene.add(Pen { percent: 200 }.person()), scene.add(face)]
   scene.link(ids[0], ids[1])
@@ -111,13 +111,13 @@ test "detail stretches nowhere in a troupe while a plain slice stretches anywher
     pen = Pen { percent: rng.between(80, 200) }
     strokes: List<Stroke> = match rng.below(4) {
       0 => pen.person()
-      1 => pen.face().map(stroke => stroke.moved(0, pen.scaled(-190)))
+      1 => moved(pen.face(), 0, pen.scaled(-190))
       2 => [pen.ring(0, 70, 70), pen.ring(0, 180, 40)]
       else => [pen.line([(0, 0), (0, 200)])]
     }
 
     dy = if rng.chance(0.3) { rng.below(300) } else { 0 }
-    scene.add(strokes.map(stroke => stroke.moved(i * 300, dy)))
+    scene.add(moved(strokes, i * 300, dy))
   })
 
   for i in 1..ids.size { scene.link(ids[i], ids[rng.below(i)]) }

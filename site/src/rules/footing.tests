@@ -1,6 +1,6 @@
 // Whoever stands on the ground stays on it when linked, and goes up on stilts.
 import random { Rng }
-import ./drawings { Pen, by_hand, moved, posed, scene_of }
+import ./drawings { Pen, both_legs, by_hand, feet_of, moved, posed, scene_of }
 import ./geometry { Bounds, Point }
 import ./growth { Pull }
 import ./random_people { Person, random_person }
@@ -18,7 +18,7 @@ test "two people with big feet and short arms both stay on the ground" {
     pen.line([(-35, 150), (35, 150)]),
   ]
   var scene = Scene()
-  ids = [0, 400].map(x => scene.add(person.map(stroke => stroke.moved(x, 0))))
+  ids = [0, 400].map(x => scene.add(moved(person, x, 0)))
   scene.link(ids[0], ids[1])
   scene.set_pull(ids[0], 600)
   expect ids.map(id => scene.pose(id).strokes[5].bounds().bottom) == [0, 0]
@@ -53,7 +53,7 @@ test "a person stays on the ground when linked to anything that stands beside it
   }
 
   (dx, dy) = (rng.between(150, 900), rng.between(-15, 15))
-  var drawn = [person, other.map(stroke => stroke.moved(dx, dy))]
+  var drawn = [person, moved(other, dx, dy)]
   for edit strokes in drawn {
     strokes = strokes.map(stroke => by_hand(stroke, 2, edit rng))
   }
@@ -79,15 +79,15 @@ test "a hand that touches a tall tree holds it there, however low that is on the
 
 test "someone with slanted legs and low hands grows long legs beside a friend" {
   var scene = Scene()
-  wide = Pen {}.wide_person().map(stroke => stroke.moved(-150, 0))
-  friend = Pen {}.person().map(stroke => stroke.moved(150, 0))
+  wide = moved(Pen {}.wide_person(), -150, 0)
+  friend = moved(Pen {}.person(), 150, 0)
   ids = [scene.add(wide), scene.add(friend, is_apart: true)]
   scene.link(ids[0], ids[1])
   scene.set_pull(ids[0], 600)
   for i, drawn in [wide, friend] {
     shown = scene.pose(ids[i]).all_strokes()
-    expect [5, 6].map(leg => shown[leg].bounds().bottom) == [0, 0]
-    expect shown[..4] == drawn[..4].map(stroke => stroke.moved(0, 600))
+    expect feet_of(shown) == [0, 0]
+    expect shown[..4] == moved(drawn[..4], 0, 600)
     expect scene.lowered(0).pose(ids[i]).all_strokes() == drawn
   }
 
@@ -108,7 +108,7 @@ fn straddler(pen: Pen, edit rng: Rng) -> List<Stroke> {
 // A bird with short legs and a very long neck. Either may be upright or slanted.
 fn goose(pen: Pen, edit rng: Rng) -> List<Stroke> {
   (foot, head) = (rng.between(10, 70), -rng.below(420))
-  pen.face().map(stroke => stroke.moved(pen.scaled(head), pen.scaled(390))) + [
+  moved(pen.face(), pen.scaled(head), pen.scaled(390)) + [
     pen.line([(0, 220), (head, 580)]),
     pen.ring(0, 140, 80),
     pen.line([(0, 60), (-foot, 0)]),
@@ -127,18 +127,18 @@ test "whoever has plain or slanted legs keeps their feet down, their face and th
   drawn = meant.map(stroke => by_hand(stroke, 2, edit rng))
   other: List<Stroke> = match rng.below(3) {
     0 => pen.person()
-    1 => pen.umbrella()
+    1 => pen.umbrella(bottom: 90)
     else => [pen.ring(0, 40, 40)]
   }
 
   dx = pen.scaled(rng.between(100, 300))
-  ids = [scene.add(drawn), scene.add(other.map(stroke => stroke.moved(dx, 0)))]
+  ids = [scene.add(drawn), scene.add(moved(other, dx, 0))]
   scene.link(ids[0], ids[1])
   scene.set_pull(ids[0], pull)
 
   shown = scene.pose(ids[0]).all_strokes()
   expect lowest(shown) == lowest(drawn) and shown.size == drawn.size
-  expect shown[..4] == drawn[..4].map(stroke => stroke.moved(0, pull))
+  expect shown[..4] == moved(drawn[..4], 0, pull)
   hand = ribbon(scene, scene.links[0])[0].points[0]
   expect shown.any(stroke => stroke.points.has(hand))
   if other is [ball] {
@@ -148,19 +148,20 @@ test "whoever has plain or slanted legs keeps their feet down, their face and th
 
 test "someone with slanted legs holds an umbrella up, and only the legs stretch" {
   var scene = Scene()
-  wide = Pen {}.wide_person().map(stroke => stroke.moved(-60, 0))
-  ids = [scene.add(wide), scene.add(Pen {}.umbrella(), is_apart: true)]
+  wide = moved(Pen {}.wide_person(), -60, 0)
+  umbrella = Pen {}.umbrella(bottom: 90)
+  ids = [scene.add(wide), scene.add(umbrella, is_apart: true)]
   scene.link(ids[0], ids[1])
   scene.set_pull(ids[0], 600)
   shown = scene.pose(ids[0]).all_strokes()
   expect shown.size == 9 and shown[8].points.last() == Point(0, 700)
   for i in [0, 1, 2, 3, 4, 7, 8] { expect shown[i] == wide[i].moved(0, 600) }
-  for leg in [5, 6] {
+  for leg in both_legs {
     expect shown[leg].points.first() == shown[4].points.last()
     expect shown[leg].points.last() == wide[leg].points.last()
   }
 
-  expect scene.pose(ids[1]).all_strokes() == Pen {}.umbrella().map(stroke => stroke.moved(0, 600))
+  expect scene.pose(ids[1]).all_strokes() == moved(umbrella, 0, 600)
   expect scene.lowered(0).pose(ids[0]).all_strokes() == wide
 
   // The hips are at 690 now, and the hands at 700.
@@ -172,8 +173,8 @@ test "someone with slanted legs holds an umbrella up, and only the legs stretch"
 test "with no link, someone with slanted legs grows only in the body" {
   wide = Pen {}.wide_person()
   shown = posed(wide, 600).strokes
-  expect shown[5..7] == wide[5..7]
-    and (shown[4].bounds().bottom, shown[4].bounds().top) == (90, 790)
+  for leg in both_legs { expect shown[leg] == wide[leg] }
+  expect (shown[4].bounds().bottom, shown[4].bounds().top) == (90, 790)
 }
 
 test "a ball that's linked to a person is lifted whole" {
@@ -192,7 +193,7 @@ test "a ball that's linked to someone with slanted legs is lifted whole" {
   ids = [scene.add(wide), scene.add([ball], is_apart: true)]
   scene.link(ids[0], ids[1])
   scene.set_pull(ids[0], 600)
-  expect [5, 6].map(leg => scene.pose(ids[0]).strokes[leg].bounds().bottom) == [0, 0]
+  expect feet_of(scene.pose(ids[0]).strokes) == [0, 0]
   expect scene.pose(ids[1]).all_strokes() == [ball.moved(0, 600)]
   expect scene.lowered(0).pose(ids[1]).all_strokes() == [ball]
   expect_to_reload(scene)
@@ -213,11 +214,11 @@ test "legs that are only a sliver beside a long neck stretch, if they're all tha
   pen = Pen {}
   bird = [pen.line([(0, 0), (0, 36)]), pen.ring(0, 116, 80), pen.line([(0, 196), (-400, 560)])]
   var scene = Scene()
-  ids = [scene.add(bird), scene.add(pen.person().map(stroke => stroke.moved(200, 0)))]
+  ids = [scene.add(bird), scene.add(moved(pen.person(), 200, 0))]
   scene.link(ids[0], ids[1])
   scene.set_pull(ids[0], 600)
   shown = scene.pose(ids[0]).strokes
-  expect lowest(shown) == 0 and shown[1..] == bird[1..].map(stroke => stroke.moved(0, 600))
+  expect lowest(shown) == 0 and shown[1..] == moved(bird[1..], 0, 600)
   expect posed(bird, 600).strokes[..2] == bird[..2]
 }
 

@@ -1,5 +1,5 @@
 import random
-import ./drawings { Pen, by_hand, moved }
+import ./drawings { Pen, by_hand, feet_of, moved }
 import ./example { example_scene }
 import ./growth { Pull }
 import ./picking { looped, picked }
@@ -76,7 +76,7 @@ test "a move that goes nowhere changes nothing, not even the order of the links"
 test "someone who's moved under their umbrella takes hold of its pole" {
   var scene = Scene()
   person = scene.add(moved(Pen {}.person(), -300, 0))
-  drawn = [Pen {}.dome(), Pen {}.pole()]
+  drawn = Pen {}.umbrella()
   umbrella = scene.add([drawn[0]], is_apart: true)
   expect draw(edit scene, drawn[1], umbrella) == umbrella
   scene.link(person, umbrella)
@@ -85,7 +85,7 @@ test "someone who's moved under their umbrella takes hold of its pole" {
   move_picked(edit scene, Pick.whole(scene, person), Point(240, 0))
   expect scene.figures.values().map(it => it.pull) == [600, 600] and scene.links.size == 1
   shown = scene.pose(person).strokes
-  expect [5, 6].map(leg => shown[leg].bounds().bottom) == [0, 0]
+  expect feet_of(shown) == [0, 0]
   expect shown[8].points.last() == Point(0, 720)
   expect ribbon(scene, scene.links[0])[0].points.all(it => it.distance(Point(0, 720)) <= 4)
   expect scene.pose(umbrella).all_strokes() == moved(drawn, 0, 600)

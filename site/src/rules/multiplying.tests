@@ -1,6 +1,6 @@
 // Stripes, rungs and buttons multiply, on a small figure as on a large one.
 import random
-import ./drawings { Pen, posed }
+import ./drawings { Pen, moved, posed }
 import ./stroke { Stroke }
 
 test "buttons of several strokes multiply whole" {
@@ -11,35 +11,33 @@ test "buttons of several strokes multiply whole" {
   )
   legs = [-25, 25].map(x => pen.line([(x, 120), (x, 0)]))
   person = Pen { percent: 200 }.face() + [pen.box(60, 120, 380)] + legs
-  drawn = person + [180, 250, 320].flat_map(y => button.map(stroke => stroke.moved(0, y)))
+  drawn = person + [180, 250, 320].flat_map(y => moved(button, 0, y))
   strokes = posed(drawn, 600).all_strokes()
   expect strokes.size == person.size + 8 * button.size
   for found in strokes[person.size..].chunks(button.size) {
-    expect found == button.map(stroke => stroke.moved(0, found[0].bounds().center().y))
+    expect found == moved(button, 0, found[0].bounds().center().y)
   }
 
   expect posed(drawn, 0).all_strokes() == drawn
 }
 
 test "a small ladder gains rungs" {
-  rails = [-30, 30].map(x => Pen {}.line([(x, 0), (x, 160)]))
-  rung = Pen {}.line([(-30, 0), (30, 0)])
-  drawn = rails + [40, 80, 120].map(y => rung.moved(0, y))
+  drawn = Pen {}.ladder()
+  lowest_rung = drawn[2]
   strokes = posed(drawn, 600).all_strokes()
   expect strokes[..2].map(rail => rail.bounds().height()) == [760, 760]
   expect strokes[2..].sorted_by(it => it.bounds().top)
-    == List.filled_by(18, i => rung.moved(0, 40 + i * 40))
+    == List.filled_by(18, i => lowest_rung.moved(0, i * 40))
   expect posed(drawn, 0).all_strokes() == drawn
 }
 
 test "a small shirt gains stripes" {
   pen = Pen { percent: each(100, 40, 60, 200) }
-  legs = [-20, 20].map(x => pen.line([(x, 70), (x, 0)]))
-  stripe = pen.line([(-50, 0), (50, 0)])
-  person = pen.face() + [pen.box(50, 70, 190)] + legs
-  drawn = person + [100, 130, 160].map(y => stripe.moved(0, pen.scaled(y)))
+  drawn = pen.striped_person()
+  first_stripe = drawn.size - 3
+  stripe = drawn[first_stripe].moved(0, -pen.scaled(100))
   strokes = posed(drawn, 600).all_strokes()
-  stripes = strokes[person.size..].sorted_by(it => it.bounds().top)
+  stripes = strokes[first_stripe..].sorted_by(it => it.bounds().top)
   expect stripes.size > 3
   expect strokes[4].bounds().height() > drawn[4].bounds().height()
   for i, found in stripes {

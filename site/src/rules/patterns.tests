@@ -1,4 +1,4 @@
-import ./drawings { Pen }
+import ./drawings { Pen, post }
 import ./shapes { arc, circle, line }
 import ./stroke { Ink }
 
@@ -54,8 +54,6 @@ test "colors that take turns are noticed" {
   strokes = List.filled_by(4, i => rung(i * 50, ink: inks[i]))
   expect find_patterns(strokes).map(pattern => pattern.color_cycle()) == [cycle]
 }
-
-fn post(x: Int, bottom: Int, top: Int) -> Stroke { line(:black, [(x, bottom), (x, top)]) }
 
 test "marks need a line that runs past them all, which may be drawn in pieces" {
   rungs = [50, 150, 250].map(y => rung(y))

@@ -1,4 +1,4 @@
-import ./drawings { Pen, linked_pairs, moved, pulls, stroke_counts, under_umbrella }
+import ./drawings { Pen, feet_of, linked_pairs, moved, pulls, stroke_counts, under_umbrella }
 import ./geometry { Point }
 import ./picking { looped, picked }
 import ./sessions { expect_to_reload }
@@ -20,7 +20,7 @@ test "removing the hand that holds the umbrella is just like erasing it" {
 test "a pole that joined a person is made one umbrella with its dome, and both people hold it" {
   var scene = Scene(), current: Int? = none
   people = [-60, 60].map(x => moved(Pen {}.person(), x, 0))
-  umbrella = [Pen {}.pole(), Pen {}.dome()]
+  umbrella = Pen {}.umbrella().reversed()
   for stroke in people[0] { current = draw(edit scene, stroke, current) }
   current = scene.add(people[1][..1], is_apart: true)
   for stroke in people[1][1..] + umbrella[..1] { current = draw(edit scene, stroke, current) }
@@ -39,13 +39,13 @@ test "a pole that joined a person is made one umbrella with its dome, and both p
   expect pick.strokes(scene) == umbrella and can_regroup(scene, pick)
   made = regroup(edit scene, pick)
   ids = scene.figures.keys()
-  expect ids.map(id => scene.pose(id).all_strokes()) == [people[0], people[1], umbrella.list()]
+  expect ids.map(id => scene.pose(id).all_strokes()) == [people[0], people[1], umbrella]
 
   for id in ids[..2] { scene.link(id, made) }
   scene.set_pull(made, 600)
   for (id, inner_arm) in [(ids[0], 8), (ids[1], 7)] {
     shown = scene.pose(id).strokes
-    expect [5, 6].map(leg => shown[leg].bounds().bottom) == [0, 0]
+    expect feet_of(shown) == [0, 0]
     expect shown[inner_arm].points.last() == Point(0, 720)
   }
 
@@ -78,13 +78,12 @@ test "two people who are made one hand on their links, and their greater pull" {
   expect stroke_counts(scene) == [9, 9, 18] and pulls(scene) == [600, 600, 600]
   expect linked_pairs(scene) == [(1, made), (4, made)]
   expect_to_reload(scene)
-  for (id, leg) in [(1, 5), (4, 5), (made, 5), (made, 14)] {
-    expect scene.pose(id).strokes[leg..leg + 2].all(it => it.bounds().bottom == 0)
-  }
+  people = [1, 4, made].flat_map(id => scene.pose(id).strokes)
+  for person in people.chunks(9) { expect feet_of(person) == [0, 0] }
 }
 
 test "a friend of two that are made one is linked once, and a figure with strokes left keeps its own" {
-  var scene = under_umbrella(), pick = picked([(3, 0)])
+  var scene = under_umbrella(), pick = picked([(3, 1)])
   scene.set_pull(scene.add(moved(Pen {}.person(), 400, 0)), 900)
   for id in [1, 2] { pick.add(id, 0, 9) }
   pick.add(4, 8, 1)

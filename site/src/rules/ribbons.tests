@@ -1,3 +1,4 @@
+import ./drawings { moved }
 import ./growth { Pull }
 import ./shapes { circle }
 
@@ -19,7 +20,7 @@ test "a ribbon stays on the button that it's tied to, and that keeps its hole" (
   [from, .., to] = ribbon(scene, scene.links[0])[0].points else panic("there's no ribbon")
   shown = scene.pose(coat).strokes[held * 2..][..2]
   expect scene.figures[coat].doodle.patterns.size == 1
-  expect shown == buttons[held * 2..][..2].map(stroke => stroke.moved(0, pull))
+  expect shown == moved(buttons[held * 2..][..2], 0, pull)
   expect shown[0].points.has(from) and to == Point(100, height + pull)
 }
 

@@ -1,4 +1,4 @@
-import ./drawings { pulls }
+import ./drawings { moved, pulls }
 import ./shapes { arc, circle, line }
 
 // Its hands are at height 200, and its feet stick out farther than they do.
@@ -32,7 +32,7 @@ test "pulling any of a troupe pulls them all, and nobody else" {
 test "the people grow below their hands, and the umbrella is carried" (pull: Pull) {
   var scene = parade()
   scene.set_pull(1, pull)
-  expect scene.pose(3).strokes == scene.figures[3].doodle.strokes.map(it => it.moved(0, pull))
+  expect scene.pose(3).strokes == moved(scene.figures[3].doodle.strokes, 0, pull)
   for id in [1, 2] {
     expect scene.pose(id).strokes[1].points.all(point => point.y == 200 + pull)
     expect scene.pose(id).strokes[2].points.all(point => point.y == 0)
@@ -83,7 +83,7 @@ test "a hand that just misses the pole holds it, even though the canopy rests on
 test "a person who stands a little higher than a friend isn't taken to be carried" {
   var scene = Scene()
   scene.add(person(-96))
-  scene.add(person(96).map(stroke => stroke.moved(0, 30)))
+  scene.add(moved(person(96), 0, 30))
   scene.link(1, 2)
   scene.set_pull(1, 500)
   expect scene.pose(2).strokes[2].points.all(point => point.y == 30)

@@ -1,5 +1,5 @@
 import random
-import ./drawings { Pen, in_pieces, moved }
+import ./drawings { Pen, in_pieces, moved, stroke_counts }
 import ./example { example_scene }
 import ./growth { Pull }
 import ./sessions { expect_to_reload, some_drawing }
@@ -18,10 +18,6 @@ fn drawn(strokes: [Stroke]) -> Scene {
   var scene = Scene(), current: Int? = none
   for stroke in strokes { current = draw(edit scene, stroke, current) }
   scene
-}
-
-fn stroke_counts(scene: Scene) -> List<Int> {
-  scene.figures.values().map(figure => figure.doodle.strokes.size)
 }
 
 test "people who are drawn one after another stay apart, even if their hands meet" {
@@ -187,7 +183,7 @@ test "two eyes with pupils that are drawn before their head both end up in it" {
   id = scene.figures.keys()[0]
   scene.set_pull(id, 600)
   shown = scene.pose(id).all_strokes()
-  expect shown[..6] == face.map(stroke => stroke.moved(0, 600))
+  expect shown[..6] == moved(face, 0, 600)
   expect shown[6..].map(leg => leg.bounds().bottom) == [0, 0]
   expect scene.lowered(0).pose(id).all_strokes() == face + legs
 }
@@ -261,16 +257,16 @@ test "a line through two figures isn't an outline, whichever way it runs" (seed:
 
 test "a house that's drawn round two people takes in neither, but joins one if it touches their feet" {
   (floor, counts): (Int, List<Int>) = each((-30, [9, 9, 1]), (0, [9, 10]))
-  people = [-120, 120].flat_map(x => Pen {}.person().map(stroke => stroke.moved(x, 0)))
+  people = [-120, 120].flat_map(x => moved(Pen {}.person(), x, 0))
   house = line(:black, [(-300, floor), (300, floor), (300, 400), (-300, 400), (-300, floor)])
   expect stroke_counts(drawn(people + [house])) == counts
 }
 
 test "arms that reach to a neighbor and an umbrella go to the face that's between them" {
   var scene = Scene()
-  scene.add(Pen {}.person().map(stroke => stroke.moved(-240, 0)))
+  scene.add(moved(Pen {}.person(), -240, 0))
   scene.add(Pen {}.umbrella())
-  face = scene.add(Pen {}.face().map(stroke => stroke.moved(-100, 0)))
+  face = scene.add(moved(Pen {}.face(), -100, 0))
   expect draw(edit scene, line(:black, [(-180, 180), (0, 180)]), face) == face
   expect stroke_counts(scene) == [9, 2, 5]
 }
@@ -324,7 +320,7 @@ test "arms over a child, and a hat over a table, join the person that they touch
 
 test "a canopy over two people starts a figure, unless it touches a pole that one of them has" {
   (umbrella, counts): (List<Stroke>, List<Int>) =
-    each(([pen.dome(), pen.pole()], [9, 9, 2]), ([pen.pole(), pen.dome()], [9, 11]))
+    each((pen.umbrella(), [9, 9, 2]), (pen.umbrella().reversed(), [9, 11]))
   var scene = drawn_apart([-60, 60].map(x => moved(pen.person(), x, 0))), current = 2
   for stroke in umbrella { current = draw(edit scene, stroke, current) }
   expect stroke_counts(scene) == counts

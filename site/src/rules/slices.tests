@@ -1,3 +1,4 @@
+import ./drawings { post }
 import ./shapes { arc, circle, line }
 
 fn bands_of(kind: Kind, strokes: [Stroke]) -> List<(Int, Int)> {
@@ -5,8 +6,6 @@ fn bands_of(kind: Kind, strokes: [Stroke]) -> List<(Int, Int)> {
   bands = Slices.examine(strokes, [], bounds, []).bands()
   bands.filter(band => band.kind == kind).map(band => (band.bottom, band.top))
 }
-
-fn post(x: Int, bottom: Int, top: Int) -> Stroke { line(:black, [(x, bottom), (x, top)]) }
 
 test "an upright line is plain, apart from its ends" {
   expect bands_of(:plain, [post(0, 0, 200)]) == [(10, 190)]

@@ -1,12 +1,11 @@
 // A stick person has nothing that repeats, however small it's drawn.
 import random
 import ./doodle { Doodle }
-import ./drawings { Pen, by_hand, posed }
+import ./drawings { Pen, both_legs, by_hand, feet_of, moved, posed }
 import ./geometry { Point }
 import ./growth { Pull }
 import ./random_people { random_person }
 import ./scene { Scene }
-import ./shapes { arc, line }
 import ./stroke { Stroke }
 import ./xray { highlights }
 
@@ -18,13 +17,11 @@ test "a stick person keeps its one face, and its limbs" {
   drawn = Pen { percent: each(60, 80, 100, 120, 200) }.person()
   strokes = posed(drawn, 600).all_strokes()
   expect strokes.size == 9 and not shows_repeats(drawn)
-  expect strokes[..4] == drawn[..4].map(stroke => stroke.moved(0, 600))
+  expect strokes[..4] == moved(drawn[..4], 0, 600)
   body = strokes[4]
   expect body.bounds().top == strokes[0].bounds().bottom
-  for leg in strokes[5..7] {
-    expect leg.points.first() == body.points.last() and leg.bounds().bottom == 0
-  }
-
+  expect feet_of(strokes) == [0, 0]
+  for leg in both_legs { expect strokes[leg].points.first() == body.points.last() }
   for arm in strokes[7..] { expect body.bounds().has(arm.points[0]) }
   expect posed(drawn, 0).all_strokes() == drawn
 }
@@ -48,19 +45,18 @@ test "so does one with a blank head, and a single stroke for each pair of limbs"
 
 test "two small people under an umbrella stay on the ground, and keep hold of it" {
   var scene = Scene()
-  people = [-60, 60].map(x => scene.add(Pen {}.person().map(stroke => stroke.moved(x, 0))))
-  dome = arc(:black, (0, 330), (180, 80), 0.0, 0.5).points + [Point(180, 330)]
-  umbrella = scene.add([Stroke.through(:black, dome), line(:black, [(0, 330), (0, 110)])])
+  people = [-60, 60].map(x => scene.add(moved(Pen {}.person(), x, 0)))
+  umbrella = scene.add(Pen {}.umbrella())
   for person in people { scene.link(person, umbrella) }
   drawn = scene.figures.values().map(figure => figure.doodle.strokes)
 
   scene.set_pull(umbrella, 600)
-  expect scene.pose(umbrella).all_strokes() == drawn[2].map(stroke => stroke.moved(0, 600))
+  expect scene.pose(umbrella).all_strokes() == moved(drawn[2], 0, 600)
   for i, inner_arm in [8, 7] {
     strokes = scene.pose(people[i]).all_strokes()
-    expect strokes[5..7].map(leg => leg.bounds().bottom) == [0, 0]
+    expect feet_of(strokes) == [0, 0]
     expect strokes.size == 9 and strokes[inner_arm].points.last() == Point(0, 720)
-    expect strokes[..4] == drawn[i][..4].map(stroke => stroke.moved(0, 600))
+    expect strokes[..4] == moved(drawn[i][..4], 0, 600)
   }
 
   scene.set_pull(umbrella, 0)
@@ -80,7 +76,7 @@ test "a face stays round above a short body and short legs" {
     pen.line([(-40, 165), (40, 165)]),
     pen.line([(-15, 95), (0, 130), (15, 95)]),
   ]
-  expect posed(drawn, 600).strokes[..4] == pen.face().map(stroke => stroke.moved(0, 600))
+  expect posed(drawn, 600).strokes[..4] == moved(pen.face(), 0, 600)
 }
 
 test "a foot, an arm and a hat brim beside a staff aren't its rungs" {
@@ -180,7 +176,7 @@ test "a person of any size grows below the hand that holds a pole" (
   scene.set_pull(pole, pull)
 
   strokes = scene.pose(person).all_strokes()
-  for leg in 5..7 {
+  for leg in both_legs {
     expect strokes[leg].points.last() == drawn[leg].points.last()
   }
 
