@@ -1,8 +1,6 @@
-// A house, a totem pole, a chest and a coat, pulled and read back from the page.
-import test_tabs { css, open_tab }
-import ./helpers {
-  choose, draw_figure, expect_to_reload_and_go_home, hint, lines_of, open_scene, pull_up, shifted,
-}
+// Marks repeat whole and in their own places, read back from the page.
+import test_tabs
+import ./helpers { expect_to_reload_and_go_home, hint, lines_of, open_scene, pull_up, shifted }
 import ./rules/drawings { Pen, coat, scene_of }
 import ./rules/geometry { Bounds }
 import ./rules/stroke { Stroke }
@@ -10,22 +8,6 @@ import ./rules/stroke { Stroke }
 with test_tabs
 
 const pen = Pen {}
-
-test "a roof that's drawn over someone goes up with the house" {
-  set_time_limit(120s)
-  tab = open_tab("/")
-  choose(tab, "Blank page")
-  draw_figure(tab, pen.person(), -50)
-  draw_figure(tab, pen.house(), 0)
-  expect tab.count(css(".figure")) == 2
-  drawn = [1, 2].map(id => lines_of(tab, id))
-  choose(tab, "Pull")
-  pull_up(tab, "Pull figure 2", 600)
-  expect lines_of(tab, 1) == drawn[0] and lines_of(tab, 2)[2..] == shifted(drawn[1][2..], 0, 600)
-  tab.reload()
-  tab.press_in("Pull figure 2", "home")
-  expect [1, 2].map(id => lines_of(tab, id)) == drawn
-}
 
 test "a totem pole shows eight whole faces, and a chest eleven drawers with their knobs" {
   set_time_limit(120s)

@@ -1,9 +1,10 @@
-// People who are linked to lower friends, read back from the page.
-import test_tabs { BrowserTab, css }
+// Of linked figures, who stays on the ground and who is lifted, read back from the page.
+import test_tabs { BrowserTab, css, open_tab }
 import ./helpers {
-  as_written, choose, expect_to_reload_and_go_home, lines_of, open_scene, pull_up, span_of,
+  as_written, choose, draw_figure, expect_to_reload_and_go_home, lines_of, open_scene, pull_up,
+  shifted, span_of,
 }
-import ./rules/drawings { Pen, moved, scene_of }
+import ./rules/drawings { Pen, both_legs, moved, scene_of }
 import ./rules/stroke { Stroke }
 
 with test_tabs
@@ -69,4 +70,32 @@ test "a person lifts a chain of two balls whole, and they stretch once they're u
   choose(tab, "Link")
   for knob in [1, 2] { tab.press_in("Link figure {knob}", "enter") }
   expect lines_of(tab, 1) == person and [2, 3].map(id => span_of(tab, id)) == [(0, 680), (0, 680)]
+}
+
+test "two small people who hold an umbrella grow below their hands, and gain nothing" {
+  set_time_limit(120s)
+  tab = open_tab("/")
+  choose(tab, "Blank page")
+  for x in [-60, 60] { draw_figure(tab, pen.person(), x) }
+  draw_figure(tab, pen.umbrella(), 0)
+  drawn = [1, 2, 3].map(id => lines_of(tab, id))
+  choose(tab, "Link")
+
+  // Knobs are numbered from the left, so the umbrella's is the second.
+  for knob in [1, 2, 3, 2] { tab.press_in("Link figure {knob}", "enter") }
+  for button in ["X-ray", "Pull"] { choose(tab, button) }
+  pull_up(tab, css(".knob"), 600)
+
+  expect tab.count(css("rect.finding-repeats, rect.finding-added")) == 0
+  expect lines_of(tab, 3) == shifted(drawn[2], 0, 600)
+  for id in [1, 2] {
+    (before, after) = (drawn[id - 1], lines_of(tab, id))
+    expect after.size == 9
+    for i in [0, 1, 2, 3, 7, 8] { expect after[i] == shifted(before, 0, 600)[i] }
+    for leg in both_legs { expect after[leg].last() == before[leg].last() }
+  }
+
+  tab.reload()
+  tab.press_in(css(".knob"), "home")
+  expect [1, 2, 3].map(id => lines_of(tab, id)) == drawn
 }
