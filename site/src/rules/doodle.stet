@@ -10,9 +10,6 @@ import ./stroke { Stroke }
 
 part proofs/doodle
 
-// Feet that are drawn this high were still meant to be on the ground.
-const ground_reach = 60
-
 pub type Doodle {
   pub readonly strokes: List<Stroke>,
   pub readonly bounds: Bounds,
@@ -204,21 +201,11 @@ pub spec fn Doodle.has_ink(self) -> Bool {
   any stroke in @strokes { not stroke.points.is_empty() }
 }
 
-pub fn Doodle.is_on_ground(self) -> Bool {
-  claim result == (@bounds.bottom <= 60)
+// Slivers count as detail here.
+pub fn Doodle.is_all_detail(self) -> Bool {
+  claim result == every kind in @slices.kinds { kind is :sliver | :detail }
 
-  @bounds.bottom <= ground_reach
-}
-
-// The lowest ceiling that leaves it more than detail to stretch.
-pub fn Doodle.footing(self) -> Int? {
-  claim every ceiling: Int {
-    @has_free_slice(:sliver, ceiling) == (result is some(height) and ceiling >= height)
-  }
-
-  lowest = @slices.bottom + (try @slices.kinds.find_where(kind => kind != :detail))
-  marks = @patterns.flat_map(pattern => pattern.marks).filter(mark => mark.bounds.bottom < lowest)
-  max(lowest, marks.map(mark => mark.bounds.top).max() else lowest) + 1
+  plainest(@slices.kinds) == :detail
 }
 
 // Whether there's a slice below `ceiling` that's no busier than this, and that no mark ties to what
@@ -228,12 +215,6 @@ pub spec fn Doodle.has_free_slice(self, busiest: Kind, ceiling: Int) -> Bool {
     y = @slices.bottom + i
     kind.is_as_plain_as(busiest) and y < ceiling and not @has_mark_across(y, ceiling)
   }
-}
-
-// Whether it has more than detail below its top quarter, as a person has and an apple hasn't.
-pub spec fn Doodle.has_body(self) -> Bool {
-  plainest(@slices.kinds) != :detail
-    and @has_free_slice(:sliver, @bounds.top - (@bounds.top - @bounds.bottom) / 4)
 }
 
 spec fn Doodle.has_mark_across(self, low: Int, high: Int) -> Bool {
@@ -264,7 +245,7 @@ pub fn Doodle.pose(self, ceiling: Int, pull: Pull) -> Pose {
     @stretches_only(:plain, result)
   }
 
-  claim if plainest(@slices.kinds) != :detail { @stretches_only(:sliver, result) }
+  claim if not @is_all_detail() { @stretches_only(:sliver, result) }
   claim if @has_free_slice(:sliver, ceiling) { result.growth.lift(@bounds.bottom) == 0 }
   claim if ceiling >= @bounds.top > @bounds.bottom { result.growth.lift(@bounds.bottom) == 0 }
   claim if pull == 0 { result.strokes == @strokes and result.copies.is_empty() }

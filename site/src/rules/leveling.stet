@@ -23,7 +23,9 @@ pub fn level(edit scene: Scene) {
 
   // A figure that's all detail is never stretched.
   claim every id, figure in was.figures {
-    not figure.is_all_detail() or scene.figures[id].pull == figure.pull or scene.rises_whole(id)
+    not figure.doodle.is_all_detail()
+      or scene.figures[id].pull == figure.pull
+      or scene.rises_whole(id)
   }
 
   ids = scene.figures.keys()
@@ -82,7 +84,7 @@ spec fn spares_detail(scene: Scene, troupe: [Int]) -> Bool {
 }
 
 spec fn is_detail(scene: Scene, id: Int) -> Bool {
-  scene.figures.get(id) is some(figure) and figure.is_all_detail()
+  scene.figures.get(id) is some(figure) and figure.doodle.is_all_detail()
 }
 
 // The pull that it gives a figure, or none if it leaves that one alone. A troupe shares one pull,
@@ -111,6 +113,6 @@ fn highest_top(scene: Scene, ids: [Int]) -> Int? {
 fn may_rise(scene: Scene, troupe: [Int]) -> Bool {
   claim result == spares_detail(scene, troupe)
 
-  details = troupe.filter(id => scene.figures[id].is_all_detail())
+  details = troupe.filter(id => scene.figures[id].doodle.is_all_detail())
   details.size < troupe.size and details.all(id => scene.is_lifted_whole(id))
 }

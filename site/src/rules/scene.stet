@@ -1,11 +1,12 @@
-// The figures on the stage, how far each has been pulled, and the links between them.
+// The figures on the stage, how far each has been pulled, and the links between them. How they
+// grow together is in standing.stet.
 import ./doodle { Doodle, Pose }
 import ./geometry { Bounds, Point }
-import ./grips { are_on_ink, find_grips, leaves_footing }
+import ./grips { are_on_ink, find_grips, touching_distance }
 import ./growth { Pull, plainest }
 import ./stroke { Stroke }
 
-part proofs/scene
+part standing, proofs/scene
 
 // A figure `is_apart` if it was begun as a figure of its own, and so mustn't become part of
 // another. It `is_shelter` if it was begun over several others, as an umbrella is.
@@ -20,8 +21,6 @@ pub data Figure {
 pub fn Figure.bounds(self) -> Bounds {
   Bounds { ..@doodle.bounds, top: @doodle.bounds.top + @pull }
 }
-
-pub fn Figure.is_all_detail(self) -> Bool { plainest(@doodle.slices.kinds) == :detail }
 
 // A point of a figure as it was drawn.
 pub data Grip { figure: Int, at: Point }
@@ -252,7 +251,7 @@ pub fn Scene.link(edit self, first: Int, second: Int) {
   if first == second or @are_linked(first, second) { return }
   one = @figures.get(first) else return
   other = @figures.get(second) else return
-  (a, b) = find_grips(one.doodle.value, other.doodle.value)
+  (a, b) = choose_grips(one.doodle.value, other.doodle.value)
   pull = max(one.pull, other.pull)
   @set_pull(first, pull)
   @set_pull(second, pull)
@@ -268,190 +267,4 @@ pub fn Scene.unlink(edit self, first: Int, second: Int) {
   }
 
   @links.retain(link => not (link.holds(first) and link.holds(second)))
-}
-
-// A figure as it's shown. Each of its grips rises by its whole pull, and linked figures have the
-// same pull, so the two ends of a link never move apart.
-pub fn Scene.pose(self, id: Int) -> Pose {
-  require @figures.has(id)
-  spec pull = @figures[id].pull
-  spec drawn = @figures[id].doodle.value
-  claim drawn.is_shown_by(result) and result.growth.pull == pull
-
-  // Only plain slices stretch, unless it has to stand on slanted ones. Detail keeps its shape.
-  claim if drawn.slices.kinds.has(:plain)
-      and not (@stands(id) and drawn.has_only_slants_below(@lowest_grip(id))) {
-    drawn.stretches_only(:plain, result)
-  }
-
-  claim if plainest(drawn.slices.kinds) != :detail { drawn.stretches_only(:sliver, result) }
-
-  // Marks are added whole, and the first height restores the strokes.
-  claim every added in result.copies { drawn.is_whole_copy(added) }
-  claim if pull == 0 { result.strokes == drawn.strokes and result.copies.is_empty() }
-
-  // The slice at a grip rises by the whole pull, and so does the ink, even if it's part of a mark.
-  claim every link in @links {
-    (link.first.figure != id or result.growth.lift(link.first.at.y) == pull)
-      and (link.second.figure != id or result.growth.lift(link.second.at.y) == pull)
-  }
-
-  claim every link in @links {
-    every grip in [link.first, link.second] {
-      grip.figure != id or drawn.raises(result, grip.at, pull)
-    }
-  }
-
-  // Its top rises by the pull too. If it holds nothing, its lowest slice stays on the ground.
-  claim every point: Point {
-    if point.y == drawn.bounds.top { drawn.raises(result, point, pull) }
-  }
-
-  claim if drawn.bounds.top > drawn.bounds.bottom and not @links.any(link => link.holds(id)) {
-    result.growth.lift(drawn.bounds.bottom) == 0
-  }
-
-  // So does that of one who stands with its friends, and has more than detail below its grips.
-  claim if @stands(id)
-      and plainest(drawn.slices.kinds) != :detail
-      and drawn.has_free_slice(:sliver, @lowest_grip(id)) {
-    result.growth.lift(drawn.bounds.bottom) == 0
-  }
-
-  // One that's drawn within 20 cm of the ground stays on it, wherever its friends and grips are.
-  claim if drawn.bounds.bottom <= 60 and drawn.has_body() {
-    result.growth.lift(drawn.bounds.bottom) == 0
-  }
-
-  // One that's all detail is lifted whole by any such friend.
-  claim if @is_detail_beside_legs(id) {
-    every point: Point { drawn.raises(result, point, pull) }
-  }
-
-  // And so is any other that has nothing to stretch below its grips.
-  claim if @rises_whole(id) {
-    every point: Point { drawn.raises(result, point, pull) }
-  }
-
-  figure = @figures[id]
-  figure.doodle.pose(@ceiling(id), figure.pull)
-}
-
-// Whether a pull raises all of a figure, and stretches none of it.
-pub fn Scene.is_lifted_whole(self, id: Int) -> Bool {
-  claim result == @rises_whole(id)
-
-  @ceiling(id) <= @figures[id].doodle.bounds.bottom
-}
-
-// The height below which a figure grows. One that's all detail, such as a face, is carried by any
-// friend who has more than detail to stretch.
-fn Scene.ceiling(self, id: Int) -> Int {
-  claim @has_no_grip_below(id, result)
-  claim result <= @figures[id].doodle.bounds.top
-  claim @links.any(link => link.holds(id)) or result == @figures[id].doodle.bounds.top
-  claim if @is_detail_beside_legs(id) { result <= @figures[id].doodle.bounds.bottom }
-  claim (result <= @figures[id].doodle.bounds.bottom) == @rises_whole(id)
-
-  doodle = @figures[id].doodle
-  is_carried = plainest(doodle.slices.kinds) == :detail
-    and @troupe(id).any(member => member != id and @has_more_than_detail_to_stretch(member))
-  if is_carried { min(@own_ceiling(id), doodle.bounds.bottom) } else { @own_ceiling(id) }
-}
-
-// Slivers alone don't count, or two figures could each wait to be carried by the other.
-fn Scene.has_more_than_detail_to_stretch(self, id: Int) -> Bool {
-  claim if @stands_on_legs(id) { result }
-  claim result == @can_carry(id)
-
-  slices = @figures[id].doodle.slices
-  plainest(slices.kinds) != :detail
-    and slices.kinds.find_where(kind => kind != :detail) is some(lowest)
-    and slices.bottom + lowest < @own_ceiling(id)
-}
-
-// A figure grows only below its lowest grip. One that starts off the ground, and nearer to that
-// grip than to the troupe's feet, as an umbrella does, is being carried, and doesn't grow at all.
-fn Scene.own_ceiling(self, id: Int) -> Int {
-  claim @has_no_grip_below(id, result)
-  claim result <= @figures[id].doodle.bounds.top
-  claim @links.any(link => link.holds(id)) or result == @figures[id].doodle.bounds.top
-  claim result
-    == if @stands(id) {
-      @lowest_grip(id)
-    } else {
-      min(@lowest_grip(id), @figures[id].doodle.bounds.bottom)
-    }
-
-  bounds = @figures[id].doodle.bounds
-  grip = @lowest_grip(id)
-  feet = @troupe(id).map(member => @figures[member].doodle.bounds.bottom).min() else bounds.bottom
-  is_carried =
-    not @figures[id].doodle.is_on_ground() and bounds.bottom - feet > grip - bounds.bottom
-  if is_carried { min(grip, bounds.bottom) } else { grip }
-}
-
-// Whether it starts at most 20 cm above the ground, or else no farther above any friend's feet than
-// it does below its own grips.
-spec fn Scene.stands(self, id: Int) -> Bool {
-  @figures.get(id) is some(figure) and every member in @troupe(id) {
-    bottom = figure.doodle.bounds.bottom
-    @figures.get(member) is some(friend)
-      and (bottom <= 60 or bottom - friend.doodle.bounds.bottom <= @lowest_grip(id) - bottom)
-  }
-}
-
-spec fn Scene.stands_on_legs(self, id: Int) -> Bool {
-  @figures.get(id) is some(figure)
-    and @stands(id)
-    and plainest(figure.doodle.slices.kinds) != :detail
-    and figure.doodle.has_free_slice(:sliver, @lowest_grip(id))
-}
-
-spec fn Scene.is_detail_beside_legs(self, id: Int) -> Bool {
-  @figures.get(id) is some(figure)
-    and plainest(figure.doodle.slices.kinds) == :detail
-    and any friend in @troupe(id) { @stands_on_legs(friend) }
-}
-
-// Whether it's held up or held by its very bottom, or is all detail and has a friend to carry it.
-pub spec fn Scene.rises_whole(self, id: Int) -> Bool {
-  @figures.get(id) is some(figure)
-    and (not @stands(id)
-      or @lowest_grip(id) <= figure.doodle.bounds.bottom
-      or (figure.is_all_detail() and any friend in @troupe(id) { @can_carry(friend) }))
-}
-
-spec fn Scene.can_carry(self, id: Int) -> Bool {
-  @figures.get(id) is some(figure)
-    and not figure.is_all_detail()
-    and @stands(id)
-    and any i, kind in figure.doodle.slices.kinds {
-      kind != :detail and figure.doodle.bounds.bottom + i < @lowest_grip(id)
-    }
-}
-
-// This is the figure's top if it holds nothing.
-fn Scene.lowest_grip(self, id: Int) -> Int {
-  require @figures.has(id)
-  claim @has_no_grip_below(id, result)
-  claim result <= @figures[id].doodle.bounds.top
-  claim result == @figures[id].doodle.bounds.top or any link in @links {
-    any grip in [link.first, link.second] { grip.figure == id and grip.at.y == result }
-  }
-
-  var lowest = @figures[id].doodle.bounds.top
-  for link in @links {
-    if link.first.figure == id { lowest = min(lowest, link.first.at.y) }
-    if link.second.figure == id { lowest = min(lowest, link.second.at.y) }
-  }
-
-  lowest
-}
-
-spec fn Scene.has_no_grip_below(self, id: Int, height: Int) -> Bool {
-  every link in @links {
-    (link.first.figure != id or link.first.at.y >= height)
-      and (link.second.figure != id or link.second.at.y >= height)
-  }
 }

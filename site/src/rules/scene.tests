@@ -29,7 +29,7 @@ test "pulling any of a troupe pulls them all, and nobody else" {
   expect pulls(scene) == [500, 500, 500, 0]
 }
 
-test "the people grow below their hands, and the umbrella is carried" (pull: Pull) {
+test "the people grow below their hands, and the umbrella is held up" (pull: Pull) {
   var scene = parade()
   scene.set_pull(1, pull)
   expect scene.pose(3).strokes == moved(scene.figures[3].doodle.strokes, 0, pull)
@@ -80,7 +80,7 @@ test "a hand that just misses the pole holds it, even though the canopy rests on
   expect scene.links[0].second.at == Point(96, 200)
 }
 
-test "a person who stands a little higher than a friend isn't taken to be carried" {
+test "a person who stands a little higher than a friend isn't taken to be held up" {
   var scene = Scene()
   scene.add(person(-96))
   scene.add(moved(person(96), 0, 30))

@@ -16,7 +16,7 @@ test "a post stretches everywhere but at its ends" {
   expect tab.count(css("rect.finding-firm")) == 2
 }
 
-test "drawn rungs are told from added ones, and a carried umbrella doesn't stretch" {
+test "drawn rungs are told from added ones, and an umbrella that's held up doesn't stretch" {
   tab = open_tab("/")
   for _ in 0..2 { tab.press_in("Pull figure 6", "up") }
   tab.press("x")
