@@ -1,5 +1,6 @@
 // Which strokes a press or a loop picks, for Move to work on.
 import ./geometry { Bounds, Point }
+import ./pressing { find_nearby }
 import ./scene { Scene }
 import ./stroke { Stroke, ink_reach }
 
@@ -108,22 +109,20 @@ pub fn Pick.after_press(self, scene: Scene, point: Point, reach: Int) -> Pick? {
 }
 
 // A line that's right under the press comes first, as lines are painted over tints. After that, or
-// where lines cross, what's picked comes first, and then the nearest line.
+// where lines cross, what's picked comes first, and then the nearest line. A tie goes to the
+// figure that was drawn first, where Pull and Link would take the narrowest.
 fn Pick.stroke_at(self, scene: Scene, point: Point, reach: Int) -> (Int, Int)? {
-  var near = List<((Int, Int), Int)>(), top_tint: (Int, Int)? = none
-  for id, _ in scene.figures {
-    for position, stroke in scene.pose(id).all_strokes() {
-      if not stroke.bounds().padded(reach).has(point) { continue }
-      gap = stroke.distance_to(point) else continue
-      if gap <= reach { near.push(((id, position), gap)) }
-      if stroke.is_filled and winds_round(sides_of(stroke.points), point) {
-        top_tint = (id, position)
-      }
-    }
+  nearby = find_nearby(scene, point, reach)
+  var near = nearby.filter_map(it => if it.gap <= reach { (it.place, it.gap) } else { none })
+  if nearby.last_where(it => has_tint_at(it.stroke, point)) is some(top_tint) {
+    near.push((top_tint.place, max(reach, ink_reach) + 1))
   }
 
-  if top_tint is some(place) { near.push((place, max(reach, ink_reach) + 1)) }
   near.min_by(((place, gap)) => (gap > ink_reach, not @places.has(place), gap))?.0
+}
+
+fn has_tint_at(stroke: Stroke, point: Point) -> Bool {
+  stroke.is_filled and winds_round(sides_of(stroke.points), point)
 }
 
 // Every stroke that's wholly inside a loop, which is closed by a straight line.

@@ -6,7 +6,6 @@ import ./stroke { Stroke, point_spacing }
 const touching_reach = 20
 const joining_reach = 50
 const eraser_reach = 22
-const grabbing_reach = 40
 
 // Adds a stroke, and returns the id of the figure that it became part of. `current` is the figure
 // that the last stroke went to.
@@ -271,26 +270,4 @@ spec fn is_rubbed(stroke: Stroke, path: [Point]) -> Bool {
       dx * dx + dy * dy <= eraser_reach * eraser_reach
     }
   }
-}
-
-// The figure that a press at this point means: the one whose line is nearest, or else the narrowest
-// that's around it.
-pub fn figure_at(scene: Scene, point: Point) -> Int? {
-  figure_with_line_near(scene, point, grabbing_reach)
-    else scene.figures.keys()
-      .filter(id => scene.figures[id].bounds().padded(grabbing_reach).has(point))
-      .min_by(id => scene.figures[id].bounds().width())
-}
-
-// Of the lines that are shown within `reach`, whose is the nearest. A tie goes to the narrowest.
-pub fn figure_with_line_near(scene: Scene, point: Point, reach: Int) -> Int? {
-  var near = List<(Int, Int)>()
-  for id, _ in scene.figures {
-    for stroke in scene.pose(id).all_strokes() {
-      if not stroke.bounds().padded(reach).has(point) { continue }
-      if stroke.distance_to(point) is some(gap) and gap <= reach { near.push((id, gap)) }
-    }
-  }
-
-  near.min_by(((id, gap)) => (gap, scene.figures[id].bounds().width()))?.0
 }

@@ -1,7 +1,7 @@
 import random
 import ./drawings { Pen, in_pieces, moved, stroke_counts }
 import ./example { example_scene }
-import ./growth { Pull }
+import ./pressing { figure_at }
 import ./sessions { expect_to_reload, some_drawing }
 import ./shapes { arc, circle, line }
 
@@ -148,24 +148,6 @@ test "an eye goes to the face that's being drawn, though a pole runs behind it" 
   scene.add([line(:red, [(40, 0), (40, 700)]), line(:red, [(40, 700), (200, 700)])])
   head = scene.add([circle(:black, (0, 400), 100)], is_apart: true)
   expect draw(edit scene, circle(:black, (40, 420), 5), head) == head
-}
-
-test "a press on a very long leg grabs its owner, and not a neighbor" {
-  var scene = Scene()
-  table_top = scene.add([line(:black, [(-150, 0), (-150, 120), (150, 120), (150, 0)])])
-  lamp = scene.add([line(:black, [(60, 0), (60, 300), (130, 300)])])
-  for id in [table_top, lamp] { scene.set_pull(id, 2400) }
-  expect figure_at(scene, Point(150, 1260)) == table_top
-}
-
-test "a press anywhere along a line grabs its figure, at any pull" (pull: Pull, seed: u32) {
-  var rng = random.new(seed), scene = Scene()
-  height = rng.between(60, 300)
-  wide = scene.add([line(:black, [(-150, 0), (-150, height), (150, height), (150, 0)])])
-  narrow = scene.add([line(:black, [(60, 0), (60, 400), (130, 400)])])
-  for id in [wide, narrow] { scene.set_pull(id, pull) }
-  y = rng.below(height + pull - 50)
-  expect figure_at(scene, Point(150, y)) == wide and figure_at(scene, Point(60, y)) == narrow
 }
 
 fn eye(x: Int, y: Int, radius: Int) -> List<Stroke> {

@@ -2,7 +2,8 @@
 import ../rules/geometry { Point }
 import ../rules/handles { Handle, figure_handles, troupe_handles }
 import ../rules/picking { Pick }
-import ../rules/sketching { erase, figure_at, figure_with_line_near }
+import ../rules/pressing { figure_at, figure_with_line_near }
+import ../rules/sketching { erase }
 import ../rules/stroke { Stroke, extend_line, follow_pointer, ink_reach }
 import ./controls
 import ./sketchbook

@@ -1,12 +1,10 @@
 // Which figure a press means, in a crowd whose lines run close together.
 import random { Rng }
 import ./drawings { Pen, by_hand, moved, scene_of }
-import ./geometry { Point }
+import ./growth { Pull }
 import ./picking { Pick }
-import ./scene { Scene }
 import ./sessions { some_drawing }
-import ./sketching { figure_at }
-import ./stroke { Stroke }
+import ./shapes { line }
 
 fn huddle(edit rng: Rng) -> Scene {
   var scene = Scene()
@@ -69,4 +67,22 @@ test "where lines cross, Pull and Link take the narrowest figure, and Move the f
   (scene, narrowest) = each((scene_of([desk, post]), 2), (scene_of([post, desk]), 1))
   expect figure_at(scene, Point(0, 150)) == narrowest
   expect Pick {}.after_press(scene, Point(0, 150), 20) == Pick.whole(scene, 1)
+}
+
+test "a press on a very long leg grabs its owner, and not a neighbor" {
+  var scene = Scene()
+  table_top = scene.add([line(:black, [(-150, 0), (-150, 120), (150, 120), (150, 0)])])
+  lamp = scene.add([line(:black, [(60, 0), (60, 300), (130, 300)])])
+  for id in [table_top, lamp] { scene.set_pull(id, 2400) }
+  expect figure_at(scene, Point(150, 1260)) == table_top
+}
+
+test "a press anywhere along a line grabs its figure, at any pull" (pull: Pull, seed: u32) {
+  var rng = random.new(seed), scene = Scene()
+  height = rng.between(60, 300)
+  wide = scene.add([line(:black, [(-150, 0), (-150, height), (150, height), (150, 0)])])
+  narrow = scene.add([line(:black, [(60, 0), (60, 400), (130, 400)])])
+  for id in [wide, narrow] { scene.set_pull(id, pull) }
+  y = rng.below(height + pull - 50)
+  expect figure_at(scene, Point(150, y)) == wide and figure_at(scene, Point(60, y)) == narrow
 }
