@@ -2,6 +2,7 @@
 import random { Rng }
 import ./drawings { Pen, by_hand, moved, scene_of }
 import ./growth { Pull }
+import ./joining { drawn, person }
 import ./picking { Pick }
 import ./sessions { some_drawing }
 import ./shapes { line }
@@ -85,4 +86,12 @@ test "a press anywhere along a line grabs its figure, at any pull" (pull: Pull, 
   for id in [wide, narrow] { scene.set_pull(id, pull) }
   y = rng.below(height + pull - 50)
   expect figure_at(scene, Point(150, y)) == wide and figure_at(scene, Point(60, y)) == narrow
+}
+
+test "a figure is grabbed where it has been pulled to" {
+  var scene = drawn(person(0) + person(400))
+  second = scene.figures.keys()[1]
+  expect figure_at(scene, Point(400, 900)) is none
+  scene.set_pull(second, 500)
+  expect figure_at(scene, Point(400, 900)) == second
 }
