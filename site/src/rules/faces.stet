@@ -1,11 +1,7 @@
-// Finds the shapes that may be faces. A child may draw one in a single stroke, or in a few.
+// Finds the shapes that may be faces.
 import ./geometry { Bounds, Point }
+import ./outlines { find_outlines }
 import ./stroke { Stroke }
-
-const most_pieces = 4
-
-// An open stroke, taken one way round.
-type Side { stroke: Int, from: Point, to: Point }
 
 // The boxes around a figure's ovals, half ovals and heads. `repeated` strokes aren't faces or
 // features, but one may close an outline, since a piece of a chin can pass for a mark.
@@ -26,47 +22,6 @@ pub fn find_faces(
 
   faces
 }
-
-// Each closed shape is given as the positions of its strokes.
-pub fn find_outlines(strokes: [Stroke], wobble: Int) -> Set<List<Int>> {
-  var outlines = Set<List<Int>>(), sides = List<Side>()
-  for stroke, line in strokes {
-    if line.is_filled {
-      outlines.add([stroke])
-    } else if line.points is [from, .., to] and from.distance(to) > wobble {
-      sides.extend([Side { stroke, from, to }, Side { stroke, from: to, to: from }])
-    }
-  }
-
-  sides.sort_by(side => side.from.y)
-  for side in sides {
-    if loop_from(side, sides, wobble * 2) is some(outline) { outlines.add(outline) }
-  }
-
-  outlines
-}
-
-// Follows strokes from end to end until they come back. Where there's a choice, it takes one that
-// closes the loop, or else the nearest. The sides are in order of the height that they start at.
-fn loop_from(first: Side, sides: [Side], reach: Int) -> List<Int>? {
-  var strokes: List<Int> = [first.stroke], end = first.to
-  while strokes.size < most_pieces {
-    above = sides[sides.partition_point(side => side.from.y < end.y - reach)..]
-    level = above[..above.partition_point(side => side.from.y <= end.y + reach)]
-    next = try level
-      .filter(side => meet(side.from, end, reach) and not strokes.has(side.stroke))
-      .min_by(
-        side => (not meet(side.to, first.from, reach), side.from.squared_distance(end), side.stroke)
-      )
-    strokes.push(next.stroke)
-    end = next.to
-    if meet(end, first.from, reach) { return strokes.sorted() }
-  }
-
-  none
-}
-
-fn meet(a: Point, b: Point, reach: Int) -> Bool { a.squared_distance(b) <= reach * reach }
 
 // An oval is at most twice as tall as it's wide, and stays near the ellipse that fits its box.
 fn is_oval(points: [Point], area: Bounds) -> Bool {

@@ -1,8 +1,10 @@
 // A hollow is an outline and what's drawn inside it, such as a drawer and its knob. The outline may
 // be closed, open on one side, or drawn in a few strokes.
-import ./faces { find_outlines }
 import ./geometry { Bounds, are_similar }
+import ./outlines { find_outlines }
 import ./stroke { Stroke, point_spacing }
+
+part proofs/hollows
 
 // `walls` and `strokes` are positions in the figure's list of strokes. The walls are among those.
 pub data Hollow { walls: List<Int>, strokes: List<Int>, bounds: Bounds }
@@ -18,38 +20,85 @@ pub spec fn cover_closed_strokes(hollows: [Hollow], drawn: [Stroke]) -> Bool {
   }
 }
 
+// A closed stroke is sure to be an outline, but a cup or a loop of several strokes is a guess. It
+// takes three of a size to repeat, so any other guess may be a pair of arms, and owns nothing.
 pub fn find_hollows(strokes: [Stroke], wobble: Int) -> List<Hollow> {
   claim cover_closed_strokes(result, strokes)
 
   boxes = strokes.map(stroke => stroke.bounds())
-  var closed = List<Hollow>(), cups = List<Hollow>()
-  for i, stroke in strokes {
-    if stroke.is_filled { closed.push(Hollow([i], boxes[i], boxes)) }
-    if is_cup(stroke) { cups.push(Hollow([i], boxes[i], boxes)) }
-  }
-
-  guesses = cups + pieced_hollows(strokes, boxes, wobble)
-
-  // It takes three of a size to repeat. Any other closed one may be a head, and doesn't own a
-  // button that it overlaps. Any other guess may be a pair of arms, and owns nothing.
+  closed = closed_hollows(strokes, boxes)
+  guesses = cup_hollows(strokes, boxes) + pieced_hollows(strokes, boxes, wobble)
   stacked = those_in_stacks((closed + guesses).map(hollow => hollow.bounds))
-  trimmed = closed.map(it => if it.is_like_any(stacked) { it } else { it.trimmed(boxes) })
+  kept = trim_heads(closed, stacked, boxes) + guesses.filter(guess => guess.is_like_any(stacked))
+  kept.filter(hollow => not hollow.is_empty())
+}
 
-  // Trimming loses no closed stroke's hollow, and nothing that its box encloses.
-  prove every hollow in closed { hollow.has_enclosed(boxes) }
-  prove every hollow in trimmed { hollow.has_enclosed(boxes) }
-  prove every i, stroke in strokes {
-    not stroke.is_filled
-      or any hollow in closed { hollow.walls == [i] and hollow.bounds == boxes[i] }
+fn closed_hollows(strokes: [Stroke], boxes: [Bounds]) -> List<Hollow> {
+  proved require boxes.size == strokes.size
+  claim every i, stroke in strokes { not stroke.is_filled or have_one_for(result, i, boxes) }
+
+  var found = List<Hollow>()
+  for i, stroke in strokes {
+    if stroke.is_filled { found.push(Hollow([i], boxes[i], boxes)) }
   }
 
-  prove every i, stroke in strokes {
-    not stroke.is_filled
-      or any hollow in trimmed { hollow.walls == [i] and hollow.bounds == boxes[i] }
+  found
+}
+
+fn cup_hollows(strokes: [Stroke], boxes: [Bounds]) -> List<Hollow> {
+  var found = List<Hollow>()
+  for i, stroke in strokes {
+    if is_cup(stroke) { found.push(Hollow([i], boxes[i], boxes)) }
   }
 
-  prove cover_closed_strokes(trimmed, strokes)
-  (trimmed + guesses.filter(guess => guess.is_like_any(stacked))).filter(it => not it.is_empty())
+  found
+}
+
+// A cup is open, and runs along three sides of its box. A slanting stripe, a chevron or a bent arm
+// doesn't.
+fn is_cup(stroke: Stroke) -> Bool {
+  box = stroke.bounds()
+  (width, height) = (box.width(), box.height())
+  if stroke.is_filled or min(width, height) < point_spacing * 2 { return false }
+  across = Bounds { ..box, bottom: box.bottom + height / 4, top: box.top - height / 4 }
+  upright = Bounds { ..box, left: box.left + width / 4, right: box.right - width / 4 }
+  sides = [
+    Bounds { ..across, right: box.left + width / 10 },
+    Bounds { ..across, left: box.right - width / 10 },
+    Bounds { ..upright, top: box.bottom + height / 10 },
+    Bounds { ..upright, bottom: box.top - height / 10 },
+  ]
+  sides.count(side => stroke.points.any(point => side.has(point))) >= 3
+}
+
+// Two close stripes meet end to end too, but have nothing between them. And the cells of a ladder
+// whose rails are in pieces share their rungs.
+fn pieced_hollows(strokes: [Stroke], boxes: [Bounds], wobble: Int) -> List<Hollow> {
+  // This is half of what a face is allowed. With more, the close marks of a small figure would meet
+  // its sides end to end, pass for an outline, and not repeat.
+  miss = wobble / 2
+  var found = List<Hollow>()
+  for walls in find_outlines(strokes, miss) {
+    if walls.size == 1 { continue }
+    hollow = Hollow(walls, Bounds.around(walls.flat_map(i => strokes[i].points)), boxes)
+    if not hollow.is_empty() { found.push(hollow) }
+  }
+
+  found.filter(hollow => not found.any(other => hollow.adjoins(other)))
+}
+
+fn Hollow.adjoins(self, other: Hollow) -> Bool {
+  @walls.any(wall => other.walls.has(wall)) and not other.bounds.has(@bounds.center())
+}
+
+// A closed shape that's like none of the `stacked` ones may be a head. It keeps what it encloses,
+// but not a button that it overlaps.
+fn trim_heads(closed: [Hollow], stacked: [Bounds], boxes: [Bounds]) -> List<Hollow> {
+  claim every i in 0..boxes.size {
+    not have_one_for(closed, i, boxes) or have_one_for(result, i, boxes)
+  }
+
+  closed.map(hollow => if hollow.is_like_any(stacked) { hollow } else { hollow.trimmed(boxes) })
 }
 
 fn Hollow.new(walls: [Int], bounds: Bounds, boxes: [Bounds]) -> Hollow {
@@ -62,12 +111,6 @@ fn Hollow.new(walls: [Int], bounds: Bounds, boxes: [Bounds]) -> Hollow {
   }
 
   Hollow { walls, strokes, bounds }
-}
-
-spec fn Hollow.has_enclosed(self, boxes: [Bounds]) -> Bool {
-  every i, box in boxes {
-    if box.left <= box.right and box.bottom <= box.top and @bounds.encloses(box) { @strokes.has(i) }
-  }
 }
 
 fn Hollow.is_empty(self) -> Bool { @strokes.all(i => @walls.has(i)) }
@@ -101,40 +144,6 @@ fn is_inside(box: Bounds, outline: Bounds) -> Bool {
     and box.right <= outline.right + point_spacing
     and box.height() <= outline.height()
     and outline.has(box.center())
-}
-
-// A cup is open, and runs along three sides of its box. A slanting stripe, a chevron or a bent arm
-// doesn't.
-fn is_cup(stroke: Stroke) -> Bool {
-  box = stroke.bounds()
-  (width, height) = (box.width(), box.height())
-  if stroke.is_filled or min(width, height) < point_spacing * 2 { return false }
-  across = Bounds { ..box, bottom: box.bottom + height / 4, top: box.top - height / 4 }
-  upright = Bounds { ..box, left: box.left + width / 4, right: box.right - width / 4 }
-  sides = [
-    Bounds { ..across, right: box.left + width / 10 },
-    Bounds { ..across, left: box.right - width / 10 },
-    Bounds { ..upright, top: box.bottom + height / 10 },
-    Bounds { ..upright, bottom: box.top - height / 10 },
-  ]
-  sides.count(side => stroke.points.any(point => side.has(point))) >= 3
-}
-
-// Two close stripes meet end to end too, but have nothing between them. And the cells of a ladder
-// whose rails are in pieces share their rungs.
-fn pieced_hollows(strokes: [Stroke], boxes: [Bounds], wobble: Int) -> List<Hollow> {
-  var found = List<Hollow>()
-  for walls in find_outlines(strokes, wobble / 2) {
-    if walls.size == 1 { continue }
-    hollow = Hollow(walls, Bounds.around(walls.flat_map(i => strokes[i].points)), boxes)
-    if not hollow.is_empty() { found.push(hollow) }
-  }
-
-  found.filter(hollow => not found.any(other => hollow.adjoins(other)))
-}
-
-fn Hollow.adjoins(self, other: Hollow) -> Bool {
-  @walls.any(wall => other.walls.has(wall)) and not other.bounds.has(@bounds.center())
 }
 
 // For each stroke that's in one of the hollows, the position of the largest such hollow.

@@ -1,5 +1,6 @@
-// How far a child's hand may miss by. The allowances for rough drawing all come from this, and
-// shrink with a small figure, which they would otherwise blur away.
+// How far a child's hand may miss by, within one figure. It shrinks with a small figure, which it
+// would otherwise blur away. Slices, outlines and the search for patterns go by it, but have a few
+// fixed margins too. Joining strokes and tying ribbons have only fixed ones.
 import ./geometry { Bounds }
 import ./stroke { Stroke, point_spacing }
 
