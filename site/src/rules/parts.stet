@@ -5,13 +5,20 @@ import ./hollows { Hollow }
 import ./marks { Mark }
 import ./stroke { Stroke, point_spacing }
 
-// The boxes around a figure's lines and around those of them that are closed, and its hollows.
-pub type Parts { lines: List<Bounds>, outlines: List<Bounds>, hollows: List<Hollow>, wobble: Int }
+// The boxes around a figure's lines, and the shapes that a mark may be in.
+pub type Parts { lines: List<Bounds>, shapes: List<Hollow>, tallest: Int, wobble: Int }
 
-// `strokes` are those of the figure that don't repeat, and its `hollows` are too tall to be marks.
-pub fn Parts.new(strokes: [Stroke], hollows: [Hollow], wobble: Int) -> Parts {
+// The `spare` strokes are those that don't repeat, when marks of up to `tallest` are looked for. A
+// hollow is a part if it's too tall to be a mark, or is a closed stroke that's spare.
+pub fn Parts.new(
+  strokes: [Stroke],
+  spare: [Int],
+  hollows: [Hollow],
+  tallest: Int,
+  wobble: Int,
+) -> Parts {
   var lines = List<Bounds>()
-  for piece in strokes.map(stroke => stroke.bounds()).sorted_by(it => it.bottom) {
+  for piece in spare.map(i => strokes[i].bounds()).sorted_by(it => it.bottom) {
     if edit lines.first_where(line => is_continued(line, piece, wobble)) is some(line) {
       line = line.joined(piece)
     } else {
@@ -19,8 +26,12 @@ pub fn Parts.new(strokes: [Stroke], hollows: [Hollow], wobble: Int) -> Parts {
     }
   }
 
-  outlines = strokes.filter(stroke => stroke.is_filled).map(stroke => stroke.bounds())
-  Parts { lines, outlines, hollows, wobble }
+  shapes = hollows.filter(hollow => {
+    hollow.bounds.height() > tallest
+      or (hollow.walls is [only] and strokes[only].is_filled and spare.has(only))
+  })
+
+  Parts { lines, shapes, tallest, wobble }
 }
 
 // An upright line, such as a rail, may be drawn in pieces.
@@ -34,10 +45,8 @@ fn is_continued(line: Bounds, piece: Bounds, wobble: Int) -> Bool {
 // between the lines that run past them all, unless they belong to shorter ones.
 pub fn Parts.has_on_one(self, marks: [Mark]) -> Bool {
   (lowest, highest) = (marks[0].middle(), marks[marks.size - 1].middle())
-  other_shapes = @outlines.filter(outline => not spans(outline, lowest, highest))
-  if marks.any(mark => other_shapes.any(shape => shape.encloses(mark.bounds))) { return false }
-  other_hollows = @hollows.filter(hollow => not spans(hollow.bounds, lowest, highest))
-  if marks.any(mark => other_hollows.any(hollow => mark.is_in(hollow))) { return false }
+  other_shapes = @shapes.filter(shape => not spans(shape.bounds, lowest, highest))
+  if marks.any(mark => other_shapes.any(shape => @holds(shape, mark))) { return false }
 
   // A rail may stop just short of its last rung.
   (low, high) = (lowest + @wobble / 2, highest - @wobble / 2)
@@ -50,6 +59,15 @@ pub fn Parts.has_on_one(self, marks: [Mark]) -> Bool {
   gaps = marks.map(mark => part.gap_across(mark.bounds))
   nearest = gaps.min() else panic("there are marks")
   gaps.all(gap => gap <= min(@wobble, nearest + point_spacing))
+}
+
+// A shape that's short enough to be a mark may be just a neighbor that overlaps this one.
+fn Parts.holds(self, shape: Hollow, mark: Mark) -> Bool {
+  if shape.bounds.height() > @tallest {
+    mark.is_in(shape)
+  } else {
+    shape.bounds.encloses(mark.bounds)
+  }
 }
 
 fn spans(line: Bounds, low: Int, high: Int) -> Bool { line.bottom <= low and high <= line.top }

@@ -112,8 +112,7 @@ pub fn find_patterns(strokes: [Stroke]) -> List<Pattern> {
 
     runs = find_columns(marks, strokes, wobble)
     if runs.is_empty() { continue }
-    too_tall = hollows.filter(hollow => hollow.bounds.height() > tallest)
-    parts = Parts(left_over(spare, runs).map(i => strokes[i]), too_tall, wobble)
+    parts = Parts(strokes, left_over(spare, runs), hollows, tallest, wobble)
     found = split_by_part(runs, parts)
     prove every one in found {
       every mark in one.marks {
