@@ -4,7 +4,8 @@ import ./geometry { Bounds, Point }
 import ./growth { Growth, Pull, busiest_to_stretch, has_slice_between, plainest }
 import ./layout { Layout, Placement, arrange }
 import ./marks { Mark, has_stroke, share_no_stroke }
-import ./patterns { Pattern, are_patterns_of, find_patterns }
+import ./pattern_search { find_patterns }
+import ./patterns { Pattern, are_patterns_of }
 import ./slices { Band, Kind, Slices, is_bridged }
 import ./stroke { Stroke }
 

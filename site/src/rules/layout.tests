@@ -1,5 +1,5 @@
 import ./growth { Pull }
-import ./patterns { find_patterns }
+import ./pattern_search { find_patterns }
 import ./shapes { circle, line }
 import ./slices { Kind, Slices }
 import ./stroke { Ink, Stroke }

@@ -60,7 +60,7 @@ pub spec fn has_stroke(marks: [Mark], i: Int) -> Bool {
 // The height of its center, for claims. Unlike `middle`, it can't overflow.
 pub spec fn Mark.level(self) -> Int { @bounds.bottom + (@bounds.top - @bounds.bottom) / 2 }
 
-pub spec fn run_upward(marks: [Mark]) -> Bool {
+pub spec fn go_upward(marks: [Mark]) -> Bool {
   every j in 0..marks.size {
     every i in 0..j { marks[i].level() <= marks[j].level() }
   }
@@ -69,7 +69,7 @@ pub spec fn run_upward(marks: [Mark]) -> Bool {
 // The marks that are made of those `spare` strokes no taller than `tallest`, from the lowest up.
 pub fn find_marks(strokes: [Stroke], spare: [Int], hollows: [Hollow], tallest: Int) -> List<Mark> {
   proved require has_no_repeats(spare)
-  claim share_no_stroke(result) and run_upward(result)
+  claim share_no_stroke(result) and go_upward(result)
   claim every mark in result {
     mark.is_made_of(strokes) and every i in mark.strokes { spare.has(i) }
   }
@@ -78,18 +78,18 @@ pub fn find_marks(strokes: [Stroke], spare: [Int], hollows: [Hollow], tallest: I
     strokes[i].bounds().height() > tallest or has_stroke(result, i)
   }
 
-  var parts = spare.map(i => lone_mark(strokes, i))
-  prove share_no_stroke(parts)
-  parts.retain(part => part.bounds.height() <= tallest)
-  prove share_no_stroke(parts)
+  var singles = spare.map(i => single_mark(strokes, i))
+  prove share_no_stroke(singles)
+  singles.retain(single => single.bounds.height() <= tallest)
+  prove share_no_stroke(singles)
 
   // The largest go first, so that a button is there to take in its holes.
-  parts.sort_by(part => -(part.bounds.width() + part.bounds.height()))
+  singles.sort_by(single => -(single.bounds.width() + single.bounds.height()))
   homes = find_homes(hollows.filter(hollow => hollow.bounds.height() <= tallest))
-  bundled(parts, strokes, homes, tallest).sorted_by(mark => mark.middle())
+  bundled(singles, strokes, homes, tallest).sorted_by(mark => mark.middle())
 }
 
-fn lone_mark(strokes: [Stroke], i: Int) -> Mark {
+fn single_mark(strokes: [Stroke], i: Int) -> Mark {
   claim result.strokes == [i]
     and result.bounds == strokes[i].bounds()
     and result.is_made_of(strokes)
@@ -98,58 +98,58 @@ fn lone_mark(strokes: [Stroke], i: Int) -> Mark {
   Mark { strokes: [i], bounds: stroke.bounds(), ink: stroke.ink, length: stroke.points.size }
 }
 
-// Each part goes with the rest of its hollow, or to the first mark that takes it in, or else starts
-// a mark.
-fn bundled(parts: [Mark], strokes: [Stroke], homes: Map<Int, Int>, tallest: Int) -> List<Mark> {
-  proved require share_no_stroke(parts) and every part in parts { part.is_made_of(strokes) }
+// Each mark of a single stroke goes with the rest of its hollow, or to the first mark that takes it
+// in, or else starts a new one.
+fn bundled(singles: [Mark], strokes: [Stroke], homes: Map<Int, Int>, tallest: Int) -> List<Mark> {
+  proved require share_no_stroke(singles) and every single in singles { single.is_made_of(strokes) }
   claim share_no_stroke(result) and every mark in result { mark.is_made_of(strokes) }
-  claim every i: Int { has_stroke(result, i) == has_stroke(parts, i) }
+  claim every i: Int { has_stroke(result, i) == has_stroke(singles, i) }
 
   var marks = List<Mark>()
-  for at, part in parts {
+  for at, single in singles {
     invariant share_no_stroke(marks) and every mark in marks { mark.is_made_of(strokes) }
-    invariant every i: Int { has_stroke(marks, i) == has_stroke(parts[..at], i) }
+    invariant every i: Int { has_stroke(marks, i) == has_stroke(singles[..at], i) }
 
-    prove every i in part.strokes { not has_stroke(parts[..at], i) }
-    prove every mark in marks { part.shares_no_stroke(mark) }
-    if find_host(marks, part, homes, tallest) is some(host) {
-      marks[host].take_in(part, strokes)
+    prove every i in single.strokes { not has_stroke(singles[..at], i) }
+    prove every mark in marks { single.shares_no_stroke(mark) }
+    if find_host(marks, single, homes, tallest) is some(host) {
+      marks[host].take_in(single, strokes)
     } else {
-      marks.push(part)
+      marks.push(single)
     }
   }
 
   marks
 }
 
-fn find_host(marks: [Mark], part: Mark, homes: Map<Int, Int>, tallest: Int) -> Int? {
-  if homes.get(part.strokes[0]) is some(home)
+fn find_host(marks: [Mark], single: Mark, homes: Map<Int, Int>, tallest: Int) -> Int? {
+  if homes.get(single.strokes[0]) is some(home)
       and marks.find_where(mark => mark.strokes.any(i => homes.get(i) == home)) is some(host) {
     return host
   }
 
-  marks.find_where(mark => mark.takes_in(part.bounds, tallest))
+  marks.find_where(mark => mark.takes_in(single.bounds, tallest))
 }
 
-fn Mark.take_in(edit self, part: Mark, drawn: [Stroke]) {
-  proved require @is_made_of(drawn) and part.is_made_of(drawn) and part.shares_no_stroke(self)
+fn Mark.take_in(edit self, single: Mark, drawn: [Stroke]) {
+  proved require @is_made_of(drawn) and single.is_made_of(drawn) and single.shares_no_stroke(self)
   claim @is_made_of(drawn)
   claim every i: Int {
-    @strokes.has(i) == ((old @strokes).has(i) or part.strokes.has(i))
+    @strokes.has(i) == ((old @strokes).has(i) or single.strokes.has(i))
   }
 
-  @strokes.extend(part.strokes)
+  @strokes.extend(single.strokes)
   @strokes.sort()
-  @bounds = @bounds.joined(part.bounds)
-  @length += part.length
+  @bounds = @bounds.joined(single.bounds)
+  @length += single.length
 }
 
 // A wide mark, such as a stripe, only takes in a stroke that goes over it again. No mark takes in
 // one that sticks far out of one side, as a stripe does from an arm.
-fn Mark.takes_in(self, part: Bounds, tallest: Int) -> Bool {
-  if not @bounds.padded(4).has(part.center()) { return false }
-  shift = @bounds.joined(part).center().x - @bounds.center().x
-  (@bounds.width() <= tallest or are_similar(@bounds.width(), part.width(), 0))
+fn Mark.takes_in(self, single: Bounds, tallest: Int) -> Bool {
+  if not @bounds.padded(4).has(single.center()) { return false }
+  shift = @bounds.joined(single).center().x - @bounds.center().x
+  (@bounds.width() <= tallest or are_similar(@bounds.width(), single.width(), 0))
     and shift.abs() <= max(@bounds.width(), @bounds.height()) / 8 + 4
 }
 

@@ -41,7 +41,7 @@ fn is_continued(line: Bounds, piece: Bounds, wobble: Int) -> Bool {
     and line.joined(piece).width() <= wobble
 }
 
-// Whether these marks, which run from the lowest up, are all on one part. They are if they're on or
+// Whether these marks, which go from the lowest up, are all on one part. They are if they're on or
 // between the lines that run past them all, unless they belong to shorter ones.
 pub fn Parts.has_on_one(self, marks: [Mark]) -> Bool {
   (lowest, highest) = (marks[0].middle(), marks[marks.size - 1].middle())
