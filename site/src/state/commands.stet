@@ -16,7 +16,7 @@ pub type Action =
   | tool(Tool)
   | crayon(Ink)
   | new_figure
-  | pick_for_link(Int)
+  | tap_for_link(Int)
   | pick_figure(Int)
   | nudge(Point)
   | duplicate
@@ -71,6 +71,7 @@ pub var shows_help = false
 pub fn close_help() { @shows_help = false }
 
 pub fn run(action: Action) {
+  // With nothing to level, H does nothing at all, and so doesn't call off a gesture.
   if action == :level and not controls.can_level_scene { return }
 
   // A second finger can press a button in the middle of a gesture, so that's called off first.
@@ -80,20 +81,21 @@ pub fn run(action: Action) {
   // come to mean other strokes.
   if action is :undo | :redo | :reopen {
     controls.stop_parade()
-    controls.choose_strokes(Pick {})
+    controls.set_pick(Pick {})
   }
 
   match action {
     :tool(tool) => controls.choose_tool(tool)
     :crayon(ink) => controls.choose_ink(ink)
     :new_figure => controls.toggle_new_figure()
-    :pick_for_link(id) => controls.pick_for_link(id)
-    :pick_figure(id) => controls.choose_strokes(Pick.whole(sketchbook.scene, id))
+    :tap_for_link(id) => controls.tap_for_link(id)
+    :pick_figure(id) => controls.set_pick(Pick.whole(sketchbook.scene, id))
     :nudge(step) => controls.nudge_pick(step)
     :duplicate => controls.copy_pick()
     :regroup => controls.regroup_pick()
     :remove => controls.remove_pick()
-    :level => controls.level_scene()
+    // The gesture that was just called off may have been all that left someone shorter.
+    :level => if controls.can_level_scene { controls.level_scene() }
     :blank_page => change_drawing(:draw, () => sketchbook.start_over(Scene()))
     :example => change_drawing(:pull, () => sketchbook.start_over(example_scene()))
     :last_drawing => change_drawing(:pull, () => sketchbook.bring_back())
@@ -110,13 +112,13 @@ pub fn run(action: Action) {
 
 fn change_drawing(tool: Tool, change: fn()) {
   change()
-  controls.choose_figure(none)
+  controls.forget_figures()
   controls.choose_tool(tool)
 }
 
 fn follow_other_tab() {
   sketchbook.reopen()
-  controls.choose_figure(none)
+  controls.forget_figures()
   viewport.reframe()
 }
 
@@ -126,6 +128,6 @@ fn travel(step: fn()) {
   step()
   was_pull = sketchbook.scene != before and sketchbook.scene.lowered(0) == before.lowered(0)
   if was_pull and controls.tool.changes_strokes { controls.choose_tool(:pull) }
-  if controls.tool == :link { controls.choose_figure(none) }
+  controls.set_link_start(none)
   viewport.reframe()
 }

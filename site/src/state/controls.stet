@@ -26,36 +26,52 @@ pub var tool = Tool.pull
 pub var ink = Ink.black
 pub var is_starting_figure = false
 pub var is_parading = false
-pub var pick = Pick {}
-var chosen: Int? = none
 
-// The figure that was last worked on, if it's still there.
-pub live current: Int? = if @chosen is some(id) and sketchbook.scene.figures.has(id) {
-  id
-} else {
-  none
-}
+// The strokes that Move works on.
+pub var pick = Pick {}
+
+// The figures that Draw, Pull and Link each remember. Undo may take one away, and Redo bring it
+// back.
+var drawn_on_id: Int? = none
+var pulled_id: Int? = none
+var link_start_id: Int? = none
+
+pub live last_drawn_on = if_on_stage(@drawn_on_id)
+pub live last_pulled = if_on_stage(@pulled_id)
+pub live link_start = if_on_stage(@link_start_id)
 
 pub live whole_figures = @pick.whole_figures(sketchbook.scene)
 pub live copy_obstacle: Obstacle? = find_obstacle(sketchbook.scene, @pick)
 pub live can_regroup_pick = can_regroup(sketchbook.scene, @pick)
 pub live can_level_scene = can_level(sketchbook.scene)
 
-pub fn choose_figure(id: Int?) { @chosen = id }
-pub fn choose_strokes(take picked: Pick) { @pick = picked }
+fn if_on_stage(figure: Int?) -> Int? {
+  id = try figure
+  if sketchbook.scene.figures.has(id) { id } else { none }
+}
 
-pub fn choose_tool(picked: Tool) {
-  if not (picked.changes_strokes and @tool.changes_strokes) { @chosen = none }
-  if picked != :move { @pick = Pick {} }
-  @tool = picked
+pub fn forget_figures() {
+  @drawn_on_id = none
+  @pulled_id = none
+  @link_start_id = none
+}
+
+pub fn set_pick(take picked: Pick) { @pick = picked }
+pub fn set_last_pulled(id: Int) { @pulled_id = id }
+pub fn set_link_start(id: Int?) { @link_start_id = id }
+
+pub fn choose_tool(wanted: Tool) {
+  if not (wanted.changes_strokes and @tool.changes_strokes) { forget_figures() }
+  if wanted != :move { @pick = Pick {} }
+  @tool = wanted
   @is_starting_figure = false
   @is_parading = false
-  viewport.stand(not picked.changes_strokes)
+  viewport.stand(not wanted.changes_strokes)
   viewport.reframe()
 }
 
-pub fn choose_ink(picked: Ink) {
-  @ink = picked
+pub fn choose_ink(wanted: Ink) {
+  @ink = wanted
   if @tool != :draw { choose_tool(:draw) }
 }
 
@@ -72,21 +88,21 @@ pub fn toggle_parade() {
 pub fn stop_parade() { @is_parading = false }
 
 pub fn draft_pull(id: Int, pull: Int) {
-  @chosen = id
+  @pulled_id = id
   sketchbook.draft(scene => scene.set_pull(id, pull.clamp(0, max_pull)))
   viewport.make_room_for(sketchbook.scene.bounds())
 }
 
-// Choosing Pull afresh would stop a parade.
 pub fn level_scene() {
-  if not @can_level_scene { return }
   sketchbook.draft(scene => level(edit scene))
   sketchbook.keep_draft()
+
+  // Choosing Pull afresh would stop a parade.
   if @tool != :pull { choose_tool(:pull) }
 }
 
 pub fn draft_stroke(stroke: Stroke) {
-  var id = @current
+  var id = @last_drawn_on
   is_apart = @is_starting_figure
   sketchbook.draft(scene => {
     id = if is_apart {
@@ -96,7 +112,7 @@ pub fn draft_stroke(stroke: Stroke) {
     }
   })
 
-  @chosen = id
+  @drawn_on_id = id
   @is_starting_figure = false
 }
 
@@ -142,10 +158,10 @@ fn change_picked(change: fn(edit Scene, Pick) -> Pick) {
   viewport.reframe()
 }
 
-// The first figure that's picked waits for a second. Those two are then tied together, or untied.
-pub fn pick_for_link(id: Int) {
-  first = @current else return choose_figure(id)
-  @chosen = none
+// The first figure that's tapped waits for a second. Those two are then tied together, or untied.
+pub fn tap_for_link(id: Int) {
+  first = @link_start else return set_link_start(id)
+  @link_start_id = none
   if first == id { return }
   sketchbook.draft(scene => {
     if scene.are_linked(first, id) { scene.unlink(first, id) } else { scene.link(first, id) }

@@ -68,7 +68,7 @@ fn start_move() {
   reach = (line_reach * viewport.camera.scale).to_int_clamped()
   pressed = controls.pick.after_press(viewport.shown, pointed_at(), reach)
   viewport.settle()
-  if pressed is some(pick) { controls.choose_strokes(pick) }
+  if pressed is some(pick) { controls.set_pick(pick) }
   @gesture = if pressed is none { :looping } else { :holding(pointed_at(), @pointer) }
   advance()
 }
@@ -77,22 +77,22 @@ fn start_move() {
 fn start_pull() {
   id = pressed_figure(pointed_at()) else return
   viewport.settle()
-  controls.choose_figure(id)
+  controls.set_last_pulled(id)
   @gesture = :pulling(id, sketchbook.scene.figures[id].pull - pointed_at().y)
 }
 
 fn start_link() {
-  id = pressed_figure(pointed_at()) else return controls.choose_figure(none)
+  id = pressed_figure(pointed_at()) else return controls.set_link_start(none)
   @gesture = :linking(id, @pointer)
 }
 
-// A tap picks one figure, and a drag from one to another picks both. A figure may glide away from
-// under a tap, so that's told by the pointer alone.
+// A tap gives one end of a link, and a drag from one figure to another gives both. A figure may
+// glide away from under a tap, so that's told by the pointer alone.
 fn end_link(from: Int, start: Pointer) {
-  if is_tap(start) { return controls.pick_for_link(from) }
+  if is_tap(start) { return controls.tap_for_link(from) }
   to = pressed_figure(pointed_at()) else return
-  if to != from { controls.choose_figure(from) }
-  controls.pick_for_link(to)
+  if to != from { controls.set_link_start(from) }
+  controls.tap_for_link(to)
 }
 
 fn is_tap(start: Pointer) -> Bool {
@@ -108,9 +108,7 @@ pub fn move(event: PointerEvent) {
 pub fn release(event: PointerEvent) {
   if event.id != @pointer.id or @gesture == :idle { return }
   if @gesture == :drawing { controls.draft_stroke(Stroke(controls.ink, @trail)) }
-  if @gesture == :looping {
-    controls.choose_strokes(Pick.looped(sketchbook.scene, @trail))
-  }
+  if @gesture == :looping { controls.set_pick(Pick.looped(sketchbook.scene, @trail)) }
 
   if @gesture is :linking(from, start) { end_link(from, start) }
   sketchbook.keep_draft()

@@ -19,7 +19,8 @@ fn hint() -> Text {
     :pull => pull_hint()
     :link if sketchbook.scene.figures.size == 1 =>
       "Draw a second figure, and you can tie them together."
-    :link if controls.current is none => "Tap two figures to tie them together, or to untie them."
+    :link if controls.link_start is none =>
+      "Tap two figures to tie them together, or to untie them."
     :link => "Now tap the other one."
   }
 }
@@ -47,6 +48,6 @@ fn move_hint() -> Text {
 }
 
 fn pull_hint() -> Text {
-  id = controls.current else return "Drag anyone upward to put them on stilts."
+  id = controls.last_pulled else return "Drag anyone upward to put them on stilts."
   describe_troupe(sketchbook.scene, id)
 }

@@ -51,9 +51,9 @@ pub view LinkKnob(handle: Handle) {
     role="button"
     tabindex="0"
     aria-label="Link figure {handle.number}"
-    aria-pressed={controls.current == handle.figure}
-    on.keydown.enter={run(:pick_for_link(handle.figure))}
-    on.keydown.space.prevent={run(:pick_for_link(handle.figure))}
+    aria-pressed={controls.link_start == handle.figure}
+    on.keydown.enter={run(:tap_for_link(handle.figure))}
+    on.keydown.space.prevent={run(:tap_for_link(handle.figure))}
   >
     <Knob handle={handle} symbol="M-9 -6L9 6V-6L-9 6z"/>
   </g>

@@ -92,7 +92,7 @@ view Outlines(current: Int?) {
 }
 
 view Sketching() {
-  <Outlines current={if controls.is_starting_figure { none } else { controls.current }}/>
+  <Outlines current={if controls.is_starting_figure { none } else { controls.last_drawn_on }}/>
   <polyline
     id="trail"
     class="crayon"
