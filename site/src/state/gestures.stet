@@ -1,6 +1,6 @@
 // Turns presses and drags on the stage into changes. One pointer has the stage at a time.
 import ../rules/geometry { Point }
-import ../rules/handles { Handle, figure_handles, troupe_handles }
+import ../rules/knobs { Knob, figure_knobs, troupe_knobs }
 import ../rules/picking { Pick }
 import ../rules/pressing { figure_at, figure_with_line_near }
 import ../rules/sketching { erase }
@@ -37,10 +37,10 @@ var pointer = Pointer { id: 0, x: 0.0, y: 0.0 }
 // The points of the stroke or the loop that's being drawn.
 pub var trail = List<Point>()
 
-pub live handles = if controls.tool is :link | :move {
-  figure_handles(viewport.shown)
+pub live knobs = if controls.tool is :link | :move {
+  figure_knobs(viewport.shown)
 } else {
-  troupe_handles(viewport.shown)
+  troupe_knobs(viewport.shown)
 }
 
 pub live is_pulling = @gesture is :pulling(_, _)
@@ -183,14 +183,14 @@ fn pointed_at() -> Point { viewport.camera.point_at(@pointer.x, @pointer.y) }
 
 // A knob hides the lines behind it. A press may just miss it too, unless that lands on a line.
 fn pressed_figure(point: Point) -> Int? {
-  nearest = try @handles.min_by(handle => pixels_to_knob(handle, point).to_int_clamped())
+  nearest = try @knobs.min_by(knob => pixels_to_knob(knob, point).to_int_clamped())
   pixels = pixels_to_knob(nearest, point)
   if pixels <= knob_radius { return nearest.figure }
   if pixels > knob_reach { return figure_at(viewport.shown, point) }
   figure_with_line_near(viewport.shown, point, ink_reach) else nearest.figure
 }
 
-fn pixels_to_knob(handle: Handle, point: Point) -> F64 {
+fn pixels_to_knob(knob: Knob, point: Point) -> F64 {
   scale = viewport.camera.scale
-  (F64(point.x - handle.at.x) / scale).hypot(F64(point.y - handle.at.y) / scale - knob_height)
+  (F64(point.x - knob.at.x) / scale).hypot(F64(point.y - knob.at.y) / scale - knob_height)
 }

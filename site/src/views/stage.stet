@@ -38,8 +38,8 @@ pub view Stage() {
       :draw => <Sketching/>
       :erase => {}
       :move => <Arranging/>
-      :pull => for handle in gestures.handles { <PullKnob handle={handle}/> }
-      :link => for handle in gestures.handles { <LinkKnob handle={handle}/> }
+      :pull => for knob in gestures.knobs { <PullKnob knob={knob}/> }
+      :link => for knob in gestures.knobs { <LinkKnob knob={knob}/> }
     }
   </svg>
 }
@@ -104,5 +104,5 @@ view Sketching() {
 view Arranging() {
   <Outlines current={none}/>
   <polygon id="loop" points={point_list(gestures.trail)}/>
-  for handle in gestures.handles { <PickKnob handle={handle}/> }
+  for knob in gestures.knobs { <PickKnob knob={knob}/> }
 }

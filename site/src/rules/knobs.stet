@@ -4,14 +4,14 @@ import ./growth { Pull }
 import ./scene { Figure, Scene }
 
 // `at` is the top of the figure, and `number` counts the figures from the left.
-pub data Handle { key figure: Int, number: Int, at: Point, pull: Pull, troupe_size: Int }
+pub data Knob { key figure: Int, number: Int, at: Point, pull: Pull, troupe_size: Int }
 
-pub fn figure_handles(scene: Scene) -> List<Handle> {
+pub fn figure_knobs(scene: Scene) -> List<Knob> {
   ids = scene.figures.keys().sorted_by(id => scene.figures[id].bounds().center().x)
   List.filled_by(ids.size, i => {
     figure = scene.figures[ids[i]]
     at = crown(figure)
-    Handle {
+    Knob {
       figure: ids[i],
       number: i + 1,
       at,
@@ -29,9 +29,9 @@ fn crown(figure: Figure) -> Point {
   Point(Bounds.around(highest).center().x, figure.bounds().top)
 }
 
-// Linked figures share one handle, which is on the tallest.
-pub fn troupe_handles(scene: Scene) -> List<Handle> {
-  figure_handles(scene).filter(handle => {
-    scene.troupe(handle.figure).max_by(id => (scene.figures[id].bounds().top, id)) == handle.figure
+// Linked figures share one knob, which is on the tallest.
+pub fn troupe_knobs(scene: Scene) -> List<Knob> {
+  figure_knobs(scene).filter(knob => {
+    scene.troupe(knob.figure).max_by(id => (scene.figures[id].bounds().top, id)) == knob.figure
   })
 }
