@@ -85,7 +85,8 @@ pub fn SavedEasel.open(self) -> Easel {
   Easel { scene: @stage().open(), put_away: @put_away.map(kept => Frozen.of(kept)) }
 }
 
-// The browser keeps a save as this text.
+// The browser keeps a save as this text. Since `put_away` may be any SavedScene, those read back
+// too.
 pub proof fn reads_back(saved: SavedEasel) {
   claim json.try_decode<SavedEasel>(json.encode(saved)) == saved
 }

@@ -1,5 +1,5 @@
-// A scene as it's kept in the browser. Only what the child did is saved, and the rest is worked out
-// again when it's opened.
+// A scene as it's saved. Only what the child did is in it, and the rest is worked out again when
+// it's opened. The browser keeps up to two of these together, as easel.stet's SavedEasel.
 import json { Json }
 import ./geometry { Point, paper_edge }
 import ./growth { Pull }
@@ -49,11 +49,6 @@ pub proof fn opens_as_saved(scene: Scene, saved: SavedScene, opened: Scene) {
 
   // Both scenes have just the links that were saved.
   links_come_back(scene, saved.links, opened)
-}
-
-// The browser keeps a save as this text.
-pub proof fn reads_back(saved: SavedScene) {
-  claim json.try_decode<SavedScene>(json.encode(saved)) == saved
 }
 
 // Whether a stroke is colored in isn't saved, so that comes back if Stroke.new decided it.
