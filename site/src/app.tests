@@ -1,11 +1,29 @@
 import test_tabs { css, open_blank_tab, open_tab }
-import ./helpers { choose, drag, glowing }
+import ./helpers { choose, drag, glowing, hint, lines_of }
 
 with test_tabs
 
 test "the page opens on the example parade" {
   tab = open_tab("/")
   expect tab.count(css(".figure")) == 6
+}
+
+test "the README's ladder gains rungs, and goes back to the five lines that were drawn" {
+  set_time_limit(120s)
+  tab = open_tab("/")
+  choose(tab, "Blank page")
+  for x in [-60, 60] { drag(tab, [(x, 0), (x, 320)]) }
+  for y in [80, 160, 240] { drag(tab, [(-60, y), (60, y)]) }
+  choose(tab, "Pull")
+
+  // Each rail was a figure, until the first rung took both in. The knob is 70 above the top.
+  ladder = 3
+  drawn = lines_of(tab, ladder)
+  drag(tab, [(0, 390), (0, 680)])
+  expect hint(tab) == "2.0 m, taller than a door, with 4 new marks!"
+  expect drawn.size == 5 and lines_of(tab, ladder).size == 9
+  drag(tab, [(0, 680), (0, 390)])
+  expect lines_of(tab, ladder) == drawn
 }
 
 test "the page fits a phone, either way up" {
